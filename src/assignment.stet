@@ -1,0 +1,46 @@
+// A value for every state. The searches only propose values, and nothing is printed unless the
+// check here has made an Assignment of them.
+import ./problem { Problem }
+import ./word
+
+pub type Assignment { pub readonly problem: Problem, pub readonly values: List<u64> }
+  claim is_solution(@problem, @values)
+
+pub spec fn is_solution(problem: Problem, values: [u64]) -> Bool {
+  values.size == problem.states.size
+    and (every value in values { word.fits(value, problem.width) })
+    and (every state, value in values {
+      if problem.states[state].shipped is some(shipped) { value == shipped }
+    })
+    and (every step in problem.transitions { word.only_clears(values[step.from], values[step.to]) })
+    and (every a in 0..values.size {
+      every b in 0..a { word.distance(values[a], values[b]) >= problem.gap(a, b) }
+    })
+}
+
+// Returns none if the values break any of the problem's requirements.
+pub fn Assignment.of(problem: Problem, values: [u64]) -> Assignment? {
+  claim (result is not none) == is_solution(problem, values)
+  claim if result is some(checked) { checked.problem == problem and checked.values == values }
+
+  if values.size != problem.size() { return none }
+  for state, value in values {
+    if not word.fits(value, problem.width) { return none }
+    if problem.states[state].shipped is some(shipped) and value != shipped { return none }
+    for earlier in 0..state {
+      if word.distance(value, values[earlier]) < problem.gap(state, earlier) { return none }
+    }
+  }
+
+  for step in problem.transitions {
+    if not word.only_clears(values[step.from], values[step.to]) { return none }
+  }
+
+  Assignment { problem, values: copy values }
+}
+
+// Whatever gaps were asked for, firmware can always tell two states apart.
+pub proof fn states_never_share_a_value(assignment: Assignment, a: Size, b: Size) {
+  require b < a < assignment.values.size
+  claim assignment.values[a] != assignment.values[b]
+}

@@ -1,0 +1,25 @@
+import ./problem { State }
+
+// NEW has shipped, and is cleared to OLD, which is at least 3 bits from BAD.
+fn accepts(values: [u64]) -> Bool {
+  states: List<State> = [
+    State { name: "NEW", shipped: 0b0111 },
+    State { name: "OLD" },
+    State { name: "BAD" },
+  ]
+  var problem = Problem(4, states)
+  problem.add_transition(0, 1)
+  problem.separate(1, 2, 3)
+  Assignment.of(problem, values) is not none
+}
+
+test "values that meet every requirement are accepted" { expect accepts([0b0111, 0b0011, 0b1000]) }
+
+test "each kind of mistake is refused" {
+  expect not accepts([0b0111, 0b0011])            // A value is missing.
+  expect not accepts([0b0111, 0b0011, 0b1_1000])  // BAD is too wide.
+  expect not accepts([0b1111, 0b0011, 0b1000])    // NEW has changed.
+  expect not accepts([0b0111, 0b1011, 0b0100])    // OLD needs a bit set.
+  expect not accepts([0b0111, 0b0011, 0b0000])    // BAD is too close to OLD.
+  expect not accepts([0b0111, 0b0111, 0b1000])    // Two states share a value.
+}

@@ -1,0 +1,58 @@
+// What an engineer asks for. States are referred to by their position in the list.
+import ./word { Width }
+
+// The least number of bits in which two states have to differ.
+pub type Gap = u8 where 1 <= it <= 64
+
+pub data State { name: Text, shipped: u64? = none }
+
+// A change of state that has to work by only clearing bits.
+pub data Transition { from: Size, to: Size }
+
+pub type Problem {
+  pub readonly width: Width,
+  pub readonly states: List<State>,
+  pub readonly transitions: List<Transition>,
+  gaps: List<List<Gap>>,  // Each state has a row, with its gap to every earlier state.
+}
+  claim @gaps.size == @states.size and every state, row in @gaps { row.size == state }
+  claim every step in @transitions { step.from < @states.size and step.to < @states.size }
+
+// At first the states only have to differ.
+pub fn Problem.new(width: Width, take states: List<State>) -> Problem {
+  gaps = List.filled_by(states.size, state => List.filled(state, Gap(1)))
+  Problem { width, states, transitions: [], gaps }
+}
+
+pub fn Problem.size(self) -> Size { @states.size }
+
+pub fn Problem.gap(self, a: Int, b: Int) -> Gap {
+  require 0 <= a < @size(), 0 <= b < @size(), a != b
+
+  @gaps[max(a, b)][min(a, b)]
+}
+
+// Requires a gap between two states. If they already have a larger one, that stays.
+pub fn Problem.separate(edit self, a: Int, b: Int, gap: Gap) {
+  require 0 <= a < @size(), 0 <= b < @size(), a != b
+  claim @width == old @width and @states == old @states and @transitions == old @transitions
+  claim @gap(a, b) >= gap
+  claim every later in 0..@size() {
+    every earlier in 0..later { @gap(later, earlier) >= (old self).gap(later, earlier) }
+  }
+
+  @gaps[max(a, b)][min(a, b)] = max(@gap(a, b), gap)
+}
+
+pub fn Problem.add_transition(edit self, from: Size, to: Size) {
+  require from < @size(), to < @size(), from != to
+
+  @transitions.push(Transition { from, to })
+}
+
+test "a pair keeps its largest gap, whichever way round it's named" {
+  var problem = Problem(8, ["A", "B", "C"].map(name => State { name }))
+  problem.separate(0, 2, 5)
+  problem.separate(2, 0, 3)
+  expect problem.gap(0, 2) == 5 and problem.gap(2, 0) == 5 and problem.gap(0, 1) == 1
+}

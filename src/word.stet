@@ -1,0 +1,48 @@
+// Words of up to 64 bits, and the distance between two of them.
+
+pub type Width = Int where 1 <= it <= 64
+
+// Returns the word whose lowest `count` bits are set.
+pub inline fn low_bits(count: Int) -> u64 {
+  require 0 <= count <= 64
+
+  if count == 64 { u64.max_value() } else { (u64(1) << count) - 1 }
+}
+
+pub fn fits(value: u64, width: Width) -> Bool {
+  claim result == every bit in 0..64 { bit < width or not has_bit(value, bit) } by bits
+
+  value & ~low_bits(width) == 0
+}
+
+// Returns how many bits have to flip to turn one word into the other.
+pub inline fn distance(a: u64, b: u64) -> Int {
+  claim 0 <= result <= 64
+
+  (a ^ b).count_ones()
+}
+
+// Says whether flash can go from one word to the other without an erase.
+pub fn only_clears(from: u64, to: u64) -> Bool {
+  claim result == every bit in 0..64 { has_bit(from, bit) or not has_bit(to, bit) } by bits
+
+  to & ~from == 0
+}
+
+// Writes a word as C does, with a digit for every four bits of the width.
+pub fn hex(value: u64, width: Width) -> Text { "0x{value.hex(width.ceil_div(4)).upper_ascii()}" }
+
+spec fn has_bit(value: u64, bit: Int) -> Bool { 0 <= bit < 64 and (value >> bit) & 1 == 1 }
+
+test "a distance counts the places where two words differ" (a: u64, b: u64) {
+  var places = 0
+  for bit in 0..64 {
+    if (a >> bit) & 1 != (b >> bit) & 1 { places += 1 }
+  }
+
+  expect distance(a, b) == places
+}
+
+expect distance(0, u64.max_value()) == 64
+expect hex(0x1a, 9) == "0x01A"
+expect hex(u64.max_value(), 64) == "0xFFFFFFFFFFFFFFFF"
