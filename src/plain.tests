@@ -1,0 +1,87 @@
+// Small random problems, and the plain search that the real ones are compared with. It's written
+// from the spec, and tries every value for every state.
+import random
+import ./problem { Gap, Problem, State }
+
+// Makes a problem that's small enough to search in full. About half of them can be solved.
+pub fn small_problem(seed: i128) -> Problem {
+  var rng = random.new(seed)
+  width = rng.between(1, 5)
+  size = rng.between(1, if width == 5 { 4 } else { 5 })
+
+  // Shipped values and transitions each turn a shortcut off, so many problems have to lack them.
+  shipped_chance = if rng.chance(0.5) { 0.0 } else { 0.35 }
+  var states = List<State>()
+  for state in 0..size {
+    shipped: u64? = if rng.chance(shipped_chance) { u64(rng.below(1 << width)) } else { none }
+    states.push(State { name: "S{state}", shipped })
+  }
+
+  var made = Problem(width, states)
+  usual_gap = Gap(rng.between(1, (width + 1) / 2))
+  transition_chance = if rng.chance(0.5) { 0.0 } else { 0.15 }
+  for a in 0..size {
+    for b in 0..size {
+      if a == b { continue }
+      made.separate(a, b, if rng.chance(0.15) { Gap(rng.between(1, width)) } else { usual_gap })
+      if rng.chance(transition_chance) { made.add_transition(a, b) }
+    }
+  }
+
+  made
+}
+
+pub fn flips(a: u64, b: u64) -> Int {
+  var count = 0, rest = a ^ b
+  while rest != 0 {
+    count += Int(rest % 2)
+    rest /= 2
+  }
+
+  count
+}
+
+// Says whether the last of the values suits its own state and those before it.
+fn last_value_suits(asked: Problem, values: [u64]) -> Bool {
+  state = values.size - 1
+  if asked.states[state].shipped is some(shipped) and values[state] != shipped { return false }
+  for other in 0..state {
+    if flips(values[state], values[other]) < asked.gap(state, other) { return false }
+  }
+
+  asked.transitions.all(
+    step => max(step.from, step.to) != state
+      or values[step.from] | values[step.to] == values[step.from]
+  )
+}
+
+pub fn is_met(asked: Problem, values: [u64]) -> Bool {
+  for state, value in values {
+    if asked.width < 64 and value >> asked.width != 0 { return false }
+    if not last_value_suits(asked, values[..state + 1]) { return false }
+  }
+
+  values.size == asked.size()
+}
+
+fn complete(asked: Problem, edit values: List<u64>) -> Bool {
+  if values.size == asked.size() { return true }
+  for value in 0..1 << asked.width {
+    values.push(u64(value))
+    if last_value_suits(asked, values) and complete(asked, edit values) { return true }
+    _ = values.pop()
+  }
+
+  false
+}
+
+pub fn solve(asked: Problem) -> List<u64>? {
+  var values = List<u64>()
+  if complete(asked, edit values) { values } else { none }
+}
+
+test "the random problems are a mix of solvable and impossible ones" {
+  solvable =
+    List.filled_by(200, seed => solve(small_problem(seed))).count(found => found is not none)
+  expect 70 <= solvable <= 140
+}
