@@ -2,6 +2,7 @@
 // from the spec, and tries every value for every state.
 import random
 import ./problem { Gap, Problem, State }
+import ./word { Width }
 
 // Makes a problem that's small enough to search in full. About half of them can be solved.
 pub fn small_problem(seed: i128) -> Problem {
@@ -84,4 +85,14 @@ test "the random problems are a mix of solvable and impossible ones" {
   solvable =
     List.filled_by(200, seed => solve(small_problem(seed))).count(found => found is not none)
   expect 70 <= solvable <= 140
+}
+
+// Makes a problem in which every pair has the same gap.
+pub fn uniform_problem(width: Width, size: Size, gap: Int) -> Problem {
+  var made = Problem(width, List.filled_by(size, state => State { name: "S{state}" }))
+  for a in 0..size {
+    for b in 0..a { made.separate(a, b, Gap(gap)) }
+  }
+
+  made
 }

@@ -1,0 +1,133 @@
+// The complete search. It gives the states their values one at a time, and goes back when one has
+// none left, so if it runs out of choices then no assignment exists.
+//
+// It skips assignments that are only rearrangements of others. Each of these three rules holds for
+// the least assignment in such a family, comparing values in the order that they're placed, so
+// together they never lose a whole family:
+// - Bit positions in which all the placed values agree can be swapped. So a new value sets the
+//   lowest ones of each such group.
+// - Two states with the same demands can be swapped. So their values rise.
+// - With no shipped values or transitions, a position can be inverted. So the first value is 0.
+import ./candidates { Candidates, Limit }
+import ./demands { Demands }
+import ./word
+
+pub type Progress = found(List<u64>) | exhausted | paused
+
+// What's known about a state before the search starts.
+data Turn { state: Int, least_ones: Int, least_zeros: Int, follows_twin: Bool }
+
+pub type Backtracker {
+  turns: List<Turn>,
+  starts_at_zero: Bool,
+  placed: List<u64> = [],   // These are the values of the first turns.
+  groups: List<[u64; 64]>,  // For each turn so far and each bit, the lower bits of its group.
+  next_value: u64 = 0,      // The current turn has tried everything below this.
+}
+
+pub fn Backtracker.new(asked: Demands) -> Backtracker {
+  order = hardest_first(asked)
+  turns = List.filled_by(order.size, at => Turn {
+    state: order[at],
+    least_ones: asked.longest_chain(order[at], :above),
+    least_zeros: asked.longest_chain(order[at], :below),
+    follows_twin: at > 0 and are_twins(asked, order[at - 1], order[at]),
+  })
+
+  var one_group = [u64(0); 64]
+  for bit in 0..64 { one_group[bit] = word.low_bits(bit) }
+  starts_at_zero =
+    asked.shipped.all(value => value is none) and turns.all(turn => turn.least_ones == 0)
+  Backtracker { turns, starts_at_zero, groups: [one_group] }
+}
+
+// Carries on for about as much work as `budget` allows.
+pub fn Backtracker.advance(edit self, asked: Demands, budget: Int) -> Progress {
+  var fuel = budget, wanted = Candidates { width: asked.width }
+  while @placed.size < @turns.size {
+    if fuel <= 0 { return :paused }
+    fuel -= 64 + 2 * @placed.size
+    @describe_turn(asked, edit wanted)
+    match wanted.scan(@next_value, edit fuel) {
+      :found(value) => @place(value)
+      :paused(value) => @next_value = value
+      :none_left => if not @go_back(word.low_bits(asked.width)) { return :exhausted }
+    }
+  }
+
+  var values = List.filled(@turns.size, u64(0))
+  for at, turn in @turns { values[turn.state] = @placed[at] }
+  :found(values)
+}
+
+fn Backtracker.describe_turn(self, asked: Demands, edit wanted: Candidates) {
+  all = word.low_bits(asked.width)
+  turn = @turns[@placed.size]
+  wanted.must_set = 0
+  wanted.must_clear = if @starts_at_zero and @placed.is_empty() { all } else { 0 }
+  wanted.followers = @groups[@placed.size]
+  if asked.shipped[turn.state] is some(value) {
+    (wanted.must_set, wanted.must_clear) = (value, all & ~value)
+    wanted.followers = [0; 64]
+  }
+
+  // The latest values come first, since they rule out the most of what's left to scan.
+  wanted.limits.clear()
+  for at, value in reverse @placed {
+    other = @turns[at].state
+    wanted.limits.push(Limit { word: value, bits: asked.gaps[turn.state][other] })
+    match asked.ranks[turn.state][other] {
+      :above => wanted.must_set |= value
+      :below => wanted.must_clear |= all & ~value
+      :unrelated => {}
+    }
+  }
+
+  if turn.least_ones > 0 { wanted.limits.push(Limit { word: 0, bits: turn.least_ones }) }
+  if turn.least_zeros > 0 {
+    wanted.limits.push(Limit { word: all, bits: turn.least_zeros })
+  }
+}
+
+fn Backtracker.place(edit self, value: u64) {
+  var groups = @groups[@placed.size]
+  for bit in 0..64 {
+    groups[bit] &= if (value >> bit) & 1 == 1 { value } else { ~value }
+  }
+
+  @groups.push(groups)
+  @placed.push(value)
+  @next_value = if @turns.get(@placed.size) is some(turn) and turn.follows_twin { value } else { 0 }
+}
+
+// Takes back the latest value that has any above it. Returns false if there's none.
+fn Backtracker.go_back(edit self, last_value: u64) -> Bool {
+  while @placed.pop() is some(value) {
+    _ = @groups.pop()
+    if value < last_value {
+      @next_value = value + 1
+      return true
+    }
+  }
+
+  false
+}
+
+// Shipped states have to come first, because they fix which bit is which.
+fn hardest_first(asked: Demands) -> List<Int> {
+  difficulty = asked.gaps.map(row => row.sum(gap => Int(gap) * Int(gap)))
+  List
+    .filled_by(asked.size(), state => state)
+    .sorted_by(state => (asked.shipped[state] is none, -difficulty[state]))
+}
+
+fn are_twins(asked: Demands, a: Int, b: Int) -> Bool {
+  if asked.shipped[a] is not none or asked.shipped[b] is not none { return false }
+  for other in 0..asked.size() {
+    if other == a or other == b { continue }
+    if asked.gaps[a][other] != asked.gaps[b][other] { return false }
+    if asked.ranks[a][other] != asked.ranks[b][other] { return false }
+  }
+
+  asked.ranks[a][b] == :unrelated
+}

@@ -1,0 +1,39 @@
+import ./plain
+import ./problem { Problem }
+
+fn is_solvable(asked: Problem, budget: Int = 1_000_000) -> Bool {
+  needed = Demands.of(asked) catch _ { return false }
+  var search = Backtracker(needed)
+  loop {
+    match search.advance(needed, budget) {
+      :found(values) => {
+        expect plain.is_met(asked, values)
+        return true
+      }
+      :exhausted => return false
+      :paused => {}
+    }
+  }
+}
+
+test "it agrees with the plain search, however often it pauses" (seed: u64) {
+  asked = plain.small_problem(seed)
+  expect is_solvable(asked, each(1, 1_000_000)) == (plain.solve(asked) is not none)
+}
+
+// A shortcut that's slightly wrong loses the only solution of very few problems.
+test "it agrees with the plain search on thousands of problems" {
+  set_time_limit(120s)
+  for seed in 0..5000 {
+    asked = plain.small_problem(seed)
+    expect (seed, is_solvable(asked)) == (seed, plain.solve(asked) is not none)
+  }
+}
+
+// These are the known sizes of the largest binary codes, A(width, gap).
+test "it finds the largest codes, and rules out larger ones" {
+  (width, gap, most) =
+    each((4, 1, 16), (5, 3, 4), (6, 3, 8), (7, 4, 8), (8, 5, 4), (9, 5, 6), (10, 6, 6), (64, 43, 2))
+  expect is_solvable(plain.uniform_problem(width, most, gap))
+  expect not is_solvable(plain.uniform_problem(width, most + 1, gap))
+}
