@@ -2,11 +2,9 @@
 //
 // If A is cleared to B and B to C, then A can be cleared to C. No bit is cleared twice, so A and C
 // are as far apart as both steps together.
+import ./obstacle { Obstacle }
 import ./problem { Problem }
 import ./word { Width }
-
-// Why no assignment exists.
-pub type Obstacle = cycle(first: Int, second: Int) | long_chain(from: Int, to: Int, bits: Int)
 
 // How one state's bits relate to another's. A state is above those that it can be cleared to.
 pub type Rank = unrelated | above | below

@@ -26,6 +26,12 @@ pub fn Problem.new(width: Width, take states: List<State>) -> Problem {
 
 pub fn Problem.size(self) -> Size { @states.size }
 
+pub fn Problem.name(self, state: Int) -> Str {
+  require 0 <= state < @size()
+
+  @states[state].name
+}
+
 pub fn Problem.gap(self, a: Int, b: Int) -> Gap {
   require 0 <= a < @size(), 0 <= b < @size(), a != b
 

@@ -1,0 +1,40 @@
+// Runs the search in short slices, until it has an answer or the time is up.
+//
+// Slices are measured in work and not in time, so the clock can stop a search but never changes
+// what it finds.
+import ./assignment { Assignment }
+import ./backtrack { Backtracker }
+import ./demands { Demands }
+import ./obstacle { Obstacle }
+import ./problem { Problem }
+
+// This much work takes about a millisecond.
+const slice = 500_000
+
+pub type Outcome = solved(Assignment) | impossible(Obstacle) | undecided
+
+// `should_stop` is asked after each slice.
+pub fn solve(asked: Problem, should_stop: fn() -> Bool) -> Outcome {
+  claim if result is :solved(found) { found.problem == asked }
+
+  // Stopping early is never taken as proof.
+  claim if result is :impossible(_) {
+    Demands.of failed _ or Backtracker.advance returned :exhausted
+  }
+
+  needed = Demands.of(asked) catch reason { return :impossible(reason) }
+  var backtracker = Backtracker(needed)
+  loop {
+    match backtracker.advance(needed, slice) {
+      :found(values) => return :solved(checked(asked, values))
+      :exhausted => return :impossible(:every_choice_failed)
+      :paused => {}
+    }
+
+    if should_stop() { return :undecided }
+  }
+}
+
+fn checked(asked: Problem, values: [u64]) -> Assignment {
+  Assignment.of(asked, values) else panic("a search proposed values that break a requirement")
+}

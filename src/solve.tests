@@ -1,0 +1,21 @@
+import ./plain
+
+test "given time, it decides a problem as the plain search does" (seed: u64) {
+  asked = plain.small_problem(seed)
+  match solve(asked, () => false) {
+    :solved(found) => expect plain.is_met(asked, found.values)
+    :impossible(_) => expect plain.solve(asked) is none
+    :undecided => expect false
+  }
+}
+
+test "a solvable problem that's stopped early is undecided" {
+  // The best known code of this kind has 40 words, and is hard to find.
+  var slices = 0
+  outcome = solve(plain.uniform_problem(10, 40, 4), () => {
+    slices += 1
+    slices == 3
+  })
+
+  expect outcome is :undecided and slices == 3
+}
