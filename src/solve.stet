@@ -1,4 +1,4 @@
-// Runs the search in short slices, until it has an answer or the time is up.
+// Runs the two searches in turn, in short slices, until one has an answer or the time is up.
 //
 // Slices are measured in work and not in time, so the clock can stop a search but never changes
 // what it finds.
@@ -7,6 +7,7 @@ import ./backtrack { Backtracker }
 import ./demands { Demands }
 import ./obstacle { Obstacle }
 import ./problem { Problem }
+import ./repair { Repairer }
 
 // This much work takes about a millisecond.
 const slice = 500_000
@@ -23,8 +24,9 @@ pub fn solve(asked: Problem, should_stop: fn() -> Bool) -> Outcome {
   }
 
   needed = Demands.of(asked) catch reason { return :impossible(reason) }
-  var backtracker = Backtracker(needed)
+  var repairer = Repairer(needed, repair.first_guess(needed)), backtracker = Backtracker(needed)
   loop {
+    if repairer.advance(needed, slice) is some(values) { return :solved(checked(asked, values)) }
     match backtracker.advance(needed, slice) {
       :found(values) => return :solved(checked(asked, values))
       :exhausted => return :impossible(:every_choice_failed)

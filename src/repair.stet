@@ -1,0 +1,167 @@
+// A local search, which starts from a guess and flips the bits that mend the most. It often finds
+// in a moment what backtracking would take years to reach, but it can't tell that nothing exists.
+//
+// Each pair of states has a weight. When no flip helps a state, its broken pairs get heavier, until
+// mending them is worth breaking others.
+import random
+import ./demands { Demands, Rank }
+import ./word { Width }
+
+// Old trouble is forgotten by halving all the weights. That's done after this many raises for each
+// state, or sooner if one weight gets this heavy.
+const raises_per_halving = 20
+const max_weight = 1000
+
+pub type Repairer {
+  values: List<u64>,
+  weights: List<List<u16>>,
+  rng: random.Rng,
+  next_state: Size = 0,
+  sound_run: Size = 0,  // This many states in a row had nothing to mend.
+  raises: Int = 0,
+}
+
+// The guess has to fit the width. Its values for shipped states are ignored.
+pub fn Repairer.new(asked: Demands, guess: [u64]) -> Repairer {
+  require guess.size == asked.size()
+
+  Repairer {
+    values: List.filled_by(guess.size, state => asked.shipped[state] else guess[state]),
+    weights: List.filled(guess.size, List.filled(guess.size, u16(1))),
+    rng: random.new(1),
+  }
+}
+
+// Guesses the rows of a Hadamard matrix, then their inverses, and then random words. If the width
+// is a power of two, the first two kinds are all at least half of it apart.
+pub fn first_guess(asked: Demands) -> List<u64> {
+  var rng = random.new(0)
+  rows = 1 << (asked.width - 1).bit_width()
+  all = word.low_bits(asked.width)
+  guess = List.filled_by(asked.size(), state => {
+    if state >= 2 * rows { return rng.next() }
+    if state < rows { hadamard_row(state) } else { ~hadamard_row(state - rows) }
+  })
+
+  // Inverting the same bits of every value keeps their distances. That lines them up with a shipped
+  // value, or else moves them away from zero, which is what cleared memory holds.
+  var inverted = rng.next()
+  for state, shipped in reverse asked.shipped {
+    if shipped is some(value) { inverted = value ^ guess[state] }
+  }
+
+  guess.map(value => (value ^ inverted) & all)
+}
+
+fn hadamard_row(row: Int) -> u64 {
+  var value: u64 = 0
+  for bit in 0..64 { value |= u64((row & bit).count_ones() % 2) << bit }
+  value
+}
+
+// Carries on for about as much work as `budget` allows. Returns the values once nothing is broken.
+pub fn Repairer.advance(edit self, asked: Demands, budget: Int) -> List<u64>? {
+  var fuel = budget
+  while @sound_run < @values.size {
+    if fuel <= 0 { return none }
+    @sound_run = if @visit(asked, @next_state, edit fuel) { @sound_run + 1 } else { 0 }
+    @next_state = (@next_state + 1) % @values.size
+  }
+
+  @values
+}
+
+// Returns true if the state has nothing to mend, and otherwise takes one step toward that.
+simd fn Repairer.visit(edit self, asked: Demands, state: Int, edit fuel: Int) -> Bool {
+  value = @values[state]
+  gaps = asked.gaps[state]
+  ranks = asked.ranks[state]
+  weights = @weights[state]
+  fuel -= 8 + @values.size
+  var is_sound = true
+  for other, theirs in @values {
+    if is_broken(value, theirs, gaps[other], ranks[other]) {
+      is_sound = false
+      break
+    }
+  }
+
+  if is_sound { return true }
+  if asked.shipped[state] is not none { return false }
+
+  // gains[bit] is the weight that flipping the bit would mend, less what it would break.
+  var gains = [i32(0); 64]
+  for other, theirs in @values {
+    weight = i32(weights[other])
+    differing = value ^ theirs
+    spare = differing.count_ones() - gaps[other]
+    if spare <= 0 {
+      add_gains(edit gains, if spare < 0 { ~differing } else { 0 }, differing, weight)
+      fuel -= 8
+    }
+
+    match ranks[other] {
+      :above => add_gains(edit gains, theirs & ~value, theirs & value, weight)
+      :below => add_gains(edit gains, value & ~theirs, ~value & ~theirs, weight)
+      :unrelated => {}
+    }
+  }
+
+  fuel -= 64 + 2 * @values.size
+  (gain, bit) = @best_flip(gains, asked.width)
+  if gain > 0 or (gain == 0 and @rng.below(4) == 0) {
+    @values[state] ^= u64(1) << bit
+  } else {
+    @raise_weights(asked, state)
+  }
+
+  false
+}
+
+inline fn is_broken(value: u64, theirs: u64, gap: u8, rank: Rank) -> Bool {
+  word.distance(value, theirs) < gap
+    or (rank == :above and not word.only_clears(value, theirs))
+    or (rank == :below and not word.only_clears(theirs, value))
+}
+
+// The sums are unchecked so that this becomes vector code. With max_weight, it would take a million
+// states to overflow one, and that could only lead to a poor choice of flip.
+inline fn add_gains(edit gains: [i32; 64], mending: u64, breaking: u64, weight: i32) {
+  for half in 0..2 {
+    plus = u32.wrap(mending >> (32 * half))
+    minus = u32.wrap(breaking >> (32 * half))
+    for bit in 0..32 {
+      mask = u32(1) << bit
+      gains[32 * half + bit] +%= (if plus & mask != 0 { weight } else { 0 })
+        -% (if minus & mask != 0 { weight } else { 0 })
+    }
+  }
+}
+
+// Returns the best gain and its bit. Ties are broken at random.
+inline fn Repairer.best_flip(edit self, gains: [i32; 64], width: Width) -> (i32, Int) {
+  var best = gains[0], tied: u64 = 0
+  for bit in 0..width { best = max(best, gains[bit]) }
+  for bit in 0..width { tied |= u64(gains[bit] == best) << bit }
+  for _ in 0..@rng.below(tied.count_ones()) { tied &= tied - 1 }
+  (best, tied.trailing_zeros())
+}
+
+fn Repairer.raise_weights(edit self, asked: Demands, state: Int) {
+  var is_too_heavy = false
+  for other, theirs in @values {
+    if is_broken(@values[state], theirs, asked.gaps[state][other], asked.ranks[state][other]) {
+      @weights[state][other] += 1
+      @weights[other][state] += 1
+      is_too_heavy = is_too_heavy or @weights[state][other] >= max_weight
+    }
+  }
+
+  @raises += 1
+  if is_too_heavy or @raises == raises_per_halving * @values.size {
+    @raises = 0
+    for edit row in @weights {
+      for edit weight in row { weight -= weight / 2 }
+    }
+  }
+}

@@ -1,0 +1,51 @@
+import ./parse
+import ./plain
+import ./problem { Problem }
+
+fn is_repaired(asked: Problem, budget: Int) -> Bool {
+  needed = Demands.of(asked) catch _ { return false }
+  var repairer = Repairer(needed, first_guess(needed))
+  values = repairer.advance(needed, budget) else return false
+  expect plain.is_met(asked, values)
+  true
+}
+
+test "whatever it returns is a solution" (seed: u64) {
+  _ = is_repaired(plain.small_problem(seed), 20_000)
+}
+
+test "the first guess already puts twice as many states as bits half a word apart" {
+  width = Width(each(2, 4, 8, 16, 32, 64))
+  asked = plain.uniform_problem(width, 2 * width, width / 2)
+  expect plain.is_met(asked, first_guess(Demands.of(asked)))
+}
+
+test "it finds codes that backtracking doesn't reach" {
+  expect is_repaired(plain.uniform_problem(12, 24, 6), 20_000_000)
+  expect is_repaired(plain.uniform_problem(64, 150, 26), 20_000_000)
+}
+
+test "it fits transitions around shipped values" {
+  asked = parse.problem_from("""
+    width 64
+    state BLANK = 0xFFFFFFFFFFFFFFFF
+    state OLD = 0x123456789ABCDEF0
+    state A
+    state B
+    state C
+    state D
+    clear BLANK -> A -> B -> C
+    clear A -> D
+    apart * * 20
+    apart OLD * 30
+    """)
+  expect is_repaired(asked, 1_000_000)
+}
+
+test "a pair that can't be mended never outgrows its weight" {
+  needed = Demands.of(plain.uniform_problem(1, 100, 1))
+  var repairer = Repairer(needed, List.filled(100, u64(0)))
+  repairer.weights[0].fill(max_weight - 1)
+  repairer.raise_weights(needed, 0)
+  expect repairer.weights[0][1] == max_weight / 2
+}
