@@ -4,6 +4,7 @@
 // what it finds.
 import ./assignment { Assignment }
 import ./backtrack { Backtracker }
+import ./bounds
 import ./demands { Demands }
 import ./obstacle { Obstacle }
 import ./problem { Problem }
@@ -20,10 +21,13 @@ pub fn solve(asked: Problem, should_stop: fn() -> Bool) -> Outcome {
 
   // Stopping early is never taken as proof.
   claim if result is :impossible(_) {
-    Demands.of failed _ or Backtracker.advance returned :exhausted
+    Demands.of failed _
+      or bounds.find_obstacle returned some(_)
+      or Backtracker.advance returned :exhausted
   }
 
   needed = Demands.of(asked) catch reason { return :impossible(reason) }
+  if bounds.find_obstacle(needed) is some(reason) { return :impossible(reason) }
   var repairer = Repairer(needed, repair.first_guess(needed)), backtracker = Backtracker(needed)
   loop {
     if repairer.advance(needed, slice) is some(values) { return :solved(checked(asked, values)) }

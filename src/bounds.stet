@@ -1,0 +1,73 @@
+// Quick arguments that no assignment exists. They settle problems that the search would never
+// finish, and tell the engineer which requirement to look at.
+import ./demands { Demands }
+import ./obstacle { Obstacle }
+import ./word
+
+// None only means that these arguments don't apply.
+pub fn find_obstacle(asked: Demands) -> Obstacle? {
+  shipped_conflict(asked) else too_many_states(asked) else crowded_group(asked)
+}
+
+fn shipped_conflict(asked: Demands) -> Obstacle? {
+  for a, first in asked.shipped {
+    from = first else continue
+    for b, second in asked.shipped {
+      to = second else continue
+      if asked.ranks[a][b] == :above and not word.only_clears(from, to) {
+        return :shipped_needs_set(a, b, to & ~from)
+      }
+
+      bits = word.distance(from, to)
+      if bits < asked.gaps[a][b] { return :shipped_too_close(a, b, bits, asked.gaps[a][b]) }
+    }
+  }
+
+  none
+}
+
+// The sphere-packing bound. The words that are less than half a gap from a state belong to it
+// alone, and there have to be enough words to go around.
+fn too_many_states(asked: Demands) -> Obstacle? {
+  var gap = Int(asked.width)
+  for state, row in asked.gaps {
+    for earlier in row[..state] { gap = min(gap, Int(earlier)) }
+  }
+
+  // With an even gap, one bit can be dropped from every word without shrinking the spheres.
+  bits = if gap % 2 == 0 { asked.width - 1 } else { asked.width }
+  var sphere: i128 = 0, shell: i128 = 1
+  for flips in 0..=(gap - 1) / 2 {
+    sphere += shell
+    shell = shell * (bits - flips) / (flips + 1)
+  }
+
+  most = (i128(1) << bits) / sphere
+  if asked.size() > most { :too_many_states(gap) } else { none }
+}
+
+// Plotkin's bound. One bit position can at best split a group in half, which limits the total of
+// the group's distances. This tries all the states, and then drops the least demanding each time.
+fn crowded_group(asked: Demands) -> Obstacle? {
+  crowded_with(asked, has_parity_bit: false) else crowded_with(asked, has_parity_bit: true)
+}
+
+// Adding a parity bit to any solution makes all of its distances even, so odd gaps can be rounded
+// up at the cost of one more position.
+fn crowded_with(asked: Demands, has_parity_bit: Bool) -> Obstacle? {
+  positions = asked.width + Int(has_parity_bit)
+  var group = List.filled_by(asked.size(), state => state)
+  var totals = asked.gaps.map(row => row.sum(gap => rounded(gap, has_parity_bit)))
+  while group.find_min_by(state => totals[state]) is some(easiest) {
+    needed = group.sum(state => totals[state]) / 2
+    if needed > positions * (group.size * group.size / 4) { return :crowded(group) }
+    dropped = group.remove(easiest)
+    for state, gap in asked.gaps[dropped] { totals[state] -= rounded(gap, has_parity_bit) }
+  }
+
+  none
+}
+
+fn rounded(gap: u8, has_parity_bit: Bool) -> Int {
+  if has_parity_bit { Int(gap).round_up(2) } else { gap }
+}

@@ -1,0 +1,46 @@
+import ./parse
+import ./plain
+
+fn obstacle_to(width: Int, size: Int, gap: Int) -> Obstacle? {
+  find_obstacle(Demands.of(plain.uniform_problem(width, size, gap)))
+}
+
+test "no obstacle is found in a problem that the plain search solves" {
+  set_time_limit(120s)
+  for seed in 0..5000 {
+    asked = plain.small_problem(seed)
+    needed = Demands.of(asked) catch _ { continue }
+    if find_obstacle(needed) is some(found) { expect (found, plain.solve(asked)) == (found, none) }
+  }
+}
+
+// Each of these codes exists, and is exactly as large as one of the bounds allows.
+test "the largest codes are allowed, and one more state isn't" {
+  (width, gap, most) = each(
+    (1, 1, 2),
+    (8, 1, 256),
+    (7, 3, 16),
+    (8, 4, 16),
+    (31, 16, 32),
+    (32, 17, 12),
+    (32, 18, 8),
+    (64, 33, 22),
+    (64, 64, 2),
+  )
+  expect obstacle_to(width, most, gap) is none
+  expect obstacle_to(width, most + 1, gap) is not none
+}
+
+test "a crowded group is found among easy states" {
+  asked = parse.problem_from("""
+    width 32
+    state A
+    state EASY
+    state B
+    state C
+    apart A B 22
+    apart B C 22
+    apart A C 21
+    """)
+  expect find_obstacle(Demands.of(asked)) == :crowded([0, 2, 3])
+}
