@@ -47,7 +47,7 @@ pub fn Backtracker.advance(edit self, asked: Demands, budget: Int) -> Progress {
   while @placed.size < @turns.size {
     if fuel <= 0 { return :paused }
     fuel -= 64 + 2 * @placed.size
-    @describe_turn(asked, edit wanted)
+    @describe(@turns[@placed.size], asked, edit wanted)
     match wanted.scan(@next_value, edit fuel) {
       :found(value) => @place(value)
       :paused(value) => @next_value = value
@@ -60,9 +60,26 @@ pub fn Backtracker.advance(edit self, asked: Demands, budget: Int) -> Progress {
   :found(values)
 }
 
-fn Backtracker.describe_turn(self, asked: Demands, edit wanted: Candidates) {
+// Returns a state that has no possible value even if only the shipped ones are in its way. The
+// search itself might not reach that state until it had tried every choice for the others.
+pub fn stranded_state(asked: Demands, budget: Int) -> Int? {
+  var search = Backtracker(asked), wanted = Candidates { width: asked.width }
+  for turn in copy search.turns {
+    if asked.shipped[turn.state] is some(value) {
+      search.place(value)
+    } else {
+      var fuel = budget / asked.size()
+      search.describe(turn, asked, edit wanted)
+      if wanted.scan(0, edit fuel) is :none_left { return turn.state }
+    }
+  }
+
+  none
+}
+
+// Says which values a state could take next, given those that are placed.
+fn Backtracker.describe(self, turn: Turn, asked: Demands, edit wanted: Candidates) {
   all = word.low_bits(asked.width)
-  turn = @turns[@placed.size]
   wanted.must_set = 0
   wanted.must_clear = if @starts_at_zero and @placed.is_empty() { all } else { 0 }
   wanted.followers = @groups[@placed.size]

@@ -1,12 +1,20 @@
 // Quick arguments that no assignment exists. They settle problems that the search would never
 // finish, and tell the engineer which requirement to look at.
+import ./backtrack
 import ./demands { Demands }
 import ./obstacle { Obstacle }
 import ./word
 
+// This much work takes about ten milliseconds.
+const stranded_state_budget = 5_000_000
+
 // None only means that these arguments don't apply.
 pub fn find_obstacle(asked: Demands) -> Obstacle? {
-  shipped_conflict(asked) else too_many_states(asked) else crowded_group(asked)
+  shipped_conflict(asked)
+    else too_many_states(asked)
+    else crowded_group(asked)
+    else backtrack.stranded_state(asked, stranded_state_budget)
+      .map(state => Obstacle.stranded(state))
 }
 
 fn shipped_conflict(asked: Demands) -> Obstacle? {

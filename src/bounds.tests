@@ -44,3 +44,16 @@ test "a crowded group is found among easy states" {
     """)
   expect find_obstacle(Demands.of(asked)) == :crowded([0, 2, 3])
 }
+
+test "a state that's shut out by shipped values is named" {
+  asked = parse.problem_from("""
+    width 32
+    state BLANK = 0xFFFFFFFF
+    state DONE = 0x00FFFFFF
+    state OTHER
+    state WRITING
+    clear WRITING -> DONE
+    apart * * 5
+    """)
+  expect find_obstacle(Demands.of(asked)) == :stranded(3)
+}

@@ -77,13 +77,14 @@ test "a whole report" with scenarios {
   })
 }
 
-table Impossible | lines: Str                               | reason: Str {
-  cycle          | "clear A -> B -> A"                      | "A and B would each have to be cleared to the other"
-  chain          | "clear A -> B -> C\napart * * 3"         | "going from A to C has to clear 6 bits, and the word has 5"
-  close          | "state D = 1\nstate E = 3\napart D E 2"  | "D and E shipped 1 bit apart, and need 2"
-  set            | "state D = 1\nstate E = 6\nclear D -> E" | "D and E have shipped, and going from one to the other sets 0x06"
-  many           | "state D\napart * * 4"                   | "the word has no room for 4 states that are 4 bits apart"
-  crowded        | "state D\napart A * 4\napart B C 3"      | "the word is too narrow for all the distances among A, B, C"
+table Impossible | lines: Str                                  | reason: Str {
+  cycle          | "clear A -> B -> A"                         | "A and B would each have to be cleared to the other"
+  chain          | "clear A -> B -> C\napart * * 3"            | "going from A to C has to clear 6 bits, and the word has 5"
+  close          | "state D = 1\nstate E = 3\napart D E 2"     | "D and E shipped 1 bit apart, and need 2"
+  set            | "state D = 1\nstate E = 6\nclear D -> E"    | "D and E have shipped, and going from one to the other sets 0x06"
+  many           | "state D\napart * * 4"                      | "the word has no room for 4 states that are 4 bits apart"
+  crowded        | "state D\napart A * 4\napart B C 3"         | "the word is too narrow for all the distances among A, B, C"
+  stranded       | "state D = 0x0F\nclear B -> D\napart B D 2" | "the shipped values leave no value for B"
   search         | "state D\nclear A -> B\nclear C -> D\napart A B 5\napart C D 5" | "the search ran to its end, and ruled out every choice"
 }
 

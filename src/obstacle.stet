@@ -9,6 +9,7 @@ pub type Obstacle =
   | shipped_needs_set(from: Int, to: Int, bits: u64)
   | too_many_states(gap: Int)
   | crowded(group: List<Int>)
+  | stranded(state: Int)
   | every_choice_failed
 
 pub fn Obstacle.explain(self, asked: Problem) -> Text {
@@ -21,6 +22,7 @@ pub fn Obstacle.explain(self, asked: Problem) -> Text {
     :too_many_states(gap) =>
       "the word has no room for {asked.size()} states that are {gap.with_noun("bit", "bits")} apart"
     :crowded(group) => "the word is too narrow for all the distances among {group.map(state => asked.name(state)).join(", ")}"
+    :stranded(state) => "the shipped values leave no value for {asked.name(state)}"
     :every_choice_failed => "the search ran to its end, and ruled out every choice"
   }
 }
