@@ -13,9 +13,12 @@ import ./solve
 data Options {
   file: cli.FileOrDash?,  // the states and requirements, or else standard input
   time: Duration = 10s,   // how long to search
+  read: List<Text>,       // also say which state this value is read as
 }
 
-Options is cli.Cli { file as "FILE", time as "-t --time" }
+Options is cli.Cli {
+  file as "FILE", time as "-t --time", read as "-r --read VALUE"
+}
 
 const impossible_code: u8 = 1
 const bad_input_code: u8 = 2
@@ -33,9 +36,17 @@ fn main() -> u8 {
     return complain(bad_input_code, mistake.text())
   }
 
+  var samples = List<u64>()
+  for text in options.read {
+    samples.push(
+      parse.value_from(text, asked.width)
+        else return complain(bad_input_code, "--read: {parse.bad_value_message(text, asked.width)}")
+    )
+  }
+
   deadline = Clock.monotonic() + options.time
   match solve.solve(asked, () => Clock.monotonic() >= deadline) {
-    :solved(found) => print(report.constants(found))
+    :solved(found) => print(report.whole(found, samples))
     :impossible(reason) =>
       complain(impossible_code, "no assignment exists: {reason.explain(asked)}")
     :undecided => complain(

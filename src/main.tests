@@ -70,10 +70,31 @@ test "a whole report" with scenarios {
       state LOADED = 0x0F  # shipped
       state OK     = 0x00  # shipped
 
+    Damaged values
+      within 1 bit of  0xFF  read as BLANK
+      within 1 bit of  0x0F  read as LOADED
+      within 1 bit of  0x00  read as OK
+      anything else          reject
+
     """
   with_tool(() => {
     expect run_command("shipped.txt") == CommandResult { stdout: expected }
     expect run_command("-", input: all_shipped) == CommandResult { stdout: expected }
+  })
+}
+
+test "--read says how each value is read" with scenarios {
+  with_tool(() => {
+    expect run_command("shipped.txt --read 0x0E -r 0b11").stdout.ends_with("""
+      Values that you asked about
+        0x0E  read as LOADED, with 1 bit flipped
+        0x03  reject
+
+      """)
+    expect run_command("shipped.txt --read 0x100") == refusal(
+      2,
+      "--read: expected a value of 8 bits, written like 0x1F, 0b101 or 31, but found 0x100",
+    )
   })
 }
 

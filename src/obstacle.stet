@@ -17,10 +17,10 @@ pub fn Obstacle.explain(self, asked: Problem) -> Text {
     :cycle(first, second) =>
       "{asked.name(first)} and {asked.name(second)} would each have to be cleared to the other"
     :long_chain(from, to, bits) => "going from {asked.name(from)} to {asked.name(to)} has to clear {bits} bits, and the word has {asked.width}"
-    :shipped_too_close(first, second, bits, gap) => "{asked.name(first)} and {asked.name(second)} shipped {bits.with_noun("bit", "bits")} apart, and need {gap}"
+    :shipped_too_close(first, second, bits, gap) => "{asked.name(first)} and {asked.name(second)} shipped {word.bits_text(bits)} apart, and need {gap}"
     :shipped_needs_set(from, to, bits) => "{asked.name(from)} and {asked.name(to)} have shipped, and going from one to the other sets {word.hex(bits, asked.width)}"
     :too_many_states(gap) =>
-      "the word has no room for {asked.size()} states that are {gap.with_noun("bit", "bits")} apart"
+      "the word has no room for {asked.size()} states that are {word.bits_text(gap)} apart"
     :crowded(group) => "the word is too narrow for all the distances among {group.map(state => asked.name(state)).join(", ")}"
     :stranded(state) => "the shipped values leave no value for {asked.name(state)}"
     :every_choice_failed => "the search ran to its end, and ruled out every choice"

@@ -42,7 +42,16 @@ pub fn problem_from(text: Str) -> Problem {
 }
 
 // Reads a word in hexadecimal (0x), binary (0b) or decimal. Underscores may group its digits.
-pub fn value_from(text: Str) -> u64? {
+pub fn value_from(text: Str, width: Width) -> u64? {
+  value = try number_from(text)
+  if word.fits(value, width) { value } else { none }
+}
+
+pub fn bad_value_message(text: Str, width: Width) -> Text {
+  "expected a value of {word.bits_text(width)}, written like 0x1F, 0b101 or 31, but found {text}"
+}
+
+fn number_from(text: Str) -> u64? {
   plain = text.replace("_", "").lower_ascii()
   if plain.strip_prefix("0x") is some(digits) { return digits_value(digits, 16) }
   if plain.strip_prefix("0b") is some(digits) { return digits_value(digits, 2) }
@@ -118,10 +127,7 @@ fn read_name(line: Line, name: Str) -> Text {
 }
 
 fn read_value(line: Line, text: Str, width: Width) -> u64 {
-  if value_from(text) is some(value) and word.fits(value, width) { return value }
-  fail line.mistake(
-    "expected a value of {width} bits, written like 0x1F, 0b101 or 31, but found {text}"
-  )
+  value_from(text, width) else fail line.mistake(bad_value_message(text, width))
 }
 
 fn read_separation(line: Line, positions: Map<Text, Size>, edit result: Problem) {

@@ -26,13 +26,13 @@ test "a file from Windows reads the same" {
 }
 
 test "a value reads back in each notation" (value: u64) {
-  expect value_from("{value}") == value
-  expect value_from(word.hex(value, 64)) == value
-  expect value_from("0b{value.to_radix(2)}") == value
+  expect number_from("{value}") == value
+  expect number_from(word.hex(value, 64)) == value
+  expect number_from("0b{value.to_radix(2)}") == value
 }
 
-expect value_from("0xFFFF_FFFF_FFFF_FFFF") == u64.max_value()
-expect value_from(each("", "0x", "-1", "010", "0b2", "12a", "0x1_0000_0000_0000_0000")) is none
+expect number_from("0xFFFF_FFFF_FFFF_FFFF") == u64.max_value()
+expect number_from(each("", "0x", "-1", "010", "0b2", "12a", "0x1_0000_0000_0000_0000")) is none
 
 fn mistake_in(text: Str) -> Text {
   _ = problem_from(text) catch mistake { return mistake.text() }

@@ -1,16 +1,62 @@
 // The text that's printed for an assignment.
+import unicode
 import ./assignment { Assignment }
+import ./reading
 import ./word
 
+// `samples` are values that the user wants to have read.
+pub fn whole(found: Assignment, samples: [u64]) -> Text {
+  sections = [constants(found), damaged_values(found), readings(found, samples)]
+  sections.filter(text => not text.is_empty()).join("\n")
+}
+
 // These lines are valid input, so that they can be pasted back once the values have shipped.
-pub fn constants(found: Assignment) -> Text {
+fn constants(found: Assignment) -> Text {
   asked = found.problem
   name_size = asked.states.map(state => state.name.size).max() else 0
-  var text = "Constants\n"
+  var rows = List<List<Text>>()
   for at, state in asked.states {
-    text.add("  state {state.name.pad_end(name_size)} = {word.hex(found.values[at], asked.width)}")
-    text.add(if state.shipped is none { "\n" } else { "  # shipped\n" })
+    line = "state {state.name.pad_end(name_size)} = {hex(found, found.values[at])}"
+    rows.push(if state.shipped is none { [line] } else { [line, "# shipped"] })
   }
 
+  section("Constants", rows)
+}
+
+fn damaged_values(found: Assignment) -> Text {
+  var rows = List<List<Text>>()
+  for state, value in found.values {
+    flips = reading.tolerance(found, state)
+    how_near = if flips == 0 { "exactly" } else { "within {word.bits_text(flips)} of" }
+    rows.push([how_near, hex(found, value), "read as {found.problem.name(state)}"])
+  }
+
+  rows.push(["anything else", "", "reject"])
+  section("Damaged values", rows)
+}
+
+fn readings(found: Assignment, samples: [u64]) -> Text {
+  var rows = List<List<Text>>()
+  for value in samples {
+    verdict = if reading.state_of(found, value) is some(state) {
+      flips = word.distance(value, found.values[state])
+      "read as {found.problem.name(state)}, with {word.bits_text(flips)} flipped"
+    } else {
+      "reject"
+    }
+
+    rows.push([hex(found, value), verdict])
+  }
+
+  section("Values that you asked about", rows)
+}
+
+// A section with no rows is left out.
+fn section(title: Str, rows: [List<Text>]) -> Text {
+  if rows.is_empty() { return "" }
+  var text = "{title}\n"
+  for line in unicode.format_table(rows, []).lines() { text.add("  {line}\n") }
   text
 }
+
+fn hex(found: Assignment, value: u64) -> Text { word.hex(value, found.problem.width) }

@@ -1,0 +1,34 @@
+import ./parse
+import ./plain
+
+fn two_states(value: u64, gap: Int) -> Assignment {
+  asked = parse.problem_from("width 8\nstate A\nstate B\napart A B {gap}")
+  Assignment.of(asked, [0, value]) else panic("they're too close")
+}
+
+test "only the bits beyond the required gap are tolerated, and less than half the distance" {
+  expect tolerance(two_states(0xff, 8), 0) == 0
+  expect tolerance(two_states(0xff, 6), 0) == 2
+  expect tolerance(two_states(0xff, 1), 0) == 3
+  expect tolerance(two_states(0x7f, 1), 0) == 3
+  expect tolerance(two_states(0x01, 1), 0) == 0
+}
+
+test "a value halfway between two states is read as neither" {
+  found = two_states(0xff, 1)
+  expect [u64(0x07), 0x0f, 0x1f].map(value => state_of(found, value)) == [0, none, 1]
+}
+
+test "no damage short of the required gap turns one state into another" (seed: u64) {
+  asked = plain.small_problem(seed)
+  values = plain.solve(asked) else return
+  found = Assignment.of(asked, values) else panic("the plain search's answer was refused")
+  for stored, value in values {
+    expect state_of(found, value) == stored
+    for damage in 0..1 << asked.width {
+      if state_of(found, value ^ u64(damage)) is some(seen) and seen != stored {
+        expect plain.flips(0, u64(damage)) >= asked.gap(stored, seen)
+      }
+    }
+  }
+}
