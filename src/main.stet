@@ -13,11 +13,12 @@ import ./solve
 data Options {
   file: cli.FileOrDash?,  // the states and requirements, or else standard input
   time: Duration = 10s,   // how long to search
+  pairs: Size = 10,       // how many of the weakest pairs to list
   read: List<Text>,       // also say which state this value is read as
 }
 
 Options is cli.Cli {
-  file as "FILE", time as "-t --time", read as "-r --read VALUE"
+  file as "FILE", time as "-t --time", pairs as "-p --pairs", read as "-r --read VALUE"
 }
 
 const impossible_code: u8 = 1
@@ -46,7 +47,7 @@ fn main() -> u8 {
 
   deadline = Clock.monotonic() + options.time
   match solve.solve(asked, () => Clock.monotonic() >= deadline) {
-    :solved(found) => print(report.whole(found, samples))
+    :solved(found) => print(report.whole(found, options.pairs, samples))
     :impossible(reason) =>
       complain(impossible_code, "no assignment exists: {reason.explain(asked)}")
     :undecided => complain(

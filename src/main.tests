@@ -70,6 +70,11 @@ test "a whole report" with scenarios {
       state LOADED = 0x0F  # shipped
       state OK     = 0x00  # shipped
 
+    Weakest pairs (3 of 3)
+      BLANK   LOADED  4 bits apart  2 required  2 to spare
+      LOADED  OK      4 bits apart  2 required  2 to spare
+      BLANK   OK      8 bits apart  2 required  6 to spare
+
     Damaged values
       within 1 bit of  0xFF  read as BLANK
       within 1 bit of  0x0F  read as LOADED
@@ -80,6 +85,15 @@ test "a whole report" with scenarios {
   with_tool(() => {
     expect run_command("shipped.txt") == CommandResult { stdout: expected }
     expect run_command("-", input: all_shipped) == CommandResult { stdout: expected }
+  })
+}
+
+test "--pairs limits the list of weakest pairs" with scenarios {
+  with_tool(() => {
+    expect run_command("shipped.txt --pairs 1").stdout.contains(
+      "\nWeakest pairs (1 of 3)\n  BLANK  LOADED  4 bits apart  2 required  2 to spare\n\n"
+    )
+    expect not run_command("shipped.txt --pairs 0").stdout.contains("Weakest")
   })
 }
 

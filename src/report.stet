@@ -2,11 +2,17 @@
 import unicode
 import ./assignment { Assignment }
 import ./reading
+import ./weakest
 import ./word
 
 // `samples` are values that the user wants to have read.
-pub fn whole(found: Assignment, samples: [u64]) -> Text {
-  sections = [constants(found), damaged_values(found), readings(found, samples)]
+pub fn whole(found: Assignment, pair_count: Size, samples: [u64]) -> Text {
+  sections = [
+    constants(found),
+    weakest_pairs(found, pair_count),
+    damaged_values(found),
+    readings(found, samples),
+  ]
   sections.filter(text => not text.is_empty()).join("\n")
 }
 
@@ -21,6 +27,22 @@ fn constants(found: Assignment) -> Text {
   }
 
   section("Constants", rows)
+}
+
+fn weakest_pairs(found: Assignment, count: Size) -> Text {
+  rows = weakest.pairs(found, count).map(pair => {
+    row: List<Text> = [
+      found.problem.name(pair.first),
+      found.problem.name(pair.second),
+      "{word.bits_text(pair.bits)} apart",
+      "{pair.required} required",
+      "{pair.bits - pair.required} to spare",
+    ]
+    row
+  })
+
+  total = found.values.size * (found.values.size - 1) / 2
+  section("Weakest pairs ({rows.size} of {total})", rows)
 }
 
 fn damaged_values(found: Assignment) -> Text {
