@@ -6,6 +6,7 @@ import io
 import ./parse
 import ./report
 import ./solve
+import ./widen
 
 // Chooses bit patterns for firmware states, so that dangerous mix-ups need many flipped bits.
 // Exits with 0 if it finds them, 1 if none exist, 2 for bad input, 3 if it runs out of time, and 4
@@ -25,6 +26,9 @@ const impossible_code: u8 = 1
 const bad_input_code: u8 = 2
 const out_of_time_code: u8 = 3
 const lost_output_code: u8 = 4
+
+const stopped_widening =
+  "these constants meet every requirement, but a longer --time may widen them"
 
 fn main() -> u8 {
   options = cli.read<Options>("far-apart") catch e { return cli.report(e) }
@@ -47,7 +51,11 @@ fn main() -> u8 {
 
   deadline = Clock.monotonic() + options.time
   match solve.solve(asked, () => Clock.monotonic() >= deadline) {
-    :solved(found) => print(report.whole(found, options.pairs, samples))
+    :solved(found) => {
+      widened = widen.widen(found, () => Clock.monotonic() >= deadline)
+      if widened.was_stopped { io.print_error("far-apart: {stopped_widening}") }
+      print(report.whole(widened.best, options.pairs, samples))
+    }
     :impossible(reason) =>
       complain(impossible_code, "no assignment exists: {reason.explain(asked)}")
     :undecided => complain(

@@ -140,6 +140,16 @@ test "running out of time has its own message and exit code" with scenarios {
   })
 }
 
+test "constants that are found in time are printed, with a note if widening was cut short"
+    with scenarios {
+  asked = plain.uniform_problem(32, 4, 2)
+  with_tool(() => {
+    ran = run_command("--time 0s", input: input_for(asked))
+    expect ran.exit_code == 0 and plain.is_met(asked, printed_values(asked, ran.stdout))
+    expect ran.stderr == "far-apart: {stopped_widening}\n"
+  })
+}
+
 test "bad input exits with 2" with scenarios {
   with_tool(() => {
     expect run_command("x") == refusal(2, "\"x\": no such file or folder")

@@ -11,7 +11,7 @@ import ./problem { Problem }
 import ./repair { Repairer }
 
 // This much work takes about a millisecond.
-const slice = 500_000
+pub const slice = 500_000
 
 pub type Outcome = solved(Assignment) | impossible(Obstacle) | undecided
 
@@ -41,6 +41,6 @@ pub fn solve(asked: Problem, should_stop: fn() -> Bool) -> Outcome {
   }
 }
 
-fn checked(asked: Problem, values: [u64]) -> Assignment {
+pub fn checked(asked: Problem, values: [u64]) -> Assignment {
   Assignment.of(asked, values) else panic("a search proposed values that break a requirement")
 }
