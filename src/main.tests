@@ -97,6 +97,21 @@ test "--pairs limits the list of weakest pairs" with scenarios {
   })
 }
 
+test "misreadings that take no flipped bit are pointed out" with scenarios {
+  with_tool(() => {
+    expect run_command(
+      "",
+      input: all_shipped.replace("0x00", "0x01") + "\nclear BLANK -> OK",
+    ).stdout
+      .ends_with("""
+        Cautions
+          blank memory holds 0x00, which is read as OK
+          an interrupted BLANK -> OK can leave 0x0F, which is read as LOADED
+
+        """)
+  })
+}
+
 test "--read says how each value is read" with scenarios {
   with_tool(() => {
     expect run_command("shipped.txt --read 0x0E -r 0b11").stdout.ends_with("""

@@ -1,6 +1,7 @@
 // The text that's printed for an assignment.
 import unicode
 import ./assignment { Assignment }
+import ./hazards
 import ./reading
 import ./weakest
 import ./word
@@ -11,6 +12,7 @@ pub fn whole(found: Assignment, pair_count: Size, samples: [u64]) -> Text {
     constants(found),
     weakest_pairs(found, pair_count),
     damaged_values(found),
+    cautions(found),
     readings(found, samples),
   ]
   sections.filter(text => not text.is_empty()).join("\n")
@@ -55,6 +57,22 @@ fn damaged_values(found: Assignment) -> Text {
 
   rows.push(["anything else", "", "reject"])
   section("Damaged values", rows)
+}
+
+fn cautions(found: Assignment) -> Text {
+  asked = found.problem
+  var rows = List<List<Text>>()
+  for hazard in hazards.in_assignment(found) {
+    (cause, value, state) = match hazard {
+      :blank_memory(value, state) => ("blank memory holds", value, state)
+      :interrupted_write(from, to, value, state) =>
+        ("an interrupted {asked.name(from)} -> {asked.name(to)} can leave", value, state)
+    }
+
+    rows.push(["{cause} {hex(found, value)}, which is read as {asked.name(state)}"])
+  }
+
+  section("Cautions", rows)
 }
 
 fn readings(found: Assignment, samples: [u64]) -> Text {

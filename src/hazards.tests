@@ -1,0 +1,43 @@
+import ./parse
+import ./plain
+
+fn hazards_for(lines: Str, values: [u64]) -> List<Hazard> {
+  asked = parse.problem_from("width 8\n{lines}")
+  in_assignment(Assignment.of(asked, values) else panic("not a solution"))
+}
+
+test "blank memory is a hazard unless it was shipped as that state" {
+  expect hazards_for("state A\nstate B", [0x01, 0xff])
+    == [:blank_memory(0, 0), :blank_memory(0xff, 1)]
+  expect hazards_for("state A = 1\nstate B = 255", [0x01, 0xff]) == [:blank_memory(0, 0)]
+  expect hazards_for("state A\nstate B", [0x0f, 0xf0]).is_empty()
+}
+
+test "a transition that skips a state can stop on it" {
+  lines =
+    "state NEW\nstate OK\nstate BAD\nclear NEW -> OK -> BAD\nclear NEW -> BAD\nclear NEW -> BAD"
+  expect hazards_for(lines, [0x3f, 0x1f, 0x0f]) == [:interrupted_write(0, 2, 0x1f, 1)]
+}
+
+test "it finds just the misreadings that trying every partial write does" (seed: u64) {
+  asked = plain.small_problem(seed)
+  values = plain.solve(asked) else return
+  found = Assignment.of(asked, values) else panic("the plain search's answer was refused")
+  var expected = Set<(Int, Int, Int)>(), reported = Set<(Int, Int, Int)>()
+  for step in asked.transitions {
+    for cleared in 0..1 << asked.width {
+      partial = values[step.from] & ~(u64(cleared) & ~values[step.to])
+      if reading.state_of(found, partial) is some(state)
+          and state != step.from
+          and state != step.to {
+        expected.add((step.from, step.to, state))
+      }
+    }
+  }
+
+  for hazard in interrupted_writes(found) {
+    if hazard is :interrupted_write(from, to, _, state) { reported.add((from, to, state)) }
+  }
+
+  expect reported == expected
+}
