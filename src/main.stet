@@ -3,6 +3,7 @@
 // Reads a firmware's states and what's required of them, and prints a constant for each.
 import cli
 import io
+import ./obstacle { Obstacle }
 import ./parse
 import ./report
 import ./solve
@@ -31,6 +32,16 @@ const stopped_widening =
   "these constants meet every requirement, but a longer --time may widen them"
 
 fn main() -> u8 {
+  // The report is for the problem that was read, and not for one of widening's goals.
+  claim before report.whole(found, _, _) {
+    any parse.problem_from(_) returned asked { found.problem == asked }
+  }
+
+  // Neither the message nor the exit code for an impossible problem is ever used for a timeout.
+  claim before Obstacle.explain(_, _) { solve.solve returned :impossible(_) }
+  claim if result == 1 { solve.solve returned :impossible(_) }
+  claim if solve.solve returned :undecided { result == 3 }
+
   options = cli.read<Options>("far-apart") catch e { return cli.report(e) }
   input = io.reader_or_stdin(options.file?.path()).read_all() catch e {
     return complain(bad_input_code, "{e}")
