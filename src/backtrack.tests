@@ -37,3 +37,16 @@ test "it finds the largest codes, and rules out larger ones" {
   expect is_solvable(plain.uniform_problem(width, most, gap))
   expect not is_solvable(plain.uniform_problem(width, most + 1, gap))
 }
+
+// The local search would find most of these first, and hide a mistake here.
+test "it never runs out of choices on a wide problem with a planted solution" {
+  set_time_limit(120s)
+  for seed in 0..500 {
+    asked = plain.planted_problem(seed)
+    needed = Demands.of(asked)
+    var search = Backtracker(needed)
+    progress = search.advance(needed, 200_000)
+    expect (seed, progress) != (seed, Progress.exhausted)
+    if progress is :found(values) { expect plain.is_met(asked, values) }
+  }
+}

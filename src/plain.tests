@@ -96,3 +96,37 @@ pub fn uniform_problem(width: Width, size: Size, gap: Int) -> Problem {
 
   made
 }
+
+// Makes a problem of any width from values that are known to solve it, mostly with no bit to spare.
+pub fn planted_problem(seed: i128) -> Problem {
+  var rng = random.new(seed)
+  width = rng.between(1, 64)
+  var values = List<u64>()
+  for _ in 0..rng.between(2, 8) {
+    fresh = rng.next() >> (64 - width)
+    earlier = rng.choice(values) else fresh
+    values.push_unique(match rng.below(4) {
+      0 => earlier & fresh
+      1 => earlier | fresh
+      else => fresh
+    })
+  }
+
+  shipped_chance = if rng.chance(0.5) { 0.0 } else { 0.3 }
+  var made = Problem(width, List.filled_by(values.size, state => State {
+    name: "S{state}",
+    shipped: if rng.chance(shipped_chance) { values[state] } else { none },
+  }))
+
+  largest_gap = rng.between(width / 3 + 1, 64)
+  transition_chance = if rng.chance(0.3) { 0.0 } else { 0.7 }
+  for a, from in values {
+    for b, to in values {
+      if a == b { continue }
+      made.separate(a, b, Gap(min(flips(from, to), largest_gap)))
+      if from | to == from and rng.chance(transition_chance) { made.add_transition(a, b) }
+    }
+  }
+
+  made
+}

@@ -19,3 +19,20 @@ test "a solvable problem that's stopped early is undecided" {
 
   expect outcome is :undecided and slices == 3
 }
+
+test "a problem with a planted solution is never called impossible" {
+  set_time_limit(120s)
+  var solved = 0
+  for seed in 0..500 {
+    asked = plain.planted_problem(seed)
+    outcome = solve(asked, () => true)
+    expect (seed, outcome is :impossible(_)) == (seed, false)
+    if outcome is :solved(found) {
+      expect plain.is_met(asked, found.values)
+      solved += 1
+    }
+  }
+
+  // That's with only one slice of each search.
+  expect solved >= 475
+}
