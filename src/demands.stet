@@ -64,8 +64,11 @@ fn Demands.join_chains_at(edit self, middle: Int) {
   ends = @states_where(middle, :above)
   for from in @states_where(middle, :below) {
     for to in ends {
-      @put_above(from, to)
       bits = Int(@gaps[from][middle]) + Int(@gaps[middle][to])
+
+      // Most pairs are already known, and writing down a table's column is slow.
+      if @ranks[from][to] == :above and bits <= @gaps[from][to] { continue }
+      @put_above(from, to)
       if bits > @width { fail Obstacle.long_chain(from, to, bits) }
       @gaps[from][to] = max(@gaps[from][to], u8(bits))
       @gaps[to][from] = @gaps[from][to]

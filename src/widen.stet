@@ -10,9 +10,9 @@ import ./problem { Gap, Problem }
 import ./repair { Repairer }
 import ./solve
 
-// Each attempt gets this many slices of work. A count, unlike a time, gives the same constants on
-// every machine.
-const slices_per_attempt = 20
+// Each attempt gets enough work to look at every pair several times. A count, unlike a time, gives
+// the same constants on every machine.
+fn slices_per_attempt(state_count: Int) -> Int { 20 + 16 * state_count * state_count / solve.slice }
 
 pub data Widened { best: Assignment, was_stopped: Bool }
 
@@ -79,7 +79,7 @@ fn attempt(goal: Problem, values: [u64], should_stop: fn() -> Bool) -> Attempt {
   needed = Demands.of(goal) catch _ { return :gave_up }
   if bounds.find_obstacle(needed) is not none { return :gave_up }
   var repairer = Repairer(needed, values)
-  for _ in 0..slices_per_attempt {
+  for _ in 0..slices_per_attempt(values.size) {
     if repairer.advance(needed, solve.slice) is some(found) { return :reached(found) }
     if should_stop() { return :stopped }
   }

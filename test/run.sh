@@ -38,6 +38,25 @@ uniform 17 3000 4 > in
 expect_exit 3 timeout 60 "$PROGRAM" in --time 500ms
 expect_text err 'may still exist'
 
+# This is far more states than any firmware has. Their constants have to be the same on every run,
+# and stay as they are once they've shipped.
+uniform 32 1000 8 > in
+expect_exit 0 "$PROGRAM" in --time 5m
+mv out first
+expect_exit 0 "$PROGRAM" in --time 5m
+cmp first out
+grep '^  state' first > constants
+test "$(wc -l < constants)" -eq 1000
+{ echo 'width 32'; cat constants; echo 'state EXTRA'; echo 'apart * * 8'; } > in
+expect_exit 0 "$PROGRAM" in --time 5m
+grep '# shipped' out | sed 's/  # shipped//' | cmp - constants
+expect_text out 'read as EXTRA'
+
+# Only backtracking finds the Golay code, which fills its word exactly.
+uniform 24 4096 8 > in
+expect_exit 0 "$PROGRAM" in --time 5m
+expect_text out '8 bits apart  8 required'
+
 expect_exit 2 "$PROGRAM" missing
 expect_text err 'no such file or folder'
 
