@@ -16,3 +16,21 @@
    way.
 5. If I read damaged values as I'm told to, no value is read as two states, and one state is never
    mistaken for another after fewer flips than I required between them.
+
+## Other rules
+- Two states with no `apart` line only have to differ, and count as 1 bit required.
+- Lines may come in any order. Names are C identifiers, and their case matters.
+- Underscores may group a value's digits. A decimal with a leading zero is refused, since C would
+  read it as octal.
+- A distance of 0 or more than the width, a shipped value that doesn't fit, and a state that's apart
+  from itself or cleared to itself are bad input (exit code 2). A longer cycle of transitions is an
+  impossible problem (exit code 1).
+- Widening treats pairs with the same required gap together, so one that can't be widened stops the
+  rest. A pair of shipped states is left out of that.
+- Among pairs with equal bits to spare, the one with the larger requirement is the weaker.
+- A state never tolerates flips in half of the word's bits or more, even if it's the only state.
+- If the time runs out while widening, the constants so far are printed with exit code 0, and a note
+  goes to standard error. Nothing goes to standard output for exit codes 1 to 3.
+- `--time` starts once the input is read, and the clock is looked at between slices of work. So even
+  `0s` gets one slice, and with thousands of states the preparation can overrun it by seconds. It
+  doesn't cover writing the report.

@@ -88,6 +88,18 @@ test "a whole report" with scenarios {
   })
 }
 
+const readme_example: [u8] = embed "../examples/update.txt"
+
+test "the README's example is solved, with nothing to caution about" with scenarios {
+  text = readme_example.utf8_lossy()
+  asked = parse.problem_from(text)
+  with_tool(() => {
+    ran = run_command("", input: text)
+    expect ran.exit_code == 0 and plain.is_met(asked, printed_values(asked, ran.stdout))
+    expect not ran.stdout.contains("Cautions")
+  })
+}
+
 test "--pairs limits the list of weakest pairs" with scenarios {
   with_tool(() => {
     expect run_command("shipped.txt --pairs 1").stdout.contains(
