@@ -98,14 +98,15 @@ the word, meet every distance, never set a bit in a clear-only transition and le
 unchanged, for the problem as it was read. It follows that no two states share a value.
 
 **Proved.**
-- Exit code 1 is only given if the backtracking ran out of choices, or a specific obstacle was found.
-  A search that's stopped with no answer exits with 3.
+- Exit code 1 is only given if a specific obstacle was found, or the backtracking was told that a
+  state had no value left and went all the way back. An undecided search exits with 3.
 - No value is within the tolerance of two states. A value that's read as one state is at least the
   required number of flips from every other state.
 
 **Only tested.**
-- That running out of choices, or finding an obstacle, really means that no assignment exists. This
-  is compared with a plain search on thousands of small problems, with the known sizes of the largest
-  codes, and with problems of up to 64 bits that have a planted solution.
+- That those obstacles are real and the backtracking misses no value, so that exit code 1 really
+  means that no assignment exists. This is compared with a plain search on thousands of small
+  problems, with the known sizes of the largest codes, and with problems of up to 64 bits that have a
+  planted solution.
 - Reading the input and writing the report's text, the order of the weakest pairs, the cautions, and
   how much widening gains.

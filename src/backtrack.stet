@@ -43,6 +43,11 @@ pub fn Backtracker.new(asked: Demands) -> Backtracker {
 
 // Carries on for about as much work as `budget` allows.
 pub fn Backtracker.advance(edit self, asked: Demands, budget: Int) -> Progress {
+  // Using up the budget is never mistaken for having no choices left.
+  claim if result is :exhausted {
+    @placed.is_empty() and last Candidates.scan returned :none_left
+  }
+
   var fuel = budget, wanted = Candidates { width: asked.width }
   while @placed.size < @turns.size {
     if fuel <= 0 { return :paused }
