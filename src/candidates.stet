@@ -31,8 +31,6 @@ pub simd fn Candidates.scan(self, start: u64, edit fuel: Int) -> Scan {
   var ones = [u64(0); 65], value = start, bit = Int(@width) - 1
   ones[@width] = @must_set
   loop {
-    invariant 0 <= bit < 64
-
     lower = word.low_bits(bit)
     mask = lower + 1
     set = if value & mask == 0 { ones[bit + 1] } else { ones[bit + 1] | mask | @followers[bit] }

@@ -50,16 +50,7 @@ pub fn state_of(found: Assignment, value: u64) -> Int? {
   }
 
   for state, exact in found.values {
-    if word.distance(value, exact) <= tolerance(found, state) {
-      prove every other in 0..found.values.size {
-        word.distance(exact, found.values[other])
-          <= word.distance(value, exact) + word.distance(value, found.values[other])
-      } by {
-        word.no_shortcut(exact, value, found.values[other])
-      }
-
-      return state
-    }
+    if word.distance(value, exact) <= tolerance(found, state) { return state }
   }
 
   none

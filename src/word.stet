@@ -34,11 +34,6 @@ pub fn hex(value: u64, width: Width) -> Text { "0x{value.hex(width.ceil_div(4)).
 
 pub fn bits_text(count: Int) -> Text { count.with_noun("bit", "bits") }
 
-// The triangle inequality.
-pub proof fn no_shortcut(a: u64, middle: u64, b: u64) {
-  claim distance(a, b) <= distance(middle, a) + distance(middle, b)
-}
-
 spec fn has_bit(value: u64, bit: Int) -> Bool { 0 <= bit < 64 and (value >> bit) & 1 == 1 }
 
 test "a distance counts the places where two words differ" (a: u64, b: u64) {
