@@ -42,10 +42,19 @@ fn printed_values(asked: Problem, output: Str) -> List<u64> {
   for line in output.lines() {
     ["state", name, "=", hex, ..] = line.words().list() else continue
     expect name == asked.name(values.size)
-    values.push(u64(hex[2..].parse_digits(16) else panic("not hexadecimal")))
+    values.push(hex_value(hex))
   }
 
   values
+}
+
+fn hex_value(text: Str) -> u64 {
+  var value: u64 = 0
+  for digit in (text.strip_prefix("0x") else panic("no 0x")).bytes {
+    value = 16 * value + u64(digit.to_digit(16) else panic("not hexadecimal"))
+  }
+
+  value
 }
 
 test "what's printed meets the input, and it's refused only if nothing can" (seed: u64)
@@ -59,6 +68,106 @@ test "what's printed meets the input, and it's refused only if nothing can" (see
     } else {
       expect ran.exit_code == 0 and ran.stderr == ""
       expect plain.is_met(asked, printed_values(asked, ran.stdout))
+    }
+  })
+}
+
+// One line of the "Damaged values" table, as someone who writes firmware from it would take it.
+data ReadingRule { flips: Int, value: u64, name: Text }
+
+fn printed_rules(output: Str) -> List<ReadingRule> {
+  table = output.cut_text("\nDamaged values\n").1 else panic("the table is missing")
+  var rules = List<ReadingRule>()
+  for line in table.lines() {
+    (flips, hex, name) = match line.words().list() {
+      ["exactly", hex, "read", "as", name] => (0, hex, name)
+      ["within", count, "bit" | "bits", "of", hex, "read", "as", name] =>
+        (count.to_int() else panic("not a number"), hex, name)
+      ["anything", "else", "reject"] => return rules
+      else => panic("not a line of the table")
+    }
+
+    rules.push(ReadingRule { flips, value: hex_value(hex), name })
+  }
+
+  panic("the table doesn't say to reject other values")
+}
+
+// Checks rule 5 from the printed text alone. A rule's nearest value to another state is its
+// `flips` closer than its own value is, so this covers every damaged value.
+fn expect_safe_table(asked: Problem, output: Str) {
+  values = printed_values(asked, output)
+  rules = printed_rules(output)
+  expect rules.map(rule => rule.value) == values
+  expect rules.map(rule => rule.name) == asked.states.map(state => state.name)
+  for seen, rule in rules {
+    var could_be_wider = 2 * (rule.flips + 1) < asked.width
+    for stored, other in rules {
+      if stored == seen { continue }
+      bits = plain.flips(rule.value, other.value)
+      expect bits > rule.flips + other.flips
+      expect bits - rule.flips >= asked.gap(stored, seen)
+      if bits - rule.flips == asked.gap(stored, seen) or bits <= 2 * (rule.flips + 1) {
+        could_be_wider = false
+      }
+    }
+
+    expect 0 <= 2 * rule.flips < asked.width and not could_be_wider
+  }
+}
+
+test "firmware that follows the printed table keeps every required separation" (seed: u64)
+    with scenarios {
+  asked = plain.planted_problem(seed)
+  with_tool(() => {
+    ran = run_command("--time 0s", input: input_for(asked))
+    if ran.exit_code == 3 { return }
+    expect ran.exit_code == 0 and plain.is_met(asked, printed_values(asked, ran.stdout))
+    expect_safe_table(asked, ran.stdout)
+  })
+}
+
+const uneven = """
+  width 8
+  state A = 0x00
+  state B = 0x07
+  state C = 0xF9
+  state D = 0x06
+  apart A C 4
+  """
+
+test "each state has its own tolerance, and one with no bit to spare has to match" with scenarios {
+  with_tool(() => {
+    expect run_command("", input: uneven).stdout.contains("""
+      Damaged values
+        exactly           0x00  read as A
+        exactly           0x07  read as B
+        within 2 bits of  0xF9  read as C
+        exactly           0x06  read as D
+        anything else           reject
+
+      """)
+  })
+}
+
+test "--read agrees with the printed table on every value" with scenarios {
+  input = each(uneven, all_shipped)
+  with_tool(() => {
+    ran = run_command(List.filled_by(256, value => "-r {value}").join(" "), input: input)
+    rules = printed_rules(ran.stdout)
+    verdicts = ran.stdout.lines().last_items(256)
+    for value, verdict in verdicts {
+      matching = rules.filter(rule => plain.flips(u64(value), rule.value) <= rule.flips)
+      expected = match matching {
+        [] => "reject"
+        [rule] => {
+          flips = plain.flips(u64(value), rule.value)
+          "read as {rule.name}, with {flips.with_noun("bit")} flipped"
+        }
+        else => panic("a value is read as two states")
+      }
+
+      expect verdict == "  0x{value.hex(2).upper_ascii()}  {expected}"
     }
   })
 }
@@ -97,6 +206,7 @@ test "the README's example is solved, with nothing to caution about" with scenar
     ran = run_command("", input: text)
     expect ran.exit_code == 0 and plain.is_met(asked, printed_values(asked, ran.stdout))
     expect not ran.stdout.contains("Cautions")
+    expect_safe_table(asked, ran.stdout)
   })
 }
 
