@@ -9,9 +9,9 @@ import ./word
 // `samples` are values that the user wants to have read.
 pub fn whole(found: Assignment, pair_count: Size, samples: [u64]) -> Text {
   sections = [
-    constants(found),
+    section("Constants", constant_rows(found)),
     weakest_pairs(found, pair_count),
-    damaged_values(found),
+    section("Damaged values", damaged_value_rows(found)),
     cautions(found),
     readings(found, samples),
   ]
@@ -19,7 +19,15 @@ pub fn whole(found: Assignment, pair_count: Size, samples: [u64]) -> Text {
 }
 
 // These lines are valid input, so that they can be pasted back once the values have shipped.
-fn constants(found: Assignment) -> Text {
+fn constant_rows(found: Assignment) -> List<List<Text>> {
+  // Each state has one row, which begins with its name and ends with its own value.
+  claim result.size == found.values.size
+  claim every state, row in result {
+    row.size > 0
+      and row[0].starts_with("state {found.problem.name(state)} ")
+      and row[0].ends_with(" = {word.hex(found.values[state], found.problem.width)}")
+  }
+
   asked = found.problem
   name_size = asked.states.map(state => state.name.size).max() else 0
   var rows = List<List<Text>>()
@@ -28,7 +36,7 @@ fn constants(found: Assignment) -> Text {
     rows.push(if state.shipped is none { [line] } else { [line, "# shipped"] })
   }
 
-  section("Constants", rows)
+  rows
 }
 
 fn weakest_pairs(found: Assignment, count: Size) -> Text {
@@ -47,7 +55,19 @@ fn weakest_pairs(found: Assignment, count: Size) -> Text {
   section("Weakest pairs ({rows.size} of {total})", rows)
 }
 
-fn damaged_values(found: Assignment) -> Text {
+// Firmware is written from these rows, so they're what rule 5 has to hold for.
+fn damaged_value_rows(found: Assignment) -> List<List<Text>> {
+  // Each state's row gives its own tolerance, value and name, and the last row rejects the rest.
+  claim result.size == found.values.size + 1
+  claim every state, value in found.values {
+    result[state] is [how_near, digits, verdict]
+      and how_near.bytes == words_for_tolerance(reading.tolerance(found, state))
+      and word.spells(digits, value)
+      and verdict == "read as {found.problem.name(state)}"
+  }
+
+  claim result[found.values.size] == ["anything else", "", "reject"]
+
   var rows = List<List<Text>>()
   for state, value in found.values {
     flips = reading.tolerance(found, state)
@@ -56,7 +76,15 @@ fn damaged_values(found: Assignment) -> Text {
   }
 
   rows.push(["anything else", "", "reject"])
-  section("Damaged values", rows)
+  rows
+}
+
+spec fn words_for_tolerance(flips: Int) -> [u8] {
+  match flips {
+    0 => "exactly".bytes
+    1 => "within 1 bit of".bytes
+    else => "within ".bytes + decimal_with_commas(flips) + " bits of".bytes
+  }
 }
 
 fn cautions(found: Assignment) -> Text {

@@ -30,7 +30,24 @@ pub fn only_clears(from: u64, to: u64) -> Bool {
 }
 
 // Writes a word as C does, with a digit for every four bits of the width.
-pub fn hex(value: u64, width: Width) -> Text { "0x{value.hex(width.ceil_div(4)).upper_ascii()}" }
+pub fn hex(value: u64, width: Width) -> Text {
+  claim spells(result, value)
+
+  digits = value.hex(width.ceil_div(4))
+  proof same_digits_same_value(digits, digits.upper_ascii())
+  "0x{digits.upper_ascii()}"
+}
+
+pub spec fn spells(text: [u8], value: u64) -> Bool {
+  text.size > 2 and text[..2] == "0x".bytes and value_of_digits(text[2..], 16) == value
+}
+
+proof fn same_digits_same_value(a: [u8], b: [u8]) {
+  require a.size == b.size, every i in 0..a.size { digit_of(a[i]) == digit_of(b[i]) }
+  claim value_of_digits(a, 16) == value_of_digits(b, 16)
+
+  if a.size > 0 { same_digits_same_value(a[..a.size - 1], b[..b.size - 1]) }
+}
 
 pub fn bits_text(count: Int) -> Text { count.with_noun("bit", "bits") }
 
