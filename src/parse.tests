@@ -1,3 +1,4 @@
+import random
 import ./problem { Transition }
 
 const sample = """
@@ -19,6 +20,89 @@ test "every kind of line is read" {
   expect parsed.states.map(state => state.shipped) == [0xff, none, none]
   expect (parsed.gap(0, 1), parsed.gap(0, 2), parsed.gap(1, 2)) == (2, 4, 4)
   expect parsed.transitions == [Transition { from: 0, to: 1 }, Transition { from: 1, to: 2 }]
+}
+
+test "`*` covers the states before and after a name, on either side of it" {
+  line = each("apart * B 6", "apart B * 6")
+  parsed = problem_from("width 8\nstate A\nstate B\n{line}\nstate C")
+  expect (parsed.gap(0, 1), parsed.gap(1, 2), parsed.gap(0, 2)) == (6, 6, 1)
+}
+
+// Some of these differ only in case, begin with another, or are also keywords.
+const awkward_names: List<Text> = ["A", "a", "AB", "_", "A1", "state", "apart", "clear", "width"]
+
+fn any_notation(value: u64, edit rng: random.Rng) -> Text {
+  match rng.below(4) {
+    0 => "{value}"
+    1 => "0x{value.hex(1)}"
+    2 => "0X{(value >> 32).hex(8)}_{(value & 0xffff_ffff).hex(8).upper_ascii()}"
+    else => "0b{value.to_radix(2)}"
+  }
+}
+
+fn any_layout(line: Str, edit rng: random.Rng) -> Text {
+  space = rng.choice([" ", "\t", "   "]) else " "
+  ending = rng.choice(["\n", "\r\n", "\n\n", "# apart * * 1\n", " \n# state X\n"]) else "\n"
+  "{if rng.chance(0.3) { space } else { "" }}{line.replace(" ", space)}{ending}"
+}
+
+// What's expected is kept by name as each line is written, and not in a Problem.
+test "a file gives just what its lines ask for, in any order and layout" (seed: u64) {
+  var rng = random.new(seed), names = copy awkward_names
+  rng.shuffle(edit names)
+  names.truncate(rng.between(2, names.size))
+  width = rng.between(1, 64)
+  var lines: List<Text> = ["width {width}"]
+  var shipped = Map<Text, u64>(), gaps = Map<(Text, Text), Int>(), steps = List<Text>()
+  for name in names {
+    value = rng.next() >> (64 - width)
+    if rng.chance(0.4) {
+      shipped[name] = value
+      lines.push("state {name} = {any_notation(value, edit rng)}")
+    } else {
+      lines.push("state {name}")
+    }
+  }
+
+  for _ in 0..rng.below(7) {
+    rng.shuffle(edit names)
+    left: Text = if rng.chance(0.3) { "*" } else { names[0] }
+    right: Text = if rng.chance(0.3) { "*" } else { names[1] }
+    bits = rng.between(1, width)
+    lines.push("apart {left} {right} {bits}")
+    for a in names.filter(name => left == "*" or left == name) {
+      for b in names.filter(name => right == "*" or right == name) {
+        gaps[(a, b)] = max(gaps.get((a, b)) else 1, bits)
+        gaps[(b, a)] = max(gaps.get((b, a)) else 1, bits)
+      }
+    }
+  }
+
+  for _ in 0..rng.below(4) {
+    rng.shuffle(edit names)
+    chain = names[..rng.between(2, names.size)]
+    lines.push("clear {chain.join(" -> ")}")
+    for at in 1..chain.size { steps.push("{chain[at - 1]} {chain[at]}") }
+  }
+
+  rng.shuffle(edit lines)
+  var text = ""
+  for line in lines { text.add(any_layout(line, edit rng)) }
+  parsed = problem_from(if rng.chance(0.5) { text.trim_end() } else { text })
+
+  expect parsed.width == width
+  expect parsed.states.map(state => state.name).sorted() == names.sorted()
+  for a, first in parsed.states {
+    expect first.shipped == shipped.get(first.name)
+    for b, second in parsed.states {
+      if a != b {
+        expect parsed.gap(a, b) == (gaps.get((first.name, second.name)) else 1)
+      }
+    }
+  }
+
+  expect parsed.transitions.map(step => "{parsed.name(step.from)} {parsed.name(step.to)}").sorted()
+    == steps.sorted()
 }
 
 test "a file from Windows reads the same" {
