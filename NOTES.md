@@ -20,6 +20,8 @@
 ## Other rules
 - Two states with no `apart` line only have to differ, and count as 1 bit required.
 - Lines may come in any order. Names are C identifiers, and their case matters.
+- A line ends in LF or CR LF. A comment that has text after a lone CR is bad input, since an editor
+  may show that text as a requirement on a line of its own.
 - Underscores may group a value's digits. A decimal with a leading zero is refused, since C would
   read it as octal.
 - A distance of 0 or more than the width, a shipped value that doesn't fit, and a state that's apart

@@ -77,7 +77,14 @@ fn digits_value(digits: Str, radix: Int) -> u64? {
 fn split_lines(text: Str) -> List<Line> {
   var lines = List<Line>()
   for index, whole in text.trim_prefix("\u{feff}").lines() {
-    words = whole.cut('#').0.words().list()
+    (content, comment) = whole.cut('#')
+
+    // An editor shows what follows as a line of its own, so skipping it could lose a requirement.
+    if comment is some(rest) and rest.trim_end().has('\r') {
+      fail Mistake { line: index + 1, message: "a comment ends in CR alone, and not LF or CR LF" }
+    }
+
+    words = content.words().list()
     keyword = words.first() else continue
     line = Line { number: index + 1, keyword, operands: copy words[1..] }
     if keyword is not "width" | "state" | "apart" | "clear" {

@@ -147,6 +147,12 @@ test "a mistake is reported with its line" {
   expect mistake_in("width 8\nstate A\nstate B\n{faulty.line}") == "line 4: {faulty.message}"
 }
 
+test "a stray CR can't hide a requirement in a comment" {
+  expect mistake_in("width 8\nstate A\nstate B # shipped\rapart A B 6\n")
+    == "line 3: a comment ends in CR alone, and not LF or CR LF"
+  expect mistake_in("width 8 # converted twice\r\r\nstate A # last\r") == "none"
+}
+
 expect mistake_in("state A") == "a line such as `width 32` is missing"
 expect mistake_in("width 8") == "no state is listed"
 expect mistake_in("width 65") == "line 1: expected a number of bits from 1 to 64, but found 65"
