@@ -5,6 +5,8 @@
 //   state APPROVED
 //   apart APPROVED * 16
 //   clear BLANK -> APPROVED
+part meaning
+
 import ./problem { Gap, Problem, State }
 import ./word { Width }
 
@@ -20,10 +22,15 @@ fn Line.mistake(self, message: Str) -> Mistake { Mistake { line: @number, messag
 
 // The lines may come in any order, so `*` also covers states that are listed further down.
 pub fn problem_from(text: Str) -> Problem {
+  // No requirement is lost, and none is made up.
+  claim if succeeds { says_just(split_lines(text), result) }
+
   lines = split_lines(text)
   width = read_width(lines)
   var states = List<State>(), positions = Map<Text, Size>()
-  for line in lines {
+  for at, line in lines {
+    invariant lists_states(lines[..at], states) and is_index(positions, states)
+
     if line.keyword != "state" { continue }
     state = read_state(line, width)
     if positions.has(state.name) { fail line.mistake("{state.name} is listed twice") }
@@ -32,13 +39,17 @@ pub fn problem_from(text: Str) -> Problem {
   }
 
   if states.is_empty() { fail Mistake { line: none, message: "no state is listed" } }
-  var result = Problem(width, states)
-  for line in lines {
-    if line.keyword == "apart" { read_separation(line, positions, edit result) }
-    if line.keyword == "clear" { read_transitions(line, positions, edit result) }
+  var asked = Problem(width, states)
+  for at, line in lines {
+    invariant asked.width == width and lists_states(lines, asked.states)
+    invariant is_index(positions, asked.states)
+    invariant gives_gaps(lines[..at], asked) and gives_transitions(lines[..at], asked)
+
+    if line.keyword == "apart" { read_separation(line, positions, edit asked) }
+    if line.keyword == "clear" { read_transitions(line, positions, edit asked) }
   }
 
-  result
+  asked
 }
 
 // Reads a word in hexadecimal (0x), binary (0b) or decimal. Underscores may group its digits.
@@ -51,7 +62,16 @@ pub fn bad_value_message(text: Str, width: Width) -> Text {
   "expected a value of {word.bits_text(width)}, written like 0x1F, 0b101 or 31, but found {text}"
 }
 
+// Each position is found by its state's name, and by no other.
+spec fn is_index(positions: Map<Text, Size>, states: [State]) -> Bool {
+  positions.size == states.size
+    and (every at, state in states { positions.get(state.name) == at })
+    and every name, at in positions { at < states.size and states[at].name == name }
+}
+
 fn number_from(text: Str) -> u64? {
+  claim if result is some(value) { value == written_value(text) }
+
   plain = text.replace("_", "").lower_ascii()
   if plain.strip_prefix("0x") is some(digits) { return digits_value(digits, 16) }
   if plain.strip_prefix("0b") is some(digits) { return digits_value(digits, 2) }
@@ -63,10 +83,13 @@ fn number_from(text: Str) -> u64? {
 
 fn digits_value(digits: Str, radix: Int) -> u64? {
   require 2 <= radix <= 16
+  claim if result is some(value) { value == value_of_digits(digits, radix) }
 
   if digits.is_empty() { return none }
   var value: u64 = 0
-  for digit in digits.bytes {
+  for at, digit in digits.bytes {
+    invariant value == value_of_digits(digits.bytes[..at], radix)
+
     shifted = try value.checked_mul(u64(radix))
     value = try shifted.checked_add(u64(try digit.to_digit(radix)))
   }
@@ -75,6 +98,25 @@ fn digits_value(digits: Str, radix: Int) -> u64? {
 }
 
 fn split_lines(text: Str) -> List<Line> {
+  spec wholes = text.trim_prefix("\u{feff}").lines()
+
+  // Only blank lines and comments are left out.
+  claim if succeeds {
+    every whole in wholes {
+      words_in(whole).is_empty() or any line in result { line.has_words(words_in(whole)) }
+    }
+  }
+
+  claim if succeeds {
+    every line in result {
+      1 <= line.number <= wholes.size and line.has_words(words_in(wholes[line.number - 1]))
+    }
+  }
+
+  claim if succeeds {
+    every line in result { line.keyword is "width" | "state" | "apart" | "clear" }
+  }
+
   var lines = List<Line>()
   for index, whole in text.trim_prefix("\u{feff}").lines() {
     (content, comment) = whole.cut('#')
@@ -98,8 +140,15 @@ fn split_lines(text: Str) -> List<Line> {
 }
 
 fn read_width(lines: [Line]) -> Width {
+  claim if succeeds { gives_width(lines, result) }
+
   var width: Width? = none
-  for line in lines {
+  for at, line in lines {
+    invariant if width is some(known) { gives_width(lines[..at], known) }
+    invariant if width is none {
+      every done in lines[..at] { done.keyword != "width" }
+    }
+
     if line.keyword != "width" { continue }
     if width is not none { fail line.mistake("the width is given twice") }
     [bits] = line.operands else fail line.mistake("expected `width BITS`")
@@ -137,17 +186,56 @@ fn read_value(line: Line, text: Str, width: Width) -> u64 {
   value_from(text, width) else fail line.mistake(bad_value_message(text, width))
 }
 
-fn read_separation(line: Line, positions: Map<Text, Size>, edit result: Problem) {
+fn read_separation(line: Line, positions: Map<Text, Size>, edit asked: Problem) {
+  proved require line.keyword == "apart", is_index(positions, asked.states)
+  spec before = old asked
+  claim asked.width == before.width and asked.states == before.states
+  claim asked.transitions == before.transitions
+  claim if succeeds {
+    every a in 0..asked.size() {
+      every b in 0..asked.size() {
+        a == b
+          or asked.gap(a, b)
+            == max(before.gap(a, b), line.gap_between(asked.name(a), asked.name(b)))
+      }
+    }
+  }
+
   [left, right, bits] = line.operands else fail line.mistake("expected `apart NAME NAME BITS`")
   if left == right and left != "*" { fail line.mistake("{left} can't be apart from itself") }
-  gap = Gap(read_bit_count(line, bits, result.width))
+  gap = Gap(read_bit_count(line, bits, asked.width))
   (left_start, left_end) = states_named(line, left, positions)
   (right_start, right_end) = states_named(line, right, positions)
   for a in left_start..left_end {
+    invariant has_raised(before, asked, gap, (left_start, a), (right_start, right_end))
+
+    spec at_row = asked
     for b in right_start..right_end {
-      if a != b { result.separate(a, b, gap) }
+      invariant has_raised(at_row, asked, gap, (a, a + 1), (right_start, b))
+
+      if a != b { asked.separate(a, b, gap) }
     }
   }
+}
+
+// The pairs with one state in each range now have at least the gap, and nothing else has changed.
+spec fn has_raised(
+  before: Problem,
+  after: Problem,
+  gap: Int,
+  left: (Int, Int),
+  right: (Int, Int),
+) -> Bool {
+  after.width == before.width
+    and after.states == before.states
+    and after.transitions == before.transitions
+    and every a in 0..after.size() {
+      every b in 0..after.size() {
+        is_covered = (left.0 <= a < left.1 and right.0 <= b < right.1)
+          or (left.0 <= b < left.1 and right.0 <= a < right.1)
+        a == b or after.gap(a, b) == max(before.gap(a, b), if is_covered { gap } else { 1 })
+      }
+    }
 }
 
 // Returns the range of positions that a name, or `*`, stands for.
@@ -157,11 +245,34 @@ fn states_named(line: Line, name: Str, positions: Map<Text, Size>) -> (Int, Int)
   (state, state + 1)
 }
 
-fn read_transitions(line: Line, positions: Map<Text, Size>, edit result: Problem) {
+fn read_transitions(line: Line, positions: Map<Text, Size>, edit asked: Problem) {
+  proved require line.keyword == "clear", is_index(positions, asked.states)
+  spec before = old asked
+  claim asked.width == before.width and asked.states == before.states
+  claim every a in 0..asked.size() {
+    every b in 0..asked.size() { a == b or asked.gap(a, b) == before.gap(a, b) }
+  }
+
+  claim if succeeds {
+    every a in 0..asked.size() {
+      every b in 0..asked.size() {
+        has_step(asked, a, b)
+          == (has_step(before, a, b) or line.clears(asked.name(a), asked.name(b)))
+      }
+    }
+  }
+
   words = line.operands
   usage = "expected `clear NAME -> NAME`, which may go on with `-> NAME`"
   if words.size < 3 or words.size % 2 == 0 { fail line.mistake(usage) }
   for arrow in 1..words.size by 2 {
+    invariant every a in 0..asked.size() {
+      every b in 0..asked.size() {
+        has_step(asked, a, b)
+          == (has_step(before, a, b) or joins(words[..arrow], asked.name(a), asked.name(b)))
+      }
+    }
+
     if words[arrow] != "->" { fail line.mistake(usage) }
     from = position_of(line, words[arrow - 1], positions)
     to = position_of(line, words[arrow + 1], positions)
@@ -169,7 +280,7 @@ fn read_transitions(line: Line, positions: Map<Text, Size>, edit result: Problem
       fail line.mistake("{words[arrow - 1]} can't be cleared to itself")
     }
 
-    result.add_transition(from, to)
+    asked.add_transition(from, to)
   }
 }
 

@@ -20,6 +20,11 @@ pub type Problem {
 
 // At first the states only have to differ.
 pub fn Problem.new(width: Width, take states: List<State>) -> Problem {
+  claim result.width == width and result.states == old states and result.transitions.is_empty()
+  claim every a in 0..result.size() {
+    every b in 0..result.size() { a == b or result.gap(a, b) == 1 }
+  }
+
   gaps = List.filled_by(states.size, state => List.filled(state, Gap(1)))
   Problem { width, states, transitions: [], gaps }
 }
@@ -47,11 +52,21 @@ pub fn Problem.separate(edit self, a: Int, b: Int, gap: Gap) {
     every earlier in 0..later { @gap(later, earlier) >= (old self).gap(later, earlier) }
   }
 
+  // It asks for no more than that.
+  claim every x in 0..@size() {
+    every y in 0..@size() {
+      is_named = (x == a and y == b) or (x == b and y == a)
+      x == y or @gap(x, y) == max((old self).gap(x, y), if is_named { gap } else { 1 })
+    }
+  }
+
   @gaps[max(a, b)][min(a, b)] = max(@gap(a, b), gap)
 }
 
 pub fn Problem.add_transition(edit self, from: Size, to: Size) {
   require from < @size(), to < @size(), from != to
+  claim identical(self, Problem { ..old self, transitions: @transitions })
+  claim @transitions == old @transitions + [Transition { from, to }]
 
   @transitions.push(Transition { from, to })
 }

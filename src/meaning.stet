@@ -1,0 +1,99 @@
+// What the lines of a file ask for, as README.md describes them. The parser is proved against this,
+// so it speaks of names and words, and calls none of the parser's functions.
+part of parse
+
+// The problem has all that the lines ask for, and nothing else.
+spec fn says_just(lines: [Line], asked: Problem) -> Bool {
+  gives_width(lines, asked.width)
+    and lists_states(lines, asked.states)
+    and gives_gaps(lines, asked)
+    and gives_transitions(lines, asked)
+}
+
+spec fn gives_width(lines: [Line], width: Int) -> Bool {
+  (any line in lines { line.keyword == "width" }) and every line in lines {
+    line.keyword != "width" or (line.operands is [bits] and value_of_digits(bits, 10) == width)
+  }
+}
+
+// There's a state for each `state` line, in the same order.
+spec fn lists_states(lines: [Line], states: [State]) -> Bool {
+  listed = lines.filter(line => line.keyword == "state")
+  listed.size == states.size and every at, state in states { listed[at].declares(state) }
+}
+
+spec fn Line.declares(self, state: State) -> Bool {
+  match @operands {
+    [name] => state.name == name and state.shipped is none
+    [name, "=", text] =>
+      state.name == name and state.shipped is some(value) and value == written_value(text)
+    else => false
+  }
+}
+
+spec fn written_value(text: [u8]) -> Int {
+  plain = text.replace("_", "").lower_ascii()
+  if plain.starts_with("0x") { return value_of_digits(plain[2..], 16) }
+  if plain.starts_with("0b") { return value_of_digits(plain[2..], 2) }
+  value_of_digits(plain, 10)
+}
+
+spec fn gives_gaps(lines: [Line], asked: Problem) -> Bool {
+  every a in 0..asked.size() {
+    every b in 0..asked.size() {
+      a == b or asked.gap(a, b) == largest_gap(lines, asked.name(a), asked.name(b))
+    }
+  }
+}
+
+spec fn largest_gap(lines: [Line], a: Str, b: Str) -> Int {
+  claim every line in lines { result >= line.gap_between(a, b) }
+
+  last = lines.last() else return 1
+  max(largest_gap(lines[..lines.size - 1], a, b), last.gap_between(a, b))
+}
+
+// A line that doesn't cover two states only leaves them having to differ.
+spec fn Line.gap_between(self, a: Str, b: Str) -> Int {
+  if @keyword == "apart"
+      and @operands is [left, right, bits]
+      and ((covers(left, a) and covers(right, b)) or (covers(left, b) and covers(right, a))) {
+    value_of_digits(bits, 10)
+  } else {
+    1
+  }
+}
+
+spec fn covers(operand: Str, name: Str) -> Bool { operand == "*" or operand == name }
+
+spec fn gives_transitions(lines: [Line], asked: Problem) -> Bool {
+  every from in 0..asked.size() {
+    every to in 0..asked.size() {
+      has_step(asked, from, to)
+        == any line in lines { line.clears(asked.name(from), asked.name(to)) }
+    }
+  }
+}
+
+spec fn has_step(asked: Problem, from: Int, to: Int) -> Bool {
+  any step in asked.transitions { step.from == from and step.to == to }
+}
+
+spec fn Line.clears(self, from: Str, to: Str) -> Bool {
+  @keyword == "clear" and joins(@operands, from, to)
+}
+
+// Every other word is an arrow, which joins the names on either side of it.
+spec fn joins(words: [Str], from: Str, to: Str) -> Bool {
+  any arrow in 1..words.size - 1 {
+    arrow % 2 == 1 and words[arrow - 1] == from and words[arrow + 1] == to
+  }
+}
+
+spec fn words_in(whole: [u8]) -> [List<u8>] { whole.cut('#').0.word_list() }
+
+spec fn Line.has_words(self, words: [List<u8>]) -> Bool {
+  words.size == 1 + @operands.size
+    and words[0] == @keyword.bytes
+    and every at, operand in @operands { words[at + 1] == operand.bytes }
+}
