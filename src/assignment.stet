@@ -18,6 +18,10 @@ pub spec fn is_solution(problem: Problem, values: [u64]) -> Bool {
     })
 }
 
+pub spec fn is_impossible(problem: Problem) -> Bool {
+  every values: List<u64> { not is_solution(problem, values) }
+}
+
 // Returns none if the values break any of the problem's requirements.
 pub fn Assignment.of(problem: Problem, values: [u64]) -> Assignment? {
   claim (result is not none) == is_solution(problem, values)

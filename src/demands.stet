@@ -2,6 +2,7 @@
 //
 // If A is cleared to B and B to C, then A can be cleared to C. No bit is cleared twice, so A and C
 // are as far apart as both steps together.
+import ./assignment { is_impossible, is_solution }
 import ./obstacle { Obstacle }
 import ./problem { Problem }
 import ./word { Width }
@@ -15,9 +16,56 @@ pub type Demands {
   pub readonly gaps: List<List<u8>>,  // A state's gap to itself is 0.
   pub readonly ranks: List<List<Rank>>,
 }
+  claim @gaps.size == @shipped.size and every row in @gaps { row.size == @shipped.size }
+  claim @ranks.size == @shipped.size and every row in @ranks { row.size == @shipped.size }
+  claim every a, row in @gaps {
+    every b, gap in row { gap == @gaps[b][a] and (gap == 0) == (a == b) }
+  }
+  claim every a, row in @ranks {
+    every b, rank in row { (rank == :above) == (@ranks[b][a] == :below) }
+  }
+
+// Says whether the values, one for each state, meet all of the demands.
+pub spec fn Demands.allows(self, values: [u64]) -> Bool {
+  values.size == @shipped.size
+    and (every value in values { word.fits(value, @width) })
+    and (every state, value in values {
+      if @shipped[state] is some(shipped) { value == shipped }
+    })
+    and every a in 0..values.size {
+      every b in 0..values.size { @allows_pair(a, b, values[a], values[b]) }
+    }
+}
+
+pub spec fn Demands.allows_pair(self, a: Int, b: Int, first: u64, second: u64) -> Bool {
+  require 0 <= a < @shipped.size, 0 <= b < @shipped.size
+
+  word.distance(first, second) >= @gaps[a][b]
+    and (@ranks[a][b] != :above or word.only_clears(first, second))
+}
+
+pub spec fn Demands.allows_nothing(self) -> Bool {
+  every values: List<u64> { not @allows(values) }
+}
+
+// No solution has been lost in going from `before` to `after`.
+spec fn keeps_solutions(before: Demands, after: Demands) -> Bool {
+  every values: List<u64> {
+    if before.allows(values) { after.allows(values) }
+  }
+}
+
+pub spec fn Demands.follow_from(self, problem: Problem) -> Bool {
+  every values: List<u64> {
+    if is_solution(problem, values) { @allows(values) }
+  }
+}
 
 // Fails with an Obstacle if the transitions can't be made at all.
 pub fn Demands.of(problem: Problem) -> Demands {
+  // Nothing is demanded that a solution doesn't have.
+  claim if succeeds { result.follow_from(problem) } else { is_impossible(problem) }
+
   size = problem.size()
   var demands = Demands {
     width: problem.width,
@@ -30,11 +78,21 @@ pub fn Demands.of(problem: Problem) -> Demands {
     ranks: List.filled(size, List.filled(size, Rank.unrelated)),
   }
 
-  for step in problem.transitions { demands.put_above(step.from, step.to) }
+  for step in problem.transitions {
+    invariant demands.size() == size and demands.follow_from(problem)
+
+    demands.put_above(step.from, step.to)
+  }
 
   // The first pass finds every ordered pair, so that the second can add in those pairs' own gaps.
   for _ in 0..2 {
-    for middle in 0..size { demands.join_chains_at(middle) }
+    invariant demands.size() == size and demands.follow_from(problem)
+
+    for middle in 0..size {
+      invariant demands.size() == size and demands.follow_from(problem)
+
+      demands.join_chains_at(middle)
+    }
   }
 
   demands
@@ -45,6 +103,15 @@ pub fn Demands.size(self) -> Size { @shipped.size }
 // Returns the most bits that one chain of transitions has to clear on its way to a state (if it's
 // :below the others) or from it (if it's :above them).
 pub fn Demands.longest_chain(self, state: Int, rank: Rank) -> Int {
+  proved require 0 <= state < @size()
+  claim result == 0 or any other in 0..@size() {
+    @ranks[state][other] == rank and @gaps[state][other] == result
+  }
+
+  claim every other in 0..@size() {
+    @ranks[state][other] != rank or @gaps[state][other] <= result
+  }
+
   var longest = 0
   for other, gap in @gaps[state] {
     if @ranks[state][other] == rank { longest = max(longest, Int(gap)) }
@@ -54,6 +121,14 @@ pub fn Demands.longest_chain(self, state: Int, rank: Rank) -> Int {
 }
 
 fn Demands.put_above(edit self, from: Int, to: Int) {
+  proved require 0 <= from < @size(), 0 <= to < @size(), from != to
+  claim identical(self, Demands { ..old self, ranks: @ranks })
+  claim every values: List<u64> {
+    if (old self).allows(values) and word.only_clears(values[from], values[to]) {
+      succeeds and @allows(values)
+    }
+  }
+
   if @ranks[from][to] == :below { fail Obstacle.cycle(min(from, to), max(from, to)) }
   @ranks[from][to] = :above
   @ranks[to][from] = :below
@@ -61,13 +136,31 @@ fn Demands.put_above(edit self, from: Int, to: Int) {
 
 // This is one step of the Floyd-Warshall algorithm, for the longest paths.
 fn Demands.join_chains_at(edit self, middle: Int) {
+  proved require 0 <= middle < @size()
+  claim @size() == (old self).size()
+  claim if succeeds { keeps_solutions(old self, self) } else { (old self).allows_nothing() }
+
   ends = @states_where(middle, :above)
   for from in @states_where(middle, :below) {
+    invariant @size() == (old self).size() and keeps_solutions(old self, self)
+
     for to in ends {
+      invariant @size() == (old self).size() and keeps_solutions(old self, self)
+
       bits = Int(@gaps[from][middle]) + Int(@gaps[middle][to])
 
       // Most pairs are already known, and writing down a table's column is slow.
       if @ranks[from][to] == :above and bits <= @gaps[from][to] { continue }
+      prove every values: List<u64> {
+        if (old self).allows(values) {
+          word.only_clears(values[from], values[to])
+            and bits <= word.distance(values[from], values[to]) <= @width
+        }
+      } by {
+        word.chains_add_up(values[from], values[middle], values[to])
+        word.distance_is_within_width(values[from], values[to], @width)
+      }
+
       @put_above(from, to)
       if bits > @width { fail Obstacle.long_chain(from, to, bits) }
       @gaps[from][to] = max(@gaps[from][to], u8(bits))
@@ -78,6 +171,9 @@ fn Demands.join_chains_at(edit self, middle: Int) {
 
 // Returns the states that this one has the given rank to.
 fn Demands.states_where(self, state: Int, rank: Rank) -> List<Int> {
+  proved require 0 <= state < @size()
+  claim every other in result { 0 <= other < @size() and @ranks[state][other] == rank }
+
   var others = List<Int>()
   for other, found in @ranks[state] {
     if found == rank { others.push(other) }

@@ -17,6 +17,7 @@ pub type Problem {
 }
   claim @gaps.size == @states.size and every state, row in @gaps { row.size == state }
   claim every step in @transitions { step.from < @states.size and step.to < @states.size }
+  claim every step in @transitions { step.from != step.to }
 
 // At first the states only have to differ.
 pub fn Problem.new(width: Width, take states: List<State>) -> Problem {

@@ -29,6 +29,18 @@ pub fn only_clears(from: u64, to: u64) -> Bool {
   to & ~from == 0
 }
 
+// No bit is cleared twice, so the distances along a chain of transitions add up.
+pub proof fn chains_add_up(from: u64, middle: u64, to: u64) {
+  require only_clears(from, middle), only_clears(middle, to)
+  claim only_clears(from, to)
+  claim distance(from, to) == distance(from, middle) + distance(middle, to)
+}
+
+pub proof fn distance_is_within_width(a: u64, b: u64, width: Width) {
+  require fits(a, width), fits(b, width)
+  claim distance(a, b) <= width
+}
+
 // Writes a word as C does, with a digit for every four bits of the width.
 pub fn hex(value: u64, width: Width) -> Text {
   claim spells(result, value)
@@ -52,6 +64,11 @@ proof fn same_digits_same_value(a: [u8], b: [u8]) {
 pub fn bits_text(count: Int) -> Text { count.with_noun("bit", "bits") }
 
 spec fn has_bit(value: u64, bit: Int) -> Bool { 0 <= bit < 64 and (value >> bit) & 1 == 1 }
+
+// Every claim about gaps uses `distance`, so this says what it means.
+pub proof fn distance_counts_flips(a: u64, b: u64) {
+  claim distance(a, b) == range_list(0, 64).count(bit => has_bit(a, bit) != has_bit(b, bit))
+}
 
 test "a distance counts the places where two words differ" (a: u64, b: u64) {
   var places = 0
