@@ -1,5 +1,7 @@
 // Quick arguments that no assignment exists. They settle problems that the search would never
 // finish, and tell the engineer which requirement to look at.
+part proofs/plotkin
+
 import ./backtrack
 import ./demands { Demands }
 import ./obstacle { Obstacle }
@@ -18,6 +20,8 @@ pub fn find_obstacle(asked: Demands) -> Obstacle? {
 }
 
 fn shipped_conflict(asked: Demands) -> Obstacle? {
+  claim result is none or asked.allows_nothing()
+
   for a, first in asked.shipped {
     from = first else continue
     for b, second in asked.shipped {
@@ -57,20 +61,52 @@ fn too_many_states(asked: Demands) -> Obstacle? {
 // Plotkin's bound. One bit position can at best split a group in half, which limits the total of
 // the group's distances. This tries all the states, and then drops the least demanding each time.
 fn crowded_group(asked: Demands) -> Obstacle? {
+  claim result is none or asked.allows_nothing()
+
   crowded_with(asked, has_parity_bit: false) else crowded_with(asked, has_parity_bit: true)
 }
 
 // Adding a parity bit to any solution makes all of its distances even, so odd gaps can be rounded
 // up at the cost of one more position.
 fn crowded_with(asked: Demands, has_parity_bit: Bool) -> Obstacle? {
+  claim result is none or asked.allows_nothing()
+
   positions = asked.width + Int(has_parity_bit)
   var group = List.filled_by(asked.size(), state => state)
   var totals = asked.gaps.map(row => row.sum(gap => rounded(gap, has_parity_bit)))
+  prove every state in 0..asked.size() {
+    totals[state] == total_gap(asked, state, group, has_parity_bit)
+  } by {
+    prove group.map(other => asked.gaps[state][other]) == asked.gaps[state]
+  }
+
   while group.find_min_by(state => totals[state]) is some(easiest) {
+    invariant totals.size == asked.size() and every state in group { 0 <= state < asked.size() }
+    invariant every state, total in totals {
+      total == total_gap(asked, state, group, has_parity_bit)
+    }
+
     needed = group.sum(state => totals[state]) / 2
-    if needed > positions * (group.size * group.size / 4) { return :crowded(group) }
+    if needed > positions * (group.size * group.size / 4) {
+      prove every values: List<u64> { not asked.allows(values) } by {
+        plotkin_bound(asked, values, group, has_parity_bit)
+      }
+
+      return :crowded(group)
+    }
+
+    spec before = totals
     dropped = group.remove(easiest)
-    for state, gap in asked.gaps[dropped] { totals[state] -= rounded(gap, has_parity_bit) }
+    for state, gap in asked.gaps[dropped] {
+      invariant totals.size == before.size
+      invariant every other, total in totals {
+        total
+          == before[other]
+            - if other < state { rounded(asked.gaps[dropped][other], has_parity_bit) } else { 0 }
+      }
+
+      totals[state] -= rounded(gap, has_parity_bit)
+    }
   }
 
   none

@@ -63,7 +63,38 @@ proof fn same_digits_same_value(a: [u8], b: [u8]) {
 
 pub fn bits_text(count: Int) -> Text { count.with_noun("bit", "bits") }
 
-spec fn has_bit(value: u64, bit: Int) -> Bool { 0 <= bit < 64 and (value >> bit) & 1 == 1 }
+pub spec fn has_bit(value: u64, bit: Int) -> Bool { 0 <= bit < 64 and (value >> bit) & 1 == 1 }
+
+// The distance in just the lowest `count` bits. Proofs use it to go through a word a bit at a time.
+pub spec fn flips_below(a: u64, b: u64, count: Int) -> Int {
+  claim result >= 0
+
+  if count <= 0 { return 0 }
+  flips_below(a, b, count - 1) + Int(has_bit(a, count - 1) != has_bit(b, count - 1))
+}
+
+pub proof fn flips_below_width(a: u64, b: u64, width: Width) {
+  require fits(a, width), fits(b, width)
+  claim flips_below(a, b, width) == distance(a, b)
+
+  flips_below_are_masked(a, b, width)
+}
+
+proof fn flips_below_are_masked(a: u64, b: u64, count: Int) {
+  require 0 <= count <= 64
+  claim flips_below(a, b, count) == ((a ^ b) & low_bits(count)).count_ones()
+
+  if count > 0 {
+    flips_below_are_masked(a, b, count - 1)
+    one_more_bit(a ^ b, count - 1)
+  }
+}
+
+proof fn one_more_bit(value: u64, bit: Int) {
+  require 0 <= bit < 64
+  claim (value & low_bits(bit + 1)).count_ones()
+    == (value & low_bits(bit)).count_ones() + Int(has_bit(value, bit))
+}
 
 // Every claim about gaps uses `distance`, so this says what it means.
 pub proof fn distance_counts_flips(a: u64, b: u64) {
