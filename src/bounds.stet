@@ -1,6 +1,6 @@
 // Quick arguments that no assignment exists. They settle problems that the search would never
 // finish, and tell the engineer which requirement to look at.
-part proofs/plotkin
+part proofs/plotkin, proofs/spheres
 
 import ./backtrack
 import ./demands { Demands }
@@ -41,8 +41,15 @@ fn shipped_conflict(asked: Demands) -> Obstacle? {
 // The sphere-packing bound. The words that are less than half a gap from a state belong to it
 // alone, and there have to be enough words to go around.
 fn too_many_states(asked: Demands) -> Obstacle? {
+  claim result is none or asked.allows_nothing()
+
   var gap = Int(asked.width)
   for state, row in asked.gaps {
+    invariant 1 <= gap <= asked.width
+    invariant every a in 0..state {
+      every b in 0..a { gap <= asked.gaps[a][b] }
+    }
+
     for earlier in row[..state] { gap = min(gap, Int(earlier)) }
   }
 
@@ -50,8 +57,18 @@ fn too_many_states(asked: Demands) -> Obstacle? {
   bits = if gap % 2 == 0 { asked.width - 1 } else { asked.width }
   var sphere: i128 = 0, shell: i128 = 1
   for flips in 0..=(gap - 1) / 2 {
+    invariant sphere == volume(bits, flips - 1) and shell == choose(bits, flips)
+
+    proof next_choice(bits, flips)
     sphere += shell
     shell = shell * (bits - flips) / (flips + 1)
+  }
+
+  prove sphere == volume(bits, (gap - 1) / 2)
+  prove every values: List<u64> {
+    if asked.allows(values) { asked.size() * sphere <= 1 << bits }
+  } by {
+    sphere_packing_bound(asked, values, gap, bits)
   }
 
   most = (i128(1) << bits) / sphere
