@@ -8,6 +8,8 @@
 //   lowest ones of each such group.
 // - Two states with the same demands can be swapped. So their values rise.
 // - With no shipped values or transitions, a position can be inverted. So the first value is 0.
+part proofs/plan
+
 import ./candidates { Candidates, Limit }
 import ./demands { Demands }
 import ./word
@@ -24,8 +26,13 @@ pub type Backtracker {
   groups: List<[u64; 64]>,  // For each turn so far and each bit, the lower bits of its group.
   next_value: u64 = 0,      // The current turn has tried everything below this.
 }
+  claim @groups.size == @placed.size + 1
+  claim every count, groups in @groups { are_groups(groups, @placed[..count]) }
 
 pub fn Backtracker.new(asked: Demands) -> Backtracker {
+  claim is_plan(asked, result.turns, result.starts_at_zero)
+  claim result.placed.is_empty() and result.next_value == 0
+
   order = hardest_first(asked)
   turns = List.filled_by(order.size, at => Turn {
     state: order[at],
@@ -34,8 +41,15 @@ pub fn Backtracker.new(asked: Demands) -> Backtracker {
     follows_twin: at > 0 and are_twins(asked, order[at - 1], order[at]),
   })
 
+  prove every turn in turns { turn.follows_from(asked) } by { chains_need_room(asked, turn) }
+
   var one_group = [u64(0); 64]
-  for bit in 0..64 { one_group[bit] = word.low_bits(bit) }
+  for bit in 0..64 {
+    invariant every done in 0..bit { one_group[done] == word.low_bits(done) }
+
+    one_group[bit] = word.low_bits(bit)
+  }
+
   starts_at_zero =
     asked.shipped.all(value => value is none) and turns.all(turn => turn.least_ones == 0)
   Backtracker { turns, starts_at_zero, groups: [one_group] }
@@ -112,8 +126,17 @@ fn Backtracker.describe(self, turn: Turn, asked: Demands, edit wanted: Candidate
 }
 
 fn Backtracker.place(edit self, value: u64) {
+  claim @turns == old @turns and @starts_at_zero == old @starts_at_zero
+  claim @placed == old @placed + [value]
+  claim @next_value == 0
+    or (@next_value == value and @turns.get(@placed.size) is some(turn) and turn.follows_twin)
+
   var groups = @groups[@placed.size]
   for bit in 0..64 {
+    invariant every done in 0..bit { is_group(groups[done], done, @placed + [value]) }
+    invariant every left in bit..64 { is_group(groups[left], left, @placed) }
+
+    proof split_group(groups[bit], bit, @placed, value)
     groups[bit] &= if (value >> bit) & 1 == 1 { value } else { ~value }
   }
 
@@ -137,6 +160,8 @@ fn Backtracker.go_back(edit self, last_value: u64) -> Bool {
 
 // Shipped states have to come first, because they fix which bit is which.
 fn hardest_first(asked: Demands) -> List<Int> {
+  claim is_order(asked, result)
+
   difficulty = asked.gaps.map(row => row.sum(gap => Int(gap) * Int(gap)))
   List
     .filled_by(asked.size(), state => state)
@@ -144,6 +169,8 @@ fn hardest_first(asked: Demands) -> List<Int> {
 }
 
 fn are_twins(asked: Demands, a: Int, b: Int) -> Bool {
+  claim if result { can_swap(asked, a, b) }
+
   if asked.shipped[a] is not none or asked.shipped[b] is not none { return false }
   for other in 0..asked.size() {
     if other == a or other == b { continue }
