@@ -8,9 +8,9 @@
 //   lowest ones of each such group.
 // - Two states with the same demands can be swapped. So their values rise.
 // - With no shipped values or transitions, a position can be inverted. So the first value is 0.
-part proofs/plan
+part proofs/plan, proofs/symmetry
 
-import ./candidates { Candidates, Limit }
+import ./candidates { Candidates, Limit, has_followers }
 import ./demands { Demands }
 import ./word
 
@@ -29,8 +29,13 @@ pub type Backtracker {
   claim @groups.size == @placed.size + 1
   claim every count, groups in @groups { are_groups(groups, @placed[..count]) }
 
+// The search was made for these demands.
+pub spec fn Backtracker.is_for(self, asked: Demands) -> Bool {
+  is_plan(asked, @turns, @starts_at_zero) and @placed.size <= @turns.size
+}
+
 pub fn Backtracker.new(asked: Demands) -> Backtracker {
-  claim is_plan(asked, result.turns, result.starts_at_zero)
+  claim result.is_for(asked)
   claim result.placed.is_empty() and result.next_value == 0
 
   order = hardest_first(asked)
@@ -57,6 +62,9 @@ pub fn Backtracker.new(asked: Demands) -> Backtracker {
 
 // Carries on for about as much work as `budget` allows.
 pub fn Backtracker.advance(edit self, asked: Demands, budget: Int) -> Progress {
+  proved require @is_for(asked)
+  claim @is_for(asked)
+
   // Using up the budget is never mistaken for having no choices left.
   claim if result is :exhausted {
     @placed.is_empty() and last Candidates.scan returned :none_left
@@ -64,6 +72,8 @@ pub fn Backtracker.advance(edit self, asked: Demands, budget: Int) -> Progress {
 
   var fuel = budget, wanted = Candidates { width: asked.width }
   while @placed.size < @turns.size {
+    invariant @is_for(asked) and wanted.width == asked.width
+
     if fuel <= 0 { return :paused }
     fuel -= 64 + 2 * @placed.size
     @describe(@turns[@placed.size], asked, edit wanted)
@@ -82,14 +92,25 @@ pub fn Backtracker.advance(edit self, asked: Demands, budget: Int) -> Progress {
 // Returns a state that has no possible value even if only the shipped ones are in its way. The
 // search itself might not reach that state until it had tried every choice for the others.
 pub fn stranded_state(asked: Demands, budget: Int) -> Int? {
+  claim result is none or asked.allows_nothing()
+
   var search = Backtracker(asked), wanted = Candidates { width: asked.width }
-  for turn in copy search.turns {
+  spec turns = search.turns
+  for at, turn in copy search.turns {
+    invariant search.turns == turns and is_plan(asked, turns, search.starts_at_zero)
+    invariant wanted.width == asked.width and search.placed.size <= at
+    invariant every done, value in search.placed { asked.shipped[turns[done].state] == value }
+    invariant every done in search.placed.size..at { asked.shipped[turns[done].state] is none }
+
     if asked.shipped[turn.state] is some(value) {
       search.place(value)
     } else {
       var fuel = budget / asked.size()
       search.describe(turn, asked, edit wanted)
-      if wanted.scan(0, edit fuel) is :none_left { return turn.state }
+      if wanted.scan(0, edit fuel) is :none_left {
+        proof search.rule_out(asked, turn.state, wanted, 0, 1 << 64)
+        return turn.state
+      }
     }
   }
 
@@ -98,6 +119,9 @@ pub fn stranded_state(asked: Demands, budget: Int) -> Int? {
 
 // Says which values a state could take next, given those that are placed.
 fn Backtracker.describe(self, turn: Turn, asked: Demands, edit wanted: Candidates) {
+  proved require @is_for(asked), turn.follows_from(asked), wanted.width == asked.width
+  claim wanted.width == asked.width and @is_described(asked, turn.state, wanted)
+
   all = word.low_bits(asked.width)
   wanted.must_set = 0
   wanted.must_clear = if @starts_at_zero and @placed.is_empty() { all } else { 0 }
@@ -109,7 +133,11 @@ fn Backtracker.describe(self, turn: Turn, asked: Demands, edit wanted: Candidate
 
   // The latest values come first, since they rule out the most of what's left to scan.
   wanted.limits.clear()
+  spec followers = wanted.followers
   for at, value in reverse @placed {
+    invariant wanted.width == asked.width and wanted.followers == followers
+    invariant @is_described(asked, turn.state, wanted)
+
     other = @turns[at].state
     wanted.limits.push(Limit { word: value, bits: asked.gaps[turn.state][other] })
     match asked.ranks[turn.state][other] {
@@ -147,6 +175,9 @@ fn Backtracker.place(edit self, value: u64) {
 
 // Takes back the latest value that has any above it. Returns false if there's none.
 fn Backtracker.go_back(edit self, last_value: u64) -> Bool {
+  claim @turns == old @turns and @starts_at_zero == old @starts_at_zero
+  claim @placed.is_prefix_of(old @placed) and (result or @placed.is_empty())
+
   while @placed.pop() is some(value) {
     _ = @groups.pop()
     if value < last_value {

@@ -12,6 +12,8 @@ const stranded_state_budget = 5_000_000
 
 // None only means that these arguments don't apply.
 pub fn find_obstacle(asked: Demands) -> Obstacle? {
+  claim result is none or asked.allows_nothing()
+
   shipped_conflict(asked)
     else too_many_states(asked)
     else crowded_group(asked)

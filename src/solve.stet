@@ -30,6 +30,8 @@ pub fn solve(asked: Problem, should_stop: fn() -> Bool) -> Outcome {
   if bounds.find_obstacle(needed) is some(reason) { return :impossible(reason) }
   var repairer = Repairer(needed, repair.first_guess(needed)), backtracker = Backtracker(needed)
   loop {
+    invariant backtracker.is_for(needed)
+
     if repairer.advance(needed, slice) is some(values) { return :solved(checked(asked, values)) }
     match backtracker.advance(needed, slice) {
       :found(values) => return :solved(checked(asked, values))
