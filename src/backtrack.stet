@@ -8,7 +8,7 @@
 //   lowest ones of each such group.
 // - Two states with the same demands can be swapped. So their values rise.
 // - With no shipped values or transitions, a position can be inverted. So the first value is 0.
-part proofs/plan, proofs/symmetry
+part proofs/plan, proofs/symmetry, proofs/progress
 
 import ./candidates { Candidates, Limit, has_followers }
 import ./demands { Demands }
@@ -29,9 +29,11 @@ pub type Backtracker {
   claim @groups.size == @placed.size + 1
   claim every count, groups in @groups { are_groups(groups, @placed[..count]) }
 
-// The search was made for these demands.
+// The search was made for these demands, and hasn't gone past any solution to them.
 pub spec fn Backtracker.is_for(self, asked: Demands) -> Bool {
-  is_plan(asked, @turns, @starts_at_zero) and @placed.size <= @turns.size
+  is_plan(asked, @turns, @starts_at_zero)
+    and @placed.size <= @turns.size
+    and has_missed_nothing(asked, @turns, @placed, @next_value)
 }
 
 pub fn Backtracker.new(asked: Demands) -> Backtracker {
@@ -64,6 +66,7 @@ pub fn Backtracker.new(asked: Demands) -> Backtracker {
 pub fn Backtracker.advance(edit self, asked: Demands, budget: Int) -> Progress {
   proved require @is_for(asked)
   claim @is_for(asked)
+  claim if result is :exhausted { asked.allows_nothing() }
 
   // Using up the budget is never mistaken for having no choices left.
   claim if result is :exhausted {
@@ -77,10 +80,27 @@ pub fn Backtracker.advance(edit self, asked: Demands, budget: Int) -> Progress {
     if fuel <= 0 { return :paused }
     fuel -= 64 + 2 * @placed.size
     @describe(@turns[@placed.size], asked, edit wanted)
+    spec before = self
+    spec state = @turns[@placed.size].state
     match wanted.scan(@next_value, edit fuel) {
-      :found(value) => @place(value)
-      :paused(value) => @next_value = value
-      :none_left => if not @go_back(word.low_bits(asked.width)) { return :exhausted }
+      :found(value) => {
+        proof @rule_out(asked, state, wanted, @next_value, value)
+        @place(value)
+        proof placing_misses_nothing(asked, before, value, @next_value)
+      }
+      :paused(value) => {
+        proof @rule_out(asked, state, wanted, @next_value, value)
+        @next_value = value
+      }
+      :none_left => {
+        proof @rule_out(asked, state, wanted, @next_value, 1 << 64)
+        if not @go_back(word.low_bits(asked.width)) {
+          proof going_back_misses_nothing(asked, before, 0)
+          return :exhausted
+        }
+
+        proof going_back_misses_nothing(asked, before, @placed.size + 1)
+      }
     }
   }
 
@@ -119,7 +139,8 @@ pub fn stranded_state(asked: Demands, budget: Int) -> Int? {
 
 // Says which values a state could take next, given those that are placed.
 fn Backtracker.describe(self, turn: Turn, asked: Demands, edit wanted: Candidates) {
-  proved require @is_for(asked), turn.follows_from(asked), wanted.width == asked.width
+  proved require is_plan(asked, @turns, @starts_at_zero), @placed.size <= @turns.size
+  proved require turn.follows_from(asked), wanted.width == asked.width
   claim wanted.width == asked.width and @is_described(asked, turn.state, wanted)
 
   all = word.low_bits(asked.width)
@@ -177,6 +198,11 @@ fn Backtracker.place(edit self, value: u64) {
 fn Backtracker.go_back(edit self, last_value: u64) -> Bool {
   claim @turns == old @turns and @starts_at_zero == old @starts_at_zero
   claim @placed.is_prefix_of(old @placed) and (result or @placed.is_empty())
+  claim if result {
+    @placed.size < old @placed.size and @next_value == (old @placed)[@placed.size] + 1
+  }
+
+  claim every at in @placed.size + Int(result)..old @placed.size { (old @placed)[at] >= last_value }
 
   while @placed.pop() is some(value) {
     _ = @groups.pop()

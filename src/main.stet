@@ -3,6 +3,7 @@
 // Reads a firmware's states and what's required of them, and prints a constant for each.
 import cli
 import io
+import ./assignment { is_impossible }
 import ./obstacle { Obstacle }
 import ./parse
 import ./report
@@ -35,6 +36,15 @@ fn main() -> u8 {
   // The report is for the problem that was read, and not for one of widening's goals.
   claim before report.whole(found, _, _) {
     any parse.problem_from(_) returned asked { found.problem == asked }
+  }
+
+  // That problem is only said to have no assignment, by message or by exit code, if it has none.
+  claim before Obstacle.explain(_, _) {
+    any parse.problem_from(_) returned asked { is_impossible(asked) }
+  }
+
+  claim if result == 1 {
+    any parse.problem_from(_) returned asked { is_impossible(asked) }
   }
 
   // Neither the message nor the exit code for an impossible problem is ever used for a timeout.

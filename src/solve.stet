@@ -2,7 +2,7 @@
 //
 // Slices are measured in work and not in time, so the clock can stop a search but never changes
 // what it finds.
-import ./assignment { Assignment }
+import ./assignment { Assignment, is_impossible }
 import ./backtrack { Backtracker }
 import ./bounds
 import ./demands { Demands }
@@ -18,6 +18,9 @@ pub type Outcome = solved(Assignment) | impossible(Obstacle) | undecided
 // `should_stop` is asked after each slice.
 pub fn solve(asked: Problem, should_stop: fn() -> Bool) -> Outcome {
   claim if result is :solved(found) { found.problem == asked }
+
+  // No values of any kind meet a problem that's called impossible.
+  claim if result is :impossible(_) { is_impossible(asked) }
 
   // Stopping early is never taken as proof.
   claim if result is :impossible(_) {
