@@ -33,6 +33,18 @@ const stopped_widening =
   "these constants meet every requirement, but a longer --time may widen them"
 
 fn main() -> u8 {
+  // There's one problem, which is read from the whole of the input.
+  claim parse.problem_from.calls.size <= 1
+  claim before parse.problem_from(text) {
+    any io.Reader.read_all(_, _) returned input { text == input.utf8_lossy() }
+  }
+
+  // Apart from --help, nothing goes to standard output but the report, as it was made.
+  claim never uses Stdout except [cli.read, cli.report, io.write_stdout]
+  claim before io.write_stdout(bytes) {
+    any report.whole(_, _, _) returned text { bytes == text.bytes }
+  }
+
   // The report is for the problem that was read, and not for one of widening's goals.
   claim before report.whole(found, _, _) {
     any parse.problem_from(_) returned asked { found.problem == asked }
