@@ -127,6 +127,27 @@ test "firmware that follows the printed table keeps every required separation" (
   })
 }
 
+test "the printed pairs have the distances of the printed constants, weakest first" (seed: u64)
+    with scenarios {
+  asked = plain.planted_problem(seed)
+  with_tool(() => {
+    ran = run_command("--time 0s --pairs 100", input: input_for(asked))
+    if ran.exit_code == 3 { return }
+    values = printed_values(asked, ran.stdout)
+    var expected = List<(Int, Int, Text)>()
+    for a, first in values {
+      for b in a + 1..values.size {
+        (bits, gap) = (plain.flips(first, values[b]), Int(asked.gap(a, b)))
+        numbers = "{bits.with_noun("bit")} apart {gap} required {bits - gap} to spare"
+        expected.push((bits - gap, -gap, "{asked.name(a)} {asked.name(b)} {numbers}"))
+      }
+    }
+
+    rows = ran.stdout.lines().filter(line => line.ends_with("to spare"))
+    expect rows.map(row => row.words().list().join(" ")) == expected.sorted().map(row => row.2)
+  })
+}
+
 const uneven = """
   width 8
   state A = 0x00

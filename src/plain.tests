@@ -98,11 +98,11 @@ pub fn uniform_problem(width: Width, size: Size, gap: Int) -> Problem {
 }
 
 // Makes a problem of any width from values that are known to solve it, mostly with no bit to spare.
-pub fn planted_problem(seed: i128) -> Problem {
+pub fn planted_problem(seed: i128, most_states: Int = 8) -> Problem {
   var rng = random.new(seed)
   width = rng.between(1, 64)
   var values = List<u64>()
-  for _ in 0..rng.between(2, 8) {
+  for _ in 0..rng.between(2, most_states) {
     fresh = rng.next() >> (64 - width)
     earlier = rng.choice(values) else fresh
     values.push_unique(match rng.below(4) {

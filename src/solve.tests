@@ -36,3 +36,16 @@ test "a problem with a planted solution is never called impossible" {
   // That's with only one slice of each search.
   expect solved >= 475
 }
+
+// The proofs don't say that what a search proposes will pass the check, which panics if it doesn't.
+test "each search's answer passes the check, with dozens of states" (seed: u64) {
+  set_time_limit(120s)
+  asked = plain.planted_problem(seed, most_states: 40)
+  needed = Demands.of(asked)
+  expect bounds.find_obstacle(needed) is none
+  var repairer = Repairer(needed, repair.first_guess(needed)), backtracker = Backtracker(needed)
+  if repairer.advance(needed, slice) is some(values) { expect plain.is_met(asked, values) }
+  progress = backtracker.advance(needed, slice)
+  expect progress is not :exhausted
+  if progress is :found(values) { expect plain.is_met(asked, values) }
+}
