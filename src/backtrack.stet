@@ -51,12 +51,7 @@ pub fn Backtracker.new(asked: Demands) -> Backtracker {
   prove every turn in turns { turn.follows_from(asked) } by { chains_need_room(asked, turn) }
 
   var one_group = [u64(0); 64]
-  for bit in 0..64 {
-    invariant every done in 0..bit { one_group[done] == word.low_bits(done) }
-
-    one_group[bit] = word.low_bits(bit)
-  }
-
+  for bit in 0..64 { one_group[bit] = word.low_bits(bit) }
   starts_at_zero =
     asked.shipped.all(value => value is none) and turns.all(turn => turn.least_ones == 0)
   Backtracker { turns, starts_at_zero, groups: [one_group] }
@@ -154,9 +149,7 @@ fn Backtracker.describe(self, turn: Turn, asked: Demands, edit wanted: Candidate
 
   // The latest values come first, since they rule out the most of what's left to scan.
   wanted.limits.clear()
-  spec followers = wanted.followers
   for at, value in reverse @placed {
-    invariant wanted.width == asked.width and wanted.followers == followers
     invariant @is_described(asked, turn.state, wanted)
 
     other = @turns[at].state
@@ -183,7 +176,6 @@ fn Backtracker.place(edit self, value: u64) {
   var groups = @groups[@placed.size]
   for bit in 0..64 {
     invariant every done in 0..bit { is_group(groups[done], done, @placed + [value]) }
-    invariant every left in bit..64 { is_group(groups[left], left, @placed) }
 
     proof split_group(groups[bit], bit, @placed, value)
     groups[bit] &= if (value >> bit) & 1 == 1 { value } else { ~value }

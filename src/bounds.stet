@@ -66,7 +66,6 @@ fn too_many_states(asked: Demands) -> Obstacle? {
     shell = shell * (bits - flips) / (flips + 1)
   }
 
-  prove sphere == volume(bits, (gap - 1) / 2)
   prove every values: List<u64> {
     if asked.allows(values) { asked.size() * sphere <= 1 << bits }
   } by {
@@ -93,14 +92,7 @@ fn crowded_with(asked: Demands, has_parity_bit: Bool) -> Obstacle? {
   positions = asked.width + Int(has_parity_bit)
   var group = List.filled_by(asked.size(), state => state)
   var totals = asked.gaps.map(row => row.sum(gap => rounded(gap, has_parity_bit)))
-  prove every state in 0..asked.size() {
-    totals[state] == total_gap(asked, state, group, has_parity_bit)
-  } by {
-    prove group.map(other => asked.gaps[state][other]) == asked.gaps[state]
-  }
-
   while group.find_min_by(state => totals[state]) is some(easiest) {
-    invariant totals.size == asked.size() and every state in group { 0 <= state < asked.size() }
     invariant every state, total in totals {
       total == total_gap(asked, state, group, has_parity_bit)
     }
@@ -114,15 +106,9 @@ fn crowded_with(asked: Demands, has_parity_bit: Bool) -> Obstacle? {
       return :crowded(group)
     }
 
-    spec before = totals
     dropped = group.remove(easiest)
     for state, gap in asked.gaps[dropped] {
-      invariant totals.size == before.size
-      invariant every other, total in totals {
-        total
-          == before[other]
-            - if other < state { rounded(asked.gaps[dropped][other], has_parity_bit) } else { 0 }
-      }
+      invariant totals.size == asked.size()
 
       totals[state] -= rounded(gap, has_parity_bit)
     }

@@ -59,7 +59,10 @@ pub simd fn Candidates.scan(self, start: u64, edit fuel: Int) -> Scan {
   var ones = [u64(0); 65], value = start, bit = Int(@width) - 1
   ones[@width] = @must_set
   loop {
+    // Nothing that would do has been passed over.
     invariant 0 <= bit < @width and word.fits(value, @width) and @admits_none_in(start, value)
+
+    // Each entry of `ones` that's in use is right for the way that the value now begins.
     invariant every above in bit + 1..@width + 1 { @implies(value, above, ones[above]) }
 
     lower = word.low_bits(bit)
@@ -100,12 +103,6 @@ inline fn Candidates.can_reach_limits(self, set: u64, open: u64) -> Bool {
     }
 
     spare = limit.spare(set, open)
-    prove every value: u64 {
-      if value & ~open == set { word.distance(value, limit.word) <= spare + limit.bits }
-    } by {
-      open_bits_at_best(value, set, open, limit.word)
-    }
-
     if spare < 0 { return false }
     if spare < least_spare { (tightest, least_spare) = (limit.word, spare) }
   }

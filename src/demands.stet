@@ -88,11 +88,7 @@ pub fn Demands.of(problem: Problem) -> Demands {
   for _ in 0..2 {
     invariant demands.size() == size and demands.follow_from(problem)
 
-    for middle in 0..size {
-      invariant demands.size() == size and demands.follow_from(problem)
-
-      demands.join_chains_at(middle)
-    }
+    for middle in 0..size { demands.join_chains_at(middle) }
   }
 
   demands
@@ -145,8 +141,6 @@ fn Demands.join_chains_at(edit self, middle: Int) {
     invariant @size() == (old self).size() and keeps_solutions(old self, self)
 
     for to in ends {
-      invariant @size() == (old self).size() and keeps_solutions(old self, self)
-
       bits = Int(@gaps[from][middle]) + Int(@gaps[middle][to])
 
       // Most pairs are already known, and writing down a table's column is slow.

@@ -41,8 +41,6 @@ pub fn problem_from(text: Str) -> Problem {
   if states.is_empty() { fail Mistake { line: none, message: "no state is listed" } }
   var asked = Problem(width, states)
   for at, line in lines {
-    invariant asked.width == width and lists_states(lines, asked.states)
-    invariant is_index(positions, asked.states)
     invariant gives_gaps(lines[..at], asked) and gives_transitions(lines[..at], asked)
 
     if line.keyword == "apart" { read_separation(line, positions, edit asked) }
@@ -87,9 +85,7 @@ fn digits_value(digits: Str, radix: Int) -> u64? {
 
   if digits.is_empty() { return none }
   var value: u64 = 0
-  for at, digit in digits.bytes {
-    invariant value == value_of_digits(digits.bytes[..at], radix)
-
+  for digit in digits.bytes {
     shifted = try value.checked_mul(u64(radix))
     value = try shifted.checked_add(u64(try digit.to_digit(radix)))
   }
@@ -144,7 +140,6 @@ fn read_width(lines: [Line]) -> Width {
 
   var width: Width? = none
   for at, line in lines {
-    invariant if width is some(known) { gives_width(lines[..at], known) }
     invariant if width is none {
       every done in lines[..at] { done.keyword != "width" }
     }

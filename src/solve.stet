@@ -33,6 +33,7 @@ pub fn solve(asked: Problem, should_stop: fn() -> Bool) -> Outcome {
   if bounds.find_obstacle(needed) is some(reason) { return :impossible(reason) }
   var repairer = Repairer(needed, repair.first_guess(needed)), backtracker = Backtracker(needed)
   loop {
+    // Pausing never makes the backtracking lose its place.
     invariant backtracker.is_for(needed)
 
     if repairer.advance(needed, slice) is some(values) { return :solved(checked(asked, values)) }

@@ -20,10 +20,6 @@ proof fn plotkin_bound(asked: Demands, values: [u64], group: [Int], has_parity_b
     gaps_within_flips(asked, values, state, group, has_parity_bit)
   }
 
-  prove group.sum(state => total_gap(asked, state, group, has_parity_bit))
-    <= group.sum(state => total_flips(values[state], words, asked.width, has_parity_bit))
-  prove group.sum(state => total_flips(values[state], words, asked.width, has_parity_bit))
-    == words.sum(a => total_flips(a, words, asked.width, has_parity_bit))
   flips_are_limited(words, asked.width, has_parity_bit)
 }
 
@@ -108,7 +104,6 @@ proof fn one_position_splits(words: [u64], is_set: fn(u64) -> Bool) {
   }
 
   sum_of_two_kinds(words, is_set, zeros, ones)
-  halves_are_best(ones, zeros)
 }
 
 proof fn sum_of_two_kinds(words: [u64], is_set: fn(u64) -> Bool, if_set: Int, if_clear: Int) {
@@ -119,10 +114,4 @@ proof fn sum_of_two_kinds(words: [u64], is_set: fn(u64) -> Bool, if_set: Int, if
   if words.size > 0 {
     sum_of_two_kinds(words[..words.size - 1], is_set, if_set, if_clear)
   }
-}
-
-proof fn halves_are_best(ones: Int, zeros: Int) {
-  claim ones * zeros <= (ones + zeros) * (ones + zeros) / 4
-
-  prove (ones - zeros) * (ones - zeros) >= 0
 }

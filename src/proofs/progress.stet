@@ -22,7 +22,6 @@ proof fn placing_misses_nothing(asked: Demands, before: Backtracker, value: u64,
 
   claim has_missed_nothing(asked, turns, placed + [value], next_value)
 
-  prove every at in 0..placed.size + 1 { (placed + [value])[..at] == placed[..at] }
   if next_value != 0 {
     first = turns[placed.size].state
     second = turns[placed.size + 1].state
@@ -32,8 +31,6 @@ proof fn placing_misses_nothing(asked: Demands, before: Backtracker, value: u64,
       if completes(asked, turns, placed + [value], values) { values[second] >= value }
     } by {
       swapping_states_keeps_solution(asked, values, first, second)
-      prove every at in 0..placed.size { turns[at].state != first and turns[at].state != second }
-      prove completes(asked, turns, placed, with_states_swapped(values, first, second))
     }
   }
 }
@@ -52,12 +49,6 @@ proof fn swapping_states_keeps_solution(asked: Demands, values: [u64], a: Int, b
 
   prove every x in 0..values.size {
     every y in 0..values.size { asked.allows_pair(x, y, after[x], after[y]) }
-  } by {
-    old_x = if x == a { b } else if x == b { a } else { x }
-    old_y = if y == a { b } else if y == b { a } else { y }
-    prove asked.allows_pair(old_x, old_y, values[old_x], values[old_y])
-    prove asked.gaps[x][y] == asked.gaps[old_x][old_y]
-    prove (asked.ranks[x][y] == :above) == (asked.ranks[old_x][old_y] == :above)
   }
 }
 
@@ -79,10 +70,6 @@ proof fn going_back_misses_nothing(asked: Demands, before: Backtracker, kept: In
   prove every values: List<u64> { not completes(asked, turns, placed[..kept], values) } by {
     last_values_are_forced(asked, before, kept, values)
   }
-
-  if kept > 0 {
-    prove none_below(asked, turns, placed[..kept - 1], turns[kept - 1].state, placed[kept - 1])
-  }
 }
 
 proof fn last_values_are_forced(asked: Demands, before: Backtracker, kept: Int, values: [u64]) {
@@ -98,7 +85,6 @@ proof fn last_values_are_forced(asked: Demands, before: Backtracker, kept: Int, 
   claim completes(asked, turns, placed, values)
 
   if kept < placed.size {
-    prove none_below(asked, turns, placed[..kept], turns[kept].state, placed[kept])
     prove values[turns[kept].state] == placed[kept]
     last_values_are_forced(asked, before, kept + 1, values)
   }

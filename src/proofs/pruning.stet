@@ -79,10 +79,6 @@ proof fn carry_keeps_higher_bits(wanted: Candidates, value: u64, bit: Int, ones:
 proof fn same_prefix_implies_same(wanted: Candidates, value: u64, next: u64, bit: Int, set: u64) {
   require wanted.implies(value, bit, set), begins_like(next, value, bit)
   claim wanted.implies(next, bit, set)
-
-  prove every other: u64 {
-    begins_like(other, next, bit) == begins_like(other, value, bit)
-  }
 }
 
 proof fn open_bits_at_best(value: u64, set: u64, open: u64, a: u64) {

@@ -62,7 +62,6 @@ proof fn sphere_packing_bound(asked: Demands, values: [u64], gap: Int, bits: Int
 
   spheres = values.map(center => Sphere { center, radius })
   disjoint_spheres_fit(spheres, bits)
-  prove spheres.sum(sphere => volume(bits, sphere.radius)) == values.size * volume(bits, radius)
 }
 
 // The part of a sphere in which one bit has a given value is a sphere in the bits below it.
@@ -75,9 +74,7 @@ proof fn disjoint_spheres_fit(spheres: [Sphere], bits: Int) {
   decreases bits
   claim spheres.sum(sphere => volume(bits, sphere.radius)) <= 1 << bits
 
-  if bits == 0 {
-    only_one_fits(spheres)
-  } else {
+  if bits > 0 {
     top = bits - 1
     disjoint_spheres_fit(spheres.map(sphere => sphere.half(top, false)), top)
     disjoint_spheres_fit(spheres.map(sphere => sphere.half(top, true)), top)
@@ -92,17 +89,4 @@ proof fn halves_add_up(spheres: [Sphere], top: Int) {
       + spheres.map(sphere => sphere.half(top, true)).sum(sphere => volume(top, sphere.radius))
 
   if spheres.size > 0 { halves_add_up(spheres[..spheres.size - 1], top) }
-}
-
-proof fn only_one_fits(spheres: [Sphere]) {
-  require are_disjoint(spheres, 0)
-  claim spheres.sum(sphere => volume(0, sphere.radius)) <= 1
-
-  if spheres.last() is some(last) {
-    rest = spheres[..spheres.size - 1]
-    only_one_fits(rest)
-    if last.radius >= 0 {
-      prove every sphere in rest { volume(0, sphere.radius) == 0 }
-    }
-  }
 }

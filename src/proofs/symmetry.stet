@@ -76,6 +76,7 @@ proof fn Backtracker.rule_out_one(
 
   value = values[state]
   if asked.shipped[state] is not none or @is_tidy(value) {
+    // It's a candidate, so it isn't among the values that the scan passed over.
     prove wanted.admits(value)
   } else if value != 0 and @starts_at_zero and @placed.is_empty() {
     inverting_keeps_solution(asked, values, value)
@@ -86,9 +87,6 @@ proof fn Backtracker.rule_out_one(
     low = (groups[high] & ~value).trailing_zeros()
     prove is_group(groups[high], high, @placed)
     swapping_down_is_smaller(value, groups[high], high, asked.width)
-    prove every earlier in @placed { swapped(earlier, high, low) == earlier } by {
-      swapping_in_group_changes_nothing(earlier, groups[high], high, low)
-    }
 
     @swapping_bits_completes(asked, values, high, low)
     @rule_out_one(asked, state, wanted, start, end, values.map(each => swapped(each, high, low)))
@@ -98,10 +96,6 @@ proof fn Backtracker.rule_out_one(
 proof fn inverting_keeps_solution(asked: Demands, values: [u64], mask: u64) {
   require asked.allows(values), can_invert(asked), word.fits(mask, asked.width)
   claim asked.allows(values.map(each => each ^ mask))
-
-  prove every a in values {
-    every b in values { (a ^ mask) ^ (b ^ mask) == a ^ b }
-  }
 }
 
 // Returns a bit below `end` that's set without all of its followers, or -1.
@@ -138,11 +132,6 @@ proof fn swapping_down_is_smaller(value: u64, group: u64, high: Int, width: word
   claim swapped(value, high, low) < value
 }
 
-proof fn swapping_in_group_changes_nothing(value: u64, group: u64, high: Int, low: Int) {
-  require 0 <= low < high < 64, agrees(value, group, high), word.has_bit(group, low)
-  claim swapped(value, high, low) == value
-}
-
 proof fn Backtracker.swapping_bits_completes(
   self,
   asked: Demands,
@@ -173,20 +162,11 @@ proof fn swapping_bits_keeps_solution(asked: Demands, values: [u64], high: Int, 
   spec after = values.map(each => swapped(each, high, low))
   claim asked.allows(after)
 
-  prove every value in values { word.fits(swapped(value, high, low), asked.width) } by {
-    swapping_fits(value, high, low, asked.width)
-  }
-
   prove every a in 0..values.size {
     every b in 0..values.size { asked.allows_pair(a, b, after[a], after[b]) }
   } by {
     swapping_keeps_pair(values[a], values[b], high, low)
   }
-}
-
-proof fn swapping_fits(value: u64, high: Int, low: Int, width: word.Width) {
-  require 0 <= low < high < width, word.fits(value, width)
-  claim word.fits(swapped(value, high, low), width)
 }
 
 proof fn swapping_keeps_pair(a: u64, b: u64, high: Int, low: Int) {
