@@ -8,6 +8,29 @@ spec fn says_just(lines: [Line], asked: Problem) -> Bool {
     and lists_states(lines, asked.states)
     and gives_gaps(lines, asked)
     and gives_transitions(lines, asked)
+    and every line in lines { line.is_understood(asked.states) }
+}
+
+// A misspelled name or a missing word would make a line ask for nothing, so it has to be refused.
+spec fn Line.is_understood(self, states: [State]) -> Bool {
+  match @keyword {
+    "apart" => @operands is [left, right, _]
+      and (left == "*" or is_listed(left, states))
+      and (right == "*" or is_listed(right, states))
+      and (left == "*" or left != right)
+    "clear" => @operands.size >= 3 and @operands.size % 2 == 1 and is_chain(@operands, states)
+    else => true
+  }
+}
+
+spec fn is_chain(words: [Str], states: [State]) -> Bool {
+  every at, each in words {
+    if at % 2 == 1 { each == "->" } else { is_listed(each, states) }
+  }
+}
+
+spec fn is_listed(name: Str, states: [State]) -> Bool {
+  any state in states { state.name == name }
 }
 
 spec fn gives_width(lines: [Line], width: Int) -> Bool {

@@ -42,6 +42,7 @@ pub fn problem_from(text: Str) -> Problem {
   var asked = Problem(width, states)
   for at, line in lines {
     invariant gives_gaps(lines[..at], asked) and gives_transitions(lines[..at], asked)
+    invariant every done in lines[..at] { done.is_understood(asked.states) }
 
     if line.keyword == "apart" { read_separation(line, positions, edit asked) }
     if line.keyword == "clear" { read_transitions(line, positions, edit asked) }
@@ -185,6 +186,7 @@ fn read_separation(line: Line, positions: Map<Text, Size>, edit asked: Problem) 
   proved require line.keyword == "apart", is_index(positions, asked.states)
   spec before = old asked
   claim asked.width == before.width and asked.states == before.states
+  claim if succeeds { line.is_understood(asked.states) }
   claim asked.transitions == before.transitions
   claim if succeeds {
     every a in 0..asked.size() {
@@ -244,6 +246,7 @@ fn read_transitions(line: Line, positions: Map<Text, Size>, edit asked: Problem)
   proved require line.keyword == "clear", is_index(positions, asked.states)
   spec before = old asked
   claim asked.width == before.width and asked.states == before.states
+  claim if succeeds { line.is_understood(asked.states) }
   claim every a in 0..asked.size() {
     every b in 0..asked.size() { a == b or asked.gap(a, b) == before.gap(a, b) }
   }
@@ -261,6 +264,7 @@ fn read_transitions(line: Line, positions: Map<Text, Size>, edit asked: Problem)
   usage = "expected `clear NAME -> NAME`, which may go on with `-> NAME`"
   if words.size < 3 or words.size % 2 == 0 { fail line.mistake(usage) }
   for arrow in 1..words.size by 2 {
+    invariant arrow == 1 or is_chain(words[..arrow], asked.states)
     invariant every a in 0..asked.size() {
       every b in 0..asked.size() {
         has_step(asked, a, b)
