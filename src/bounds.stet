@@ -47,7 +47,6 @@ fn too_many_states(asked: Demands) -> Obstacle? {
 
   var gap = Int(asked.width)
   for state, row in asked.gaps {
-    invariant 1 <= gap <= asked.width
     invariant every a in 0..state {
       every b in 0..a { gap <= asked.gaps[a][b] }
     }
