@@ -95,18 +95,35 @@ Problems at the very edge of what's possible can stay undecided.
 **Checked on every run.** The searches only propose values, and a check comes before any report. It's
 proved that nothing is reported without that check, and that it accepts exactly the values that fit
 the word, meet every distance, never set a bit in a clear-only transition and leave shipped values
-unchanged, for the problem as it was read. It follows that no two states share a value.
+unchanged. It follows that no two states share a value.
 
-**Proved.**
-- Exit code 1 is only given if a specific obstacle was found, or the backtracking was told that a
-  state had no value left and went all the way back. An undecided search exits with 3.
-- No value is within the tolerance of two states. A value that's read as one state is at least the
-  required number of flips from every other state.
+**Proved.** These hold for every width and any number of states.
+- *The problem is the one that you wrote.* If a file is accepted, the problem has its width, its
+  states and shipped values, its transitions, and for each pair the largest distance of any `apart`
+  line that covers it. It has nothing else. A line with a misspelled keyword or name, or a missing
+  word, is never accepted. src/meaning.stet says what each line means.
+- *"No assignment exists" is true.* Exit code 1 and its reason are only given if no values at all
+  would pass the check above. That covers the chains of transitions, the counting bounds, the values
+  that the scan skips and the backtracking's three symmetry rules (src/proofs/). An undecided search
+  exits with 3.
+- *Damaged values are safe to read.* No value is within the tolerance of two states. A value that's
+  read as one state is at least the required number of flips from every other state.
+- *The rows of the report are the right ones.* Each row of "Constants" has its state's name and
+  value. Each row of "Damaged values" has its state's name, value and tolerance, says "exactly" just
+  when that's 0, and the last row rejects everything else. This proof stops at the text of each
+  row's cells. Nothing but the report, or `--help`, goes to standard output.
 
 **Only tested.**
-- That those obstacles are real and the backtracking misses no value, so that exit code 1 really
-  means that no assignment exists. This is compared with a plain search on thousands of small
-  problems, with the known sizes of the largest codes, and with problems of up to 64 bits that have a
-  planted solution.
-- Reading the input and writing the report's text, the order of the weakest pairs, the cautions, and
-  how much widening gains.
+- That a solvable problem gets solved, and an impossible one is found out. The proofs would allow a
+  search that never decides, or one whose answer fails the check, which stops the program with exit
+  code 101. The searches are compared with a plain one on thousands of problems of up to 5 bits and
+  5 states, with the known sizes of the largest codes, and with planted solutions of up to 64 bits
+  and 40 states.
+- That the reason which follows "no assignment exists" names the right states and numbers.
+- That a valid file is accepted, in any order and layout, that the states keep their order, and that
+  a malformed number or name is refused, with the right message.
+- Laying the rows out as tables and joining those into the report. Tests read the printed "Damaged
+  values" table as firmware would, and check it against the printed constants and the required
+  separations.
+- The weakest pairs, the cautions, the `# shipped` marks, the lines that `--read` prints, and how
+  much widening gains.
