@@ -1,4 +1,14 @@
+import ./parse
 import ./plain
+
+// Gives the searches about a tenth of the work that the default --time allows.
+fn solve_briefly(asked: Problem) -> Outcome {
+  var slices = 0
+  solve(asked, () => {
+    slices += 1
+    slices == 500
+  })
+}
 
 test "given time, it decides a problem as the plain search does" (seed: u64) {
   asked = plain.small_problem(seed)
@@ -48,4 +58,27 @@ test "each search's answer passes the check, with dozens of states" (seed: u64) 
   progress = backtracker.advance(needed, slice)
   expect progress is not :exhausted
   if progress is :found(values) { expect plain.is_met(asked, values) }
+}
+
+test "a state that needs every bit set for its transition gets them" {
+  // Only 0xFF will do for S2, and there's plenty of room for the rest.
+  asked = parse.problem_from("""
+    width 8
+    state S1
+    state S2
+    state S3
+    state S4 = 0x3D
+    state S5
+    state S6
+    state S7
+    state S8
+    state S9
+    state S10
+    apart S5 * 3
+    apart S2 * 3
+    apart S10 S2 4
+    clear S2 -> S4
+    clear S5 -> S9
+    """)
+  expect solve_briefly(asked) is :solved(found) and found.values[1] == 0xff
 }
