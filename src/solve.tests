@@ -82,3 +82,12 @@ test "a state that needs every bit set for its transition gets them" {
     """)
   expect solve_briefly(asked) is :solved(found) and found.values[1] == 0xff
 }
+
+// The seeds are fixed, since no search is quick on every problem that could be drawn.
+test "every planted problem of up to 16 states is solved in good time" {
+  set_time_limit(120s)
+  for seed in 0..1000 {
+    asked = plain.planted_problem(seed, most_states: 16)
+    expect (seed, solve_briefly(asked) is :solved(_)) == (seed, true)
+  }
+}
