@@ -4,7 +4,7 @@ Chooses bit patterns for firmware states, so that the most dangerous mix-ups nee
 bits. It keeps shipped values as they are, and respects transitions that may only clear flash bits.
 
     stet build -o tmp/far-apart
-    tmp/far-apart examples/update.txt --pairs 3 --read 0x012F090F
+    tmp/far-apart examples/update.txt --pairs 3 --read 0x0D0C0D0F
 
 ## Input
 
@@ -41,9 +41,9 @@ It reads a file, or standard input. This is examples/update.txt:
       state ERASED     = 0xFFFFFFFF  # shipped
       state ZEROED     = 0x00000000  # shipped
       state FACTORY    = 0x5AC3A53C  # shipped
-      state UNVERIFIED = 0x9FFF9D9F
-      state APPROVED   = 0x012F090E
-      state REJECTED   = 0x85858585
+      state UNVERIFIED = 0x9FFDBDBD
+      state APPROVED   = 0x0D0C0D0D
+      state REJECTED   = 0x85A185A1
 
     Weakest pairs (3 of 15)
       ZEROED      APPROVED    11 bits apart  10 required  1 to spare
@@ -53,14 +53,14 @@ It reads a file, or standard input. This is examples/update.txt:
     Damaged values
       within 1 bit of   0xFFFFFFFF  read as ERASED
       within 1 bit of   0x00000000  read as ZEROED
-      within 7 bits of  0x5AC3A53C  read as FACTORY
-      within 1 bit of   0x9FFF9D9F  read as UNVERIFIED
-      within 1 bit of   0x012F090E  read as APPROVED
-      within 3 bits of  0x85858585  read as REJECTED
+      within 6 bits of  0x5AC3A53C  read as FACTORY
+      within 1 bit of   0x9FFDBDBD  read as UNVERIFIED
+      within 1 bit of   0x0D0C0D0D  read as APPROVED
+      within 3 bits of  0x85A185A1  read as REJECTED
       anything else                 reject
 
     Values that you asked about
-      0x012F090F  read as APPROVED, with 1 bit flipped
+      0x0D0C0D0F  read as APPROVED, with 1 bit flipped
 
 - **Constants** meet every requirement. Bits that are left over go to widening the gaps, a bit at a
   time and most dangerous first, which gives good constants but not always the best. Once they've

@@ -94,16 +94,19 @@ simd fn Repairer.visit(edit self, asked: Demands, state: Int, edit fuel: Int) ->
   for other, theirs in @values {
     weight = i32(weights[other])
     differing = value ^ theirs
-    spare = differing.count_ones() - gaps[other]
+    allowed = allowed_differences(theirs, ranks[other])
+
+    // A bit that a transition would have to set doesn't count toward the gap. If it did, mending it
+    // could lose as much as it gained, however heavy the pair became.
+    spare = (differing & allowed).count_ones() - gaps[other]
     if spare <= 0 {
-      add_gains(edit gains, if spare < 0 { ~differing } else { 0 }, differing, weight)
+      mending = if spare < 0 { ~differing & allowed } else { 0 }
+      add_gains(edit gains, mending, differing & allowed, weight)
       fuel -= 8
     }
 
-    match ranks[other] {
-      :above => add_gains(edit gains, theirs & ~value, theirs & value, weight)
-      :below => add_gains(edit gains, value & ~theirs, ~value & ~theirs, weight)
-      :unrelated => {}
+    if ranks[other] != :unrelated {
+      add_gains(edit gains, differing & ~allowed, ~differing & ~allowed, weight)
     }
   }
 
@@ -116,6 +119,15 @@ simd fn Repairer.visit(edit self, asked: Demands, state: Int, edit fuel: Int) ->
   }
 
   false
+}
+
+// Returns the bits in which a value may differ from theirs, if it has this rank to it.
+inline fn allowed_differences(theirs: u64, rank: Rank) -> u64 {
+  match rank {
+    :above => ~theirs
+    :below => theirs
+    :unrelated => u64.max_value()
+  }
 }
 
 inline fn is_broken(value: u64, theirs: u64, gap: u8, rank: Rank) -> Bool {
