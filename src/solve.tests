@@ -91,3 +91,23 @@ test "every planted problem of up to 16 states is solved in good time" {
     expect (seed, solve_briefly(asked) is :solved(_)) == (seed, true)
   }
 }
+
+test "states that are no part of a conflict don't hide it" {
+  // S6 needs 9 ones and S4 needs 7 more, but S0 already has all 16.
+  asked = parse.problem_from("""
+    width 16
+    state S0 = 0xFFFF
+    state S1
+    state S3
+    state S4
+    state S5
+    state S6
+    state S9 = 0x0676
+    state S10 = 0x0000
+    apart S6 * 7
+    apart S10 S6 9
+    clear S0 -> S3 -> S5
+    clear S4 -> S6
+    """)
+  expect solve_briefly(asked) is :impossible(_)
+}
