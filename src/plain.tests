@@ -130,3 +130,39 @@ pub fn planted_problem(seed: i128, most_states: Int = 8) -> Problem {
 
   made
 }
+
+// Makes a problem as an engineer might write it: one gap for all, larger ones for a few dangerous
+// states and pairs, and a tree of transitions. It may or may not have a solution.
+pub fn everyday_problem(seed: i128) -> Problem {
+  var rng = random.new(seed)
+  width = Width(8 << rng.below(3))
+  size = rng.between(6, 20)
+  var states = List.filled_by(size, state => State { name: "S{state}" })
+  for edit state in states {
+    if rng.chance(0.07) { state.shipped = rng.next() >> (64 - width) }
+  }
+
+  if rng.chance(0.6) { states[0].shipped = u64.max_value() >> (64 - width) }
+  if rng.chance(0.4) { states[size - 1].shipped = 0 }
+
+  var made = Problem(width, states)
+  usual_gap = Gap(rng.between(1, max(2, width / 5)))
+  for a in 1..size {
+    for b in 0..a {
+      made.separate(a, b, usual_gap)
+      if rng.chance(0.02) { made.separate(a, b, Gap(rng.between(2, width * 5 / 8))) }
+    }
+
+    if rng.chance(0.5) { made.add_transition(rng.below(a), a) }
+  }
+
+  for _ in 0..rng.between(1, 2) {
+    dangerous = rng.below(size)
+    gap = Gap(rng.between(width / 4, width * 3 / 8 + 1))
+    for other in 0..size {
+      if other != dangerous { made.separate(dangerous, other, gap) }
+    }
+  }
+
+  made
+}

@@ -111,3 +111,20 @@ test "states that are no part of a conflict don't hide it" {
     """)
   expect solve_briefly(asked) is :impossible(_)
 }
+
+test "every everyday problem is decided in good time, whether or not it has a solution" {
+  set_time_limit(120s)
+  var solved = 0
+  for seed in 0..2000 {
+    asked = plain.everyday_problem(seed)
+    outcome = solve_briefly(asked)
+    expect (seed, outcome is :undecided) == (seed, false)
+    if outcome is :solved(found) {
+      expect plain.is_met(asked, found.values)
+      solved += 1
+    }
+  }
+
+  // There are plenty of each kind.
+  expect 400 <= solved <= 1600
+}
