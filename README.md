@@ -86,9 +86,10 @@ so when it does. Otherwise the same input always gives the same constants.
 ## How it searches
 
 Counting arguments first rule out hopeless problems (src/bounds.stet). Then a complete backtracking
-search (src/backtrack.stet) takes turns with a local one (src/repair.stet). A dozen states usually
+search (src/backtrack.stet) takes turns with a local one (src/repair.stet), and with a second
+backtracking that begins with the states that give the local one most trouble. A dozen states usually
 take a few hundredths of a second, and 1,000 states 8 bits apart in 32 take a third of a second.
-Problems at the very edge of what's possible can stay undecided.
+A tight problem can stay undecided, even a small one.
 
 ## What's proved and what's tested
 
@@ -118,7 +119,8 @@ unchanged. It follows that no two states share a value.
   search that never decides, or one whose answer fails the check, which stops the program with exit
   code 101. The searches are compared with a plain one on thousands of problems of up to 5 bits and
   5 states, with the known sizes of the largest codes, and with planted solutions of up to 64 bits
-  and 40 states.
+  and 40 states. Each of 1,000 planted problems and 2,000 everyday ones has to be decided in about a
+  tenth of the default time.
 - That the reason which follows "no assignment exists" names the right states and numbers.
 - That a valid file is accepted, in any order and layout, that the states keep their order, and that
   a malformed number or name is refused, with the right message.

@@ -36,11 +36,21 @@ pub spec fn Backtracker.is_for(self, asked: Demands) -> Bool {
     and has_missed_nothing(asked, @turns, @placed, @next_value)
 }
 
+// Takes the states that need the largest gaps to be the hardest.
 pub fn Backtracker.new(asked: Demands) -> Backtracker {
   claim result.is_for(asked)
   claim result.placed.is_empty() and result.next_value == 0
 
-  order = hardest_first(asked)
+  Backtracker.by_difficulty(asked, asked.gaps.map(row => row.sum(gap => Int(gap) * Int(gap))))
+}
+
+// `difficulty` has a number for each state. It only changes how soon the search has its answer.
+pub fn Backtracker.by_difficulty(asked: Demands, difficulty: [Int]) -> Backtracker {
+  require difficulty.size == asked.size()
+  claim result.is_for(asked)
+  claim result.placed.is_empty() and result.next_value == 0
+
+  order = hardest_first(asked, difficulty)
   turns = List.filled_by(order.size, at => Turn {
     state: order[at],
     least_ones: asked.longest_chain(order[at], :above),
@@ -208,10 +218,9 @@ fn Backtracker.go_back(edit self, last_value: u64) -> Bool {
 }
 
 // Shipped states have to come first, because they fix which bit is which.
-fn hardest_first(asked: Demands) -> List<Int> {
+fn hardest_first(asked: Demands, difficulty: [Int]) -> List<Int> {
   claim is_order(asked, result)
 
-  difficulty = asked.gaps.map(row => row.sum(gap => Int(gap) * Int(gap)))
   List
     .filled_by(asked.size(), state => state)
     .sorted_by(state => (asked.shipped[state] is none, -difficulty[state]))

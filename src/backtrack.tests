@@ -1,3 +1,4 @@
+import random
 import ./plain
 import ./problem { Problem }
 
@@ -19,6 +20,18 @@ fn is_solvable(asked: Problem, budget: Int = 1_000_000) -> Bool {
 test "it agrees with the plain search, however often it pauses" (seed: u64) {
   asked = plain.small_problem(seed)
   expect is_solvable(asked, each(1, 1_000_000)) == (plain.solve(asked) is not none)
+}
+
+test "it agrees with the plain search, whichever states it takes to be the hardest" (seed: u64) {
+  asked = plain.small_problem(seed)
+  needed = Demands.of(asked) catch _ { return }
+  var rng = random.new(~seed)
+  var search = Backtracker.by_difficulty(needed, List.filled_by(asked.size(), _ => rng.below(5)))
+  match search.advance(needed, 1_000_000_000) {
+    :found(values) => expect plain.is_met(asked, values)
+    :exhausted => expect plain.solve(asked) is none
+    :paused => expect false
+  }
 }
 
 // A shortcut that's slightly wrong loses the only solution of very few problems.

@@ -71,6 +71,9 @@ pub fn Repairer.advance(edit self, asked: Demands, budget: Int) -> List<u64>? {
   @values
 }
 
+// Returns a number for each state, which is highest for those whose pairs keep breaking.
+pub fn Repairer.trouble(self) -> List<Int> { @weights.map(row => row.sum(weight => Int(weight))) }
+
 // Returns true if the state has nothing to mend, and otherwise takes one step toward that.
 simd fn Repairer.visit(edit self, asked: Demands, state: Int, edit fuel: Int) -> Bool {
   value = @values[state]
