@@ -6,6 +6,13 @@
   separations still hold afterward (rule 5). A state with no bits to spare has to match exactly.
 - **How wide can a word be?** The spec gives no limit. A word is taken to be a machine word, of 1 to
   64 bits.
+- **Should chosen values stay away from blank memory?** The spec doesn't say, so they only do if all
+  zeros and all ones are shipped as states. With just `clear UNVERIFIED -> APPROVED`, widening makes
+  APPROVED all zeros, and a caution says so. The alternative is to avoid blank memory whenever the
+  requirements allow it, at the cost of narrower gaps.
+- **Should a pair that can't be widened hold back the others with the same required gap?** It does
+  now. With `apart * * 4` and one state squeezed between two shipped ones, a pair that could be 20
+  bits apart may get 5. The alternative is to go on widening the rest, which takes more searching.
 
 ## Rules that must always hold
 1. The constants that I'm given fit my word, are all different, and are at least as far apart as I
@@ -30,6 +37,8 @@
 - Widening treats pairs with the same required gap together, so one that can't be widened stops the
   rest. A pair of shipped states is left out of that.
 - Among pairs with equal bits to spare, the one with the larger requirement is the weaker.
+- A state that has shipped as all zeros or all ones gets no caution for that, even if this program
+  chose the value in an earlier run.
 - A state never tolerates flips in half of the word's bits or more, even if it's the only state.
 - If the time runs out while widening, the constants so far are printed with exit code 0, and a note
   goes to standard error. Nothing goes to standard output for exit codes 1 to 3.

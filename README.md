@@ -108,7 +108,8 @@ unchanged. It follows that no two states share a value.
   that the scan skips and the backtracking's three symmetry rules (src/proofs/). An undecided search
   exits with 3.
 - *Damaged values are safe to read.* No value is within the tolerance of two states. A value that's
-  read as one state is at least the required number of flips from every other state.
+  read as one state is at least the required number of flips from every other state. Blank memory
+  or an interrupted transition can still be read as a state, which is what the cautions are for.
 - *The rows of the report are the right ones.* Each row of "Constants" has its state's name and
   value. Each row of "Damaged values" has its state's name, value and tolerance, says "exactly" just
   when that's 0, and the last row rejects everything else. This proof stops at the text of each
