@@ -1,18 +1,7 @@
 # Notes
 
 ## Open questions
-- **What makes a damaged value safe to read?** The spec doesn't say. Reading every value as its
-  nearest state would halve each separation, so a value is read as a state only where the required
-  separations still hold afterward (rule 5). A state with no bits to spare has to match exactly.
-- **How wide can a word be?** The spec gives no limit. A word is taken to be a machine word, of 1 to
-  64 bits.
-- **Should chosen values stay away from blank memory?** The spec doesn't say, so they only do if all
-  zeros and all ones are shipped as states. With just `clear UNVERIFIED -> APPROVED`, widening makes
-  APPROVED all zeros, and a caution says so. The alternative is to avoid blank memory whenever the
-  requirements allow it, at the cost of narrower gaps.
-- **Should a pair that can't be widened hold back the others with the same required gap?** It does
-  now. With `apart * * 4` and one state squeezed between two shipped ones, a pair that could be 20
-  bits apart may get 5. The alternative is to go on widening the rest, which takes more searching.
+None.
 
 ## Rules that must always hold
 1. The constants that I'm given fit my word, are all different, and are at least as far apart as I
@@ -23,19 +12,38 @@
    way.
 5. If I read damaged values as I'm told to, no value is read as two states, and one state is never
    mistaken for another after fewer flips than I required between them.
+6. If I read values as I'm told to, blank memory (all zeros or all ones) is read as a state only if
+   it's exactly that state's constant.
+7. If no state holds a blank value, it takes at least a state's margin in flips for that value to be
+   read as that state, unless a caution says that the constant itself is nearer. A state's margin is
+   the smallest gap required between it and another state, or 1 if it's alone.
+8. Avoiding blank memory and widening never cost me a requirement or an answer, and unless the clock
+   cuts a search short, the same input gives the same constants.
 
 ## Other rules
+- A word has 1 to 64 bits.
+- A damaged value is safe to read only where the required separations still hold afterward, so a
+  state with no bits to spare has to match exactly.
+- For each blank value that no state holds, a state's tolerance is also at most its distance from
+  that value minus its margin, and never below 0. That goes for shipped states too.
+- Neither blank value is chosen if a short search can meet the requirements without. If only one can
+  be avoided, it's all zeros where possible.
+- Before any widening, chosen states are brought as near as a short search can to their margins from
+  each blank value that no state holds. Where they compete for room, they gain a bit each in turn,
+  largest margin first. Those gaps are then widened as if the margin had been required.
+- Cautions about all zeros come first, then all ones, each in the states' order, and then interrupted
+  transitions.
 - Two states with no `apart` line only have to differ, and count as 1 bit required.
 - Lines may come in any order. Names are C identifiers, and their case matters.
 - A line ends in LF or CR LF. A comment that has text after a lone CR is bad input, since an editor
-  may show that text as a requirement on a line of its own.
+  may show that text as a requirement on a line of its own. U+2028, U+0085 and a form feed don't end
+  a comment.
 - Underscores may group a value's digits. A decimal with a leading zero is refused, since C would
   read it as octal.
 - A distance of 0 or more than the width, a shipped value that doesn't fit, and a state that's apart
   from itself or cleared to itself are bad input (exit code 2). A longer cycle of transitions is an
   impossible problem (exit code 1).
-- Widening treats pairs with the same required gap together, so one that can't be widened stops the
-  rest. A pair of shipped states is left out of that.
+- When a pair can't be widened, the rest go on, a bit at a time and most dangerous first.
 - Among pairs with equal bits to spare, the one with the larger requirement is the weaker.
 - A state that has shipped as all zeros or all ones gets no caution for that, even if this program
   chose the value in an earlier run.
