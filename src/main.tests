@@ -324,3 +324,11 @@ test "lost output exits with 4" with scenarios {
     expect process.wait_for_exit(1m) == 4
   })
 }
+
+test "lost help exits with 4" with scenarios {
+  with_tool(() => {
+    process = start_command(each("--help", "-h"))
+    process.close_output()
+    expect process.wait_for_exit(1m) == 4
+  })
+}

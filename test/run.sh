@@ -62,3 +62,10 @@ expect_text err 'no such file or folder'
 
 expect_exit 0 "$PROGRAM" --help
 expect_text out usage
+
+# Every write to /dev/full fails as it would on a full disk.
+uniform 8 2 4 > in
+for argument in in --help; do
+  expect_exit 4 sh -c '"$0" "$1" > /dev/full' "$PROGRAM" "$argument"
+  expect_text err 'output was lost'
+done
