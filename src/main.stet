@@ -45,6 +45,11 @@ fn main() -> u8 {
     any report.whole(_, _, _) returned text { bytes == text.bytes }
   }
 
+  // Lost output always exits with 4. The cli library can't do that, so it's never left to print.
+  claim if io.write_stdout failed _ { result == 4 }
+  claim before cli.read(prints_help: prints) { not prints }
+  claim before cli.report(refusal) { refusal.reason != :help }
+
   // The report is for the problem that was read, and not for one of widening's goals.
   claim before report.whole(found, _, _) {
     any parse.problem_from(_) returned asked { found.problem == asked }
