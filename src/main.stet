@@ -42,7 +42,8 @@ fn main() -> u8 {
   // Apart from --help, nothing goes to standard output but the report, as it was made.
   claim never uses Stdout except [cli.read, cli.report, io.write_stdout]
   claim before io.write_stdout(bytes) {
-    any report.whole(_, _, _) returned text { bytes == text.bytes }
+    (any report.whole(_, _, _) returned text { bytes == text.bytes })
+      or any cli.read failed request { request.reason == :help }
   }
 
   // Lost output always exits with 4. The cli library can't do that, so it's never left to print.
@@ -69,7 +70,11 @@ fn main() -> u8 {
   claim if result == 1 { solve.solve returned :impossible(_) }
   claim if solve.solve returned :undecided { result == 3 }
 
-  options = cli.read<Options>("far-apart") catch e { return cli.report(e) }
+  options = cli.read<Options>("far-apart", prints_help: false) catch e {
+    if e.reason != :help { return cli.report(e) }
+    return print(e.help.map(line => "{line.unquoted()}\n").join(""))
+  }
+
   input = io.reader_or_stdin(options.file?.path()).read_all() catch e {
     return complain(bad_input_code, "{e}")
   }

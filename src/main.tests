@@ -325,6 +325,15 @@ test "lost output exits with 4" with scenarios {
   })
 }
 
+test "--help lists the options" with scenarios {
+  with_tool(() => {
+    ran = run_command("--help")
+    expect ran.exit_code == 0 and ran.stderr == ""
+    expect ran.stdout.starts_with("usage: far-apart [options] [FILE]\nChooses bit patterns")
+    expect ran.stdout.ends_with("(can be repeated)\n  -h, --help\n")
+  })
+}
+
 test "lost help exits with 4" with scenarios {
   with_tool(() => {
     process = start_command(each("--help", "-h"))
