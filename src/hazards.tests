@@ -6,11 +6,20 @@ fn hazards_for(lines: Str, values: [u64]) -> List<Hazard> {
   in_assignment(Assignment.of(asked, values) else panic("not a solution"))
 }
 
-test "blank memory is a hazard unless it was shipped as that state" {
-  expect hazards_for("state A\nstate B", [0x01, 0xff])
-    == [:blank_memory(0, 0), :blank_memory(0xff, 1)]
-  expect hazards_for("state A = 1\nstate B = 255", [0x01, 0xff]) == [:blank_memory(0, 0)]
+test "a blank value is a hazard unless it was shipped as that state" {
+  expect hazards_for("state A\nstate B", [0xff, 0x00])
+    == [:blank_memory(0, 1), :blank_memory(0xff, 0)]
+  expect hazards_for("state A\nstate B", [0x01, 0xff]) == [:blank_memory(0xff, 1)]
+  expect hazards_for("state A = 1\nstate B = 255", [0x01, 0xff]).is_empty()
   expect hazards_for("state A\nstate B", [0x0f, 0xf0]).is_empty()
+}
+
+test "a state within its margin of a blank value is a hazard, unless a state holds that value" {
+  lines = "state A = 0xFE\nstate B\nstate C\napart * * 3"
+  expect hazards_for(lines, [0xfe, 0x30, 0x01])
+    == [:near_blank(0, 2, 1), :near_blank(0, 1, 2), :near_blank(0xff, 1, 0)]
+  expect hazards_for(lines, [0xfe, 0x07, 0x00]) == [:blank_memory(0, 2), :near_blank(0xff, 1, 0)]
+  expect hazards_for("state A = 0\nstate B\nstate C\napart B C 3", [0, 0x01, 0x0e]).is_empty()
 }
 
 test "a transition that skips a state can stop on it" {

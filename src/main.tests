@@ -93,8 +93,8 @@ fn printed_rules(output: Str) -> List<ReadingRule> {
   panic("the table doesn't say to reject other values")
 }
 
-// Checks rule 5 from the printed text alone. A rule's nearest value to another state is its
-// `flips` closer than its own value is, so this covers every damaged value.
+// Checks rules 5 to 7 from the printed text alone. A rule's nearest value to another state or to
+// blank memory is its `flips` closer than its own value is, so this covers every damaged value.
 fn expect_safe_table(asked: Problem, output: Str) {
   values = printed_values(asked, output)
   rules = printed_rules(output)
@@ -110,6 +110,15 @@ fn expect_safe_table(asked: Problem, output: Str) {
       if bits - rule.flips == asked.gap(stored, seen) or bits <= 2 * (rule.flips + 1) {
         could_be_wider = false
       }
+    }
+
+    for blank in plain.blanks(asked).filter(value => not values.has(value)) {
+      (bits, margin) = (plain.flips(rule.value, blank), plain.margin(asked, seen))
+      hex = blank.hex(asked.width.ceil_div(4)).upper_ascii()
+      caution = "holds 0x{hex}, which is only {bits.with_noun("bit")} from {rule.name}\n"
+      expect output.contains(caution) == (bits < margin)
+      expect rule.flips <= max(bits - margin, 0)
+      if bits - rule.flips <= margin { could_be_wider = false }
     }
 
     expect 0 <= 2 * rule.flips < asked.width and not could_be_wider
@@ -161,11 +170,11 @@ test "each state has its own tolerance, and one with no bit to spare has to matc
   with_tool(() => {
     expect run_command("", input: uneven).stdout.contains("""
       Damaged values
-        exactly           0x00  read as A
-        exactly           0x07  read as B
-        within 2 bits of  0xF9  read as C
-        exactly           0x06  read as D
-        anything else           reject
+        exactly          0x00  read as A
+        exactly          0x07  read as B
+        within 1 bit of  0xF9  read as C
+        exactly          0x06  read as D
+        anything else          reject
 
       """)
   })
@@ -240,7 +249,7 @@ test "--pairs limits the list of weakest pairs" with scenarios {
   })
 }
 
-test "misreadings that take no flipped bit are pointed out" with scenarios {
+test "misreadings that the distances don't cover are pointed out" with scenarios {
   with_tool(() => {
     expect run_command(
       "",
@@ -248,11 +257,134 @@ test "misreadings that take no flipped bit are pointed out" with scenarios {
     ).stdout
       .ends_with("""
         Cautions
-          blank memory holds 0x00, which is read as OK
+          blank memory holds 0x00, which is only 1 bit from OK
           an interrupted BLANK -> OK can leave 0x0F, which is read as LOADED
 
         """)
   })
+}
+
+fn expect_report(arguments: Str, input: Str, expected: Str) {
+  with_tool(() => {
+    expect run_command(arguments, input: input) == CommandResult { stdout: expected }
+  })
+}
+
+test "shipped states keep their margins from blank memory when they're read" with scenarios {
+  input = """
+    width 32
+    state UNVERIFIED = 0x9E20A7E1
+    state APPROVED = 0x61DF581E
+    apart * * 12
+    """
+  expected = """
+    Constants
+      state UNVERIFIED = 0x9E20A7E1  # shipped
+      state APPROVED   = 0x61DF581E  # shipped
+
+    Weakest pairs (1 of 1)
+      UNVERIFIED  APPROVED  32 bits apart  12 required  20 to spare
+
+    Damaged values
+      within 3 bits of  0x9E20A7E1  read as UNVERIFIED
+      within 3 bits of  0x61DF581E  read as APPROVED
+      anything else                 reject
+
+    Values that you asked about
+      0x00000000  reject
+      0xFFFFFFFF  reject
+      0x61DF5819  read as APPROVED, with 3 bits flipped
+      0x61DF5811  reject
+
+    """
+  expect_report("--read 0x0 --read 0xFFFFFFFF --read 0x61DF5819 --read 0x61DF5811", input, expected)
+}
+
+test "a blank value that a state holds doesn't limit the others' tolerances" with scenarios {
+  input = """
+    width 16
+    state ERASED = 0xFFFF
+    state IDLE = 0x0003
+    state APPROVED = 0x7F00
+    apart * * 3
+    apart APPROVED * 5
+    """
+  expected = """
+    Constants
+      state ERASED   = 0xFFFF  # shipped
+      state IDLE     = 0x0003  # shipped
+      state APPROVED = 0x7F00  # shipped
+
+    Weakest pairs (3 of 3)
+      ERASED  APPROVED  9 bits apart   5 required  4 to spare
+      IDLE    APPROVED  9 bits apart   5 required  4 to spare
+      ERASED  IDLE      14 bits apart  3 required  11 to spare
+
+    Damaged values
+      within 4 bits of  0xFFFF  read as ERASED
+      exactly           0x0003  read as IDLE
+      within 2 bits of  0x7F00  read as APPROVED
+      anything else             reject
+
+    Cautions
+      blank memory holds 0x0000, which is only 2 bits from IDLE
+
+    Values that you asked about
+      0x0000  reject
+      0xFFFE  read as ERASED, with 1 bit flipped
+
+    """
+  expect_report("--read 0x0 --read 0xFFFE", input, expected)
+}
+
+test "a state that's alone has a margin of 1" with scenarios {
+  input = """
+    width 8
+    state ONLY = 0x03
+    """
+  expected = """
+    Constants
+      state ONLY = 0x03  # shipped
+
+    Damaged values
+      within 1 bit of  0x03  read as ONLY
+      anything else          reject
+
+    Values that you asked about
+      0x00  reject
+      0x01  read as ONLY, with 1 bit flipped
+
+    """
+  expect_report("--read 0x0 --read 0x1", input, expected)
+}
+
+test "a blank value that had to be chosen is pointed out" with scenarios {
+  input = """
+    width 4
+    state UNVERIFIED
+    state APPROVED
+    apart * * 4
+    clear UNVERIFIED -> APPROVED
+    """
+  expected = """
+    Constants
+      state UNVERIFIED = 0xF
+      state APPROVED   = 0x0
+
+    Weakest pairs (1 of 1)
+      UNVERIFIED  APPROVED  4 bits apart  4 required  0 to spare
+
+    Damaged values
+      exactly        0xF  read as UNVERIFIED
+      exactly        0x0  read as APPROVED
+      anything else       reject
+
+    Cautions
+      blank memory holds 0x0, which is read as APPROVED
+      blank memory holds 0xF, which is read as UNVERIFIED
+
+    """
+  expect_report("", input, expected)
 }
 
 test "--read says how each value is read" with scenarios {

@@ -42,6 +42,13 @@ pub fn flips(a: u64, b: u64) -> Int {
   count
 }
 
+pub fn blanks(asked: Problem) -> List<u64> { [0, u64.max_value() >> (64 - asked.width)] }
+
+pub fn margin(asked: Problem, state: Int) -> Int {
+  others = List.filled_by(asked.size(), other => other).filter(other => other != state)
+  others.map(other => Int(asked.gap(state, other))).min() else 1
+}
+
 // Says whether the last of the values suits its own state and those before it.
 fn last_value_suits(asked: Problem, values: [u64]) -> Bool {
   state = values.size - 1

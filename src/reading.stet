@@ -2,8 +2,9 @@
 //
 // Correcting a value gives up some protection: if anything within 3 bits of APPROVED is read as
 // APPROVED, every other state is 3 flips closer to being taken for it. So a state only tolerates as
-// many flips as it has to spare beyond its required gaps.
+// many flips as it has to spare beyond its required gaps, and beyond its margin from blank memory.
 import ./assignment { Assignment }
+import ./blank
 import ./word
 
 // Returns how many flipped bits a value may have, and still be read as the state.
@@ -14,10 +15,14 @@ pub fn tolerance(found: Assignment, state: Int) -> Int {
     other == state or leaves_room(found, state, result, other)
   }
 
+  claim result == 0 or keeps_margin(found, state, result)
+
   // It's as large as it can be.
-  claim 2 * (result + 1) >= found.problem.width or any other in 0..found.values.size {
-    other != state and not leaves_room(found, state, result + 1, other)
-  }
+  claim 2 * (result + 1) >= found.problem.width
+    or not keeps_margin(found, state, result + 1)
+    or any other in 0..found.values.size {
+      other != state and not leaves_room(found, state, result + 1, other)
+    }
 
   var most = (found.problem.width - 1) / 2
   for other, value in found.values {
@@ -26,12 +31,25 @@ pub fn tolerance(found: Assignment, state: Int) -> Int {
     most = min(most, min((bits - 1) / 2, bits - found.problem.gap(state, other)))
   }
 
+  margin = blank.margin(found.problem, state)
+  for value in blank.values(found.problem.width) {
+    if found.values.has(value) { continue }
+    most = min(most, max(word.distance(found.values[state], value) - margin, 0))
+  }
+
   most
 }
 
 spec fn leaves_room(found: Assignment, state: Int, flips: Int, other: Int) -> Bool {
   bits = word.distance(found.values[state], found.values[other])
   2 * flips < bits and bits - flips >= found.problem.gap(state, other)
+}
+
+spec fn keeps_margin(found: Assignment, state: Int, flips: Int) -> Bool {
+  every value in blank.values(found.problem.width) {
+    found.values.has(value)
+      or word.distance(found.values[state], value) - flips >= blank.margin(found.problem, state)
+  }
 }
 
 // Returns the state that a value is read as, or none if it's too damaged.
@@ -49,9 +67,45 @@ pub fn state_of(found: Assignment, value: u64) -> Int? {
     }
   }
 
+  // Blank memory is only ever read as a state whose constant it is.
+  claim if result is some(state) and (value == 0 or value == word.low_bits(found.problem.width)) {
+    found.values[state] == value
+  }
+
+  // Had the value started as blank memory that no state holds, it would have taken the state's
+  // margin in flips, unless it's the constant itself.
+  claim if result is some(state) and value != found.values[state] {
+    every start in blank.values(found.problem.width) {
+      found.values.has(start) or word.distance(value, start) >= blank.margin(found.problem, state)
+    }
+  }
+
   for state, exact in found.values {
-    if word.distance(value, exact) <= tolerance(found, state) { return state }
+    if word.distance(value, exact) <= tolerance(found, state) {
+      proof stays_clear_of(found, state, value, 0)
+      proof stays_clear_of(found, state, value, word.low_bits(found.problem.width))
+      return state
+    }
   }
 
   none
+}
+
+proof fn stays_clear_of(found: Assignment, state: Int, value: u64, start: u64) {
+  require 0 <= state < found.values.size, blank.values(found.problem.width).has(start)
+  require word.distance(value, found.values[state]) <= tolerance(found, state)
+  claim value == found.values[state] or value != start
+  claim value == found.values[state]
+    or found.values.has(start)
+    or word.distance(value, start) >= blank.margin(found.problem, state)
+
+  flips = tolerance(found, state)
+  bits = word.distance(found.values[state], start)
+  prove flips > 0 or value == found.values[state]
+  prove flips == 0 or found.values.has(start) or bits - flips >= blank.margin(found.problem, state)
+  prove every other, held in found.values {
+    other == state or word.distance(found.values[state], held) > flips
+  }
+
+  word.no_shortcut(found.values[state], value, start)
 }

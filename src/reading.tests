@@ -19,6 +19,25 @@ test "a value halfway between two states is read as neither" {
   expect [u64(0x07), 0x0f, 0x1f].map(value => state_of(found, value)) == [0, none, 1]
 }
 
+test "blank memory is rejected, and it takes a state's margin to damage it into one" (seed: u64) {
+  asked = plain.small_problem(seed)
+  values = plain.solve(asked) else return
+
+  // The plain search always starts from zero, so this also tries the inverse of its answer.
+  inverted = each(plain.blanks(asked))
+  found = Assignment.of(asked, values.map(value => value ^ inverted)) else return
+  for start in plain.blanks(asked) {
+    expect state_of(found, start) == found.values.find(start)
+    if found.values.has(start) { continue }
+    for damage in 0..1 << asked.width {
+      value = start ^ u64(damage)
+      if state_of(found, value) is some(seen) and value != found.values[seen] {
+        expect plain.flips(0, u64(damage)) >= plain.margin(asked, seen)
+      }
+    }
+  }
+}
+
 test "no damage short of the required gap turns one state into another" (seed: u64) {
   asked = plain.small_problem(seed)
   values = plain.solve(asked) else return

@@ -91,13 +91,15 @@ fn cautions(found: Assignment) -> Text {
   asked = found.problem
   var rows = List<List<Text>>()
   for hazard in hazards.in_assignment(found) {
-    (cause, value, state) = match hazard {
-      :blank_memory(value, state) => ("blank memory holds", value, state)
+    (cause, value, danger, state) = match hazard {
+      :blank_memory(value, state) => ("blank memory holds", value, "read as", state)
+      :near_blank(value, bits, state) =>
+        ("blank memory holds", value, "only {word.bits_text(bits)} from", state)
       :interrupted_write(from, to, value, state) =>
-        ("an interrupted {asked.name(from)} -> {asked.name(to)} can leave", value, state)
+        ("an interrupted {asked.name(from)} -> {asked.name(to)} can leave", value, "read as", state)
     }
 
-    rows.push(["{cause} {hex(found, value)}, which is read as {asked.name(state)}"])
+    rows.push(["{cause} {hex(found, value)}, which is {danger} {asked.name(state)}"])
   }
 
   section("Cautions", rows)
