@@ -387,6 +387,78 @@ test "a blank value that had to be chosen is pointed out" with scenarios {
   expect_report("", input, expected)
 }
 
+test "a state that can't reach its margin still avoids blank memory" with scenarios {
+  input = """
+    width 8
+    state OPEN = 0xDA
+    state OTHER = 0x9A
+    state DONE
+    apart OPEN DONE 4
+    apart OTHER DONE 4
+    clear OPEN -> DONE
+    """
+  expected = """
+    Constants
+      state OPEN  = 0xDA  # shipped
+      state OTHER = 0x9A  # shipped
+      state DONE  = 0x40
+
+    Weakest pairs (3 of 3)
+      OPEN   DONE   4 bits apart  4 required  0 to spare
+      OPEN   OTHER  1 bit apart   1 required  0 to spare
+      OTHER  DONE   5 bits apart  4 required  1 to spare
+
+    Damaged values
+      exactly        0xDA  read as OPEN
+      exactly        0x9A  read as OTHER
+      exactly        0x40  read as DONE
+      anything else        reject
+
+    Cautions
+      blank memory holds 0x00, which is only 1 bit from DONE
+
+    Values that you asked about
+      0x00  reject
+
+    """
+  expect_report("--read 0x0", input, expected)
+}
+
+test "if only one blank value can be avoided, it's all zeros" with scenarios {
+  input = """
+    width 4
+    state OLD = 0x7
+    state UNVERIFIED
+    state APPROVED
+    apart UNVERIFIED APPROVED 3
+    apart OLD APPROVED 3
+    clear UNVERIFIED -> APPROVED
+    """
+  expected = """
+    Constants
+      state OLD        = 0x7  # shipped
+      state UNVERIFIED = 0xF
+      state APPROVED   = 0x8
+
+    Weakest pairs (3 of 3)
+      UNVERIFIED  APPROVED    3 bits apart  3 required  0 to spare
+      OLD         UNVERIFIED  1 bit apart   1 required  0 to spare
+      OLD         APPROVED    4 bits apart  3 required  1 to spare
+
+    Damaged values
+      exactly        0x7  read as OLD
+      exactly        0xF  read as UNVERIFIED
+      exactly        0x8  read as APPROVED
+      anything else       reject
+
+    Cautions
+      blank memory holds 0x0, which is only 1 bit from APPROVED
+      blank memory holds 0xF, which is read as UNVERIFIED
+
+    """
+  expect_report("", input, expected)
+}
+
 test "--read says how each value is read" with scenarios {
   with_tool(() => {
     expect run_command("shipped.txt --read 0x0E -r 0b11").stdout.ends_with("""

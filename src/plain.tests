@@ -49,6 +49,24 @@ pub fn margin(asked: Problem, state: Int) -> Int {
   others.map(other => Int(asked.gap(state, other))).min() else 1
 }
 
+// Returns the problem with these values shipped as more states, which come first. `gap` is given
+// one of the values and a chosen state, and says how far apart they have to be.
+pub fn away_from(asked: Problem, avoided: [u64], gap: fn(u64, Int) -> Int) -> Problem {
+  added = avoided.size
+  var made = Problem(
+    asked.width,
+    avoided.map(value => State { name: "BLANK{value}", shipped: value }) + asked.states,
+  )
+  for a, state in asked.states {
+    for b in 0..a { made.separate(added + a, added + b, asked.gap(a, b)) }
+    if state.shipped is not none { continue }
+    for at, value in avoided { made.separate(added + a, at, Gap(gap(value, a))) }
+  }
+
+  for step in asked.transitions { made.add_transition(added + step.from, added + step.to) }
+  made
+}
+
 // Says whether the last of the values suits its own state and those before it.
 fn last_value_suits(asked: Problem, values: [u64]) -> Bool {
   state = values.size - 1

@@ -64,6 +64,12 @@ pub fn Problem.separate(edit self, a: Int, b: Int, gap: Gap) {
   @gaps[max(a, b)][min(a, b)] = max(@gap(a, b), gap)
 }
 
+// At first the new state only has to differ from the others.
+pub fn Problem.add_state(edit self, take state: State) {
+  @gaps.push(List.filled(@states.size, Gap(1)))
+  @states.push(state)
+}
+
 pub fn Problem.add_transition(edit self, from: Size, to: Size) {
   require from < @size(), to < @size(), from != to
   claim identical(self, Problem { ..old self, transitions: @transitions })

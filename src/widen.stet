@@ -1,4 +1,7 @@
-// Spends the bits that are left over once the requirements are met.
+// Spends the bits that are left over once the requirements are met. First it moves the states off
+// blank memory, then as far from it as their margins, and then it widens all of the gaps. A blank
+// value that's avoided counts as one more shipped state, and each state's margin as its required
+// gap.
 //
 // Pairs with the same required gap form a tier. The tiers take turns to gain one more bit, most
 // dangerous first. A pair that a short search can't widen keeps the gap that it has, and the rest
@@ -8,9 +11,10 @@
 // machine.
 import ./assignment { Assignment }
 import ./backtrack { Backtracker }
+import ./blank
 import ./bounds
 import ./demands { Demands }
-import ./problem { Gap, Problem }
+import ./problem { Gap, Problem, State }
 import ./repair { Repairer }
 import ./solve
 import ./word
@@ -20,7 +24,10 @@ fn slices_per_turn(state_count: Int, cramped_count: Int) -> Int {
   min(2 * cramped_count, 20) + 16 * state_count * state_count / solve.slice
 }
 
-// If that fails, quicker searches on parts of the tier find out which pairs are stuck.
+// Getting off a blank value matters most, and is tried just twice.
+fn slices_to_avoid(state_count: Int) -> Int { 100 + 16 * state_count * state_count / solve.slice }
+
+// If a turn fails, quicker searches on parts of the tier find out which pairs are stuck.
 fn slices_per_retry(state_count: Int) -> Int { 1 + 8 * state_count * state_count / solve.slice }
 
 // In the end every pair is stuck, and with many states it would take too long to try each. The
@@ -32,14 +39,16 @@ pub data Widened { best: Assignment, was_stopped: Bool }
 data Tier {
   required: Gap,
   reached: Gap,  // The pairs that aren't stuck have this gap in the goal.
-  retries: Size,
+  last: Gap,
+  retries: Size = 0,
   is_searched: Bool = true,  // After it fails with no retries left, it only takes spare bits.
 }
 
 data Pair { a: Int, b: Int }
 
-// The values always meet the goal, which starts as what was asked and only gets harder.
-data Widener { goal: Problem, values: List<u64> }
+// The values always meet the goal, which starts as what was asked and only gets harder. Blank
+// values come after the real states.
+data Widener { margins: List<Gap>, goal: Problem, values: List<u64> }
 
 type Stopped {}
 
@@ -47,46 +56,82 @@ pub fn widen(start: Assignment, should_stop: fn() -> Bool) -> Widened {
   claim result.best.problem == start.problem
 
   asked = start.problem
-  var widener = Widener { goal: asked, values: start.values }, was_stopped = false
-  widener.take_turns(asked, tiers(asked), should_stop) catch Stopped(_) { was_stopped = true }
-  Widened { best: solve.checked(asked, widener.values), was_stopped }
-}
-
-// Returns a tier for each gap that's required of a pair that can move, largest first.
-fn tiers(asked: Problem) -> Deque<Tier> {
-  var is_used = [false; 65]
-  each_movable_pair(asked, (a, b) => { is_used[asked.gap(a, b)] = true })
-  count = is_used.count(used => used)
-  var found = Deque<Tier>()
-  for gap in reverse 1..65 {
-    if not is_used[gap] { continue }
-    retries = total_retries(asked.size()) / count
-    found.push_back(Tier { required: Gap(gap), reached: Gap(gap), retries })
+  margins = List.filled_by(asked.size(), state => blank.margin(asked, state))
+  var widener = Widener { margins, goal: asked, values: start.values }, was_stopped = false
+  {
+    for value in blank.values(asked.width) { widener.avoid(value, should_stop) }
+    widener.take_turns(asked, widener.margin_tiers(), should_stop)
+    widener.take_turns(asked, widener.widening_tiers(asked), should_stop)
+  } catch Stopped(_) {
+    was_stopped = true
   }
 
-  found
+  Widened { best: solve.checked(asked, widener.values[..asked.size()]), was_stopped }
 }
 
-inline fn each_movable_pair(asked: Problem, visit: fn(Int, Int)) {
-  for a, first in asked.states {
-    for b, second in asked.states[..a] {
+// Adds a blank value to the goal, if every state can be kept off it.
+fn Widener.avoid(edit self, value: u64, should_stop: fn() -> Bool) {
+  if @goal.states.any(state => state.shipped == value) { return }
+  var wider = copy @goal, values = @values + [value]
+  wider.add_state(State { name: "blank", shipped: value })
+  if @values.has(value) {
+    values = attempt(wider, values, slices_to_avoid(values.size), should_stop) else return
+  }
+
+  (@goal, @values) = (wider, values)
+}
+
+// These take the chosen states from 1 bit away from blank memory to their margins.
+fn Widener.margin_tiers(self) -> List<Tier> {
+  var is_used = [false; 65]
+  for state, margin in @margins {
+    if @goal.states[state].shipped is none and margin > 1 { is_used[margin] = true }
+  }
+
+  largest_first(is_used).map(margin => Tier { required: margin, reached: 1, last: margin })
+}
+
+fn Widener.widening_tiers(self, asked: Problem) -> List<Tier> {
+  var is_used = [false; 65]
+  each_movable_pair(@goal.states, (a, b) => { is_used[@required(asked, a, b)] = true })
+  largest_first(is_used).map(gap => Tier { required: gap, reached: gap, last: Gap(asked.width) })
+}
+
+fn largest_first(is_used: [Bool; 65]) -> List<Gap> {
+  var gaps = List<Gap>()
+  for gap in reverse 1..65 {
+    if is_used[gap] { gaps.push(Gap(gap)) }
+  }
+
+  gaps
+}
+
+// Visits each pair once, with its later state first.
+inline fn each_movable_pair(states: [State], visit: fn(Int, Int)) {
+  for a, first in states {
+    for b, second in states[..a] {
       if first.shipped is none or second.shipped is none { visit(a, b) }
     }
   }
 }
 
-fn Widener.take_turns(
-  edit self,
-  asked: Problem,
-  take turns: Deque<Tier>,
-  should_stop: fn() -> Bool,
-) {
+inline fn Widener.required(self, asked: Problem, later: Int, earlier: Int) -> Gap {
+  if later < asked.size() { asked.gap(later, earlier) } else { @margins[earlier] }
+}
+
+fn Widener.take_turns(edit self, asked: Problem, tiers: [Tier], should_stop: fn() -> Bool) {
+  states = copy @goal.states
+  var turns = Deque<Tier>()
+  for tier in tiers {
+    turns.push_back(Tier { ..tier, retries: total_retries(@values.size) / tiers.size })
+  }
+
   while turns.pop_front() is some(next) {
-    if next.reached == asked.width { continue }
+    if next.reached == next.last { continue }
     if should_stop() { fail Stopped {} }
     var tier = next, is_alive = false, cramped = List<Pair>()
-    each_movable_pair(asked, (a, b) => {
-      if asked.gap(a, b) != tier.required or @goal.gap(a, b) != tier.reached { return }
+    each_movable_pair(states, (a, b) => {
+      if @goal.gap(a, b) != tier.reached or @required(asked, a, b) != tier.required { return }
       is_alive = true
       if not @gain_spare_bit(a, b) { cramped.push(Pair { a, b }) }
     })

@@ -30,7 +30,7 @@ test "the last spare bit goes to the most dangerous pairs" {
 
 test "two shipped values that are close don't hold the others back" {
   values = widest("width 16\nstate A = 0\nstate B = 1\nstate C")
-  expect min(plain.flips(values[2], 0), plain.flips(values[2], 1)) == 15
+  expect values[2].count_ones() == 8 and plain.flips(values[2], 1) == 9
 }
 
 // CLOSING has to be exactly halfway between two shipped values.
@@ -52,15 +52,22 @@ test "a state that has no room doesn't hold the others back" {
   more_states = List.filled_by(each(0, 6, 100), state => "\nstate S{state}").join("")
   values = widest(squeezed + more_states)
   for state in 4..values.size {
+    expect plain.flips(values[state], 0) >= 10
     for other in 0..state { expect plain.flips(values[state], values[other]) >= 10 }
   }
 }
 
-test "in a small problem, no pair could gain a bit unless another lost one" (seed: u64) {
+fn unheld_blanks(asked: Problem, values: [u64]) -> List<u64> {
+  plain.blanks(asked).filter(value => not values.has(value))
+}
+
+test "in a small problem, no gap could gain a bit unless another lost one" (seed: u64) {
   asked = plain.small_problem(seed)
   start = plain.solve(asked) else return
-  values = widen(solve.checked(asked, start), () => false).best.values
-  var reached = copy asked
+  chosen = widen(solve.checked(asked, start), () => false).best.values
+  blanks = unheld_blanks(asked, chosen)
+  values = blanks + chosen
+  var reached = plain.away_from(asked, blanks, (_, _) => 1)
   for a, value in values {
     for b in 0..a { reached.separate(a, b, Gap(plain.flips(value, values[b]))) }
   }
@@ -72,6 +79,77 @@ test "in a small problem, no pair could gain a bit unless another lost one" (see
       expect plain.solve(wider) is none
     }
   }
+}
+
+test "a small problem avoids both blank values, or else all zeros, or else all ones" (seed: u64) {
+  asked = plain.small_problem(seed)
+  start = plain.solve(asked) else return
+  values = widen(solve.checked(asked, start), () => false).best.values
+  both = plain.blanks(asked)
+  choices: List<List<u64>> = [both, [both[0]], [both[1]], []]
+  expect unheld_blanks(asked, values) == choices.first_where(
+    avoided => plain.solve(plain.away_from(asked, avoided, (_, _) => 1)) is not none
+  )
+}
+
+test "in a small problem, a state is only within its margin if it has to be" (seed: u64) {
+  asked = plain.small_problem(seed)
+  start = plain.solve(asked) else return
+  values = widen(solve.checked(asked, start), () => false).best.values
+  blanks = unheld_blanks(asked, values)
+  for near, constant in values {
+    for value in blanks {
+      if asked.states[near].shipped is not none { continue }
+      if plain.flips(constant, value) >= plain.margin(asked, near) { continue }
+
+      // It couldn't be a bit farther unless another state gave up some of its own margin.
+      farther = plain.away_from(asked, blanks, (from, state) => {
+        kept = min(plain.flips(values[state], from), plain.margin(asked, state))
+        kept + Int(state == near and from == value)
+      })
+
+      expect plain.solve(farther) is none
+    }
+  }
+}
+
+test "states share the room that there is for their margins" {
+  values = widest("width 32\nstate UNVERIFIED\nstate OK\napart * * 12\nclear UNVERIFIED -> OK")
+  expect values.map(value => plain.flips(value, 0)) == [22, 10]
+}
+
+test "margins come before widening, and are then widened too" {
+  // The 15 bits are shared by three gaps: from all ones to A, from A to B, and from B to all zeros.
+  (gap, expected) = each((1, [10, 5]), (5, [10, 5]), (7, [11, 4]), (13, [14, 1]))
+  values = widest("width 15\nstate A\nstate B\napart A B {gap}\nclear A -> B")
+  expect values.map(value => plain.flips(value, 0)) == expected
+}
+
+fn solve_briefly(asked: Problem) -> Assignment? {
+  var slices = 0
+  outcome = solve.solve(asked, () => {
+    slices += 1
+    slices == 10
+  })
+
+  if outcome is :solved(found) { found } else { none }
+}
+
+// The seeds are fixed, since a short search is allowed to give up.
+test "an everyday problem keeps its margins if shipping the blank values would have" {
+  set_time_limit(120s)
+  var compared = 0
+  for seed in 0..100 {
+    asked = plain.everyday_problem(seed)
+    blanks = unheld_blanks(asked, asked.states.filter_map(state => state.shipped))
+    wanted = plain.away_from(asked, blanks, (_, state) => plain.margin(asked, state))
+    if blanks.is_empty() or solve_briefly(wanted) is none { continue }
+    values = widen(first_solution(asked), () => false).best.values
+    expect (seed, plain.is_met(wanted, blanks + values)) == (seed, true)
+    compared += 1
+  }
+
+  expect compared >= 15
 }
 
 test "wherever it's stopped, the requirements are still met" (seed: u64, stop_at: u8) {
