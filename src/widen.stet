@@ -13,6 +13,7 @@ import ./assignment { Assignment }
 import ./backtrack { Backtracker }
 import ./blank
 import ./bounds
+import ./candidates { Candidates, Limit }
 import ./demands { Demands }
 import ./problem { Gap, Problem, State }
 import ./repair { Repairer }
@@ -72,13 +73,9 @@ pub fn widen(start: Assignment, should_stop: fn() -> Bool) -> Widened {
 // Adds a blank value to the goal, if every state can be kept off it.
 fn Widener.avoid(edit self, value: u64, should_stop: fn() -> Bool) {
   if @goal.states.any(state => state.shipped == value) { return }
-  var wider = copy @goal, values = @values + [value]
+  var wider = copy @goal
   wider.add_state(State { name: "blank", shipped: value })
-  if @values.has(value) {
-    values = attempt(wider, values, slices_to_avoid(values.size), should_stop) else return
-  }
-
-  (@goal, @values) = (wider, values)
+  _ = @reach(wider, @values + [value], slices_to_avoid(@values.size), should_stop)
 }
 
 // These take the chosen states from 1 bit away from blank memory to their margins.
@@ -180,13 +177,41 @@ fn Widener.gain_bit(edit self, pairs: [Pair], slices: Int, should_stop: fn() -> 
     wider.separate(pair.a, pair.b, @goal.gap(pair.a, pair.b) + 1)
   }
 
-  @values = attempt(wider, @values, slices, should_stop) else return false
-  @goal = wider
+  @reach(wider, copy @values, slices, should_stop)
+}
+
+// Makes this the goal, if a search that starts from the guess can meet it.
+fn Widener.reach(
+  edit self,
+  take goal: Problem,
+  guess: [u64],
+  slices: Int,
+  should_stop: fn() -> Bool,
+) -> Bool {
+  start = inverted(goal, guess, @margins.size) else copy guess
+  @values = attempt(goal, start, slices, should_stop) else return false
+  @goal = goal
   true
 }
 
-// Looks for values that meet the goal, starting from the ones that are given.
+// Inverts the same bits of every real state, so that all are far enough from the blank values. That
+// keeps their distances, even in a code that's too tight for any one of them to move.
+fn inverted(goal: Problem, values: [u64], real_count: Size) -> List<u64>? {
+  if not goal.transitions.is_empty() { return none }
+  if goal.states[..real_count].any(state => state.shipped is not none) { return none }
+  var masks = Candidates { width: goal.width }, fuel = solve.slice
+  for at in real_count..values.size {
+    for state in 0..real_count {
+      masks.limits.push(Limit { word: values[state] ^ values[at], bits: goal.gap(state, at) })
+    }
+  }
+
+  :found(mask) = masks.scan(0, edit fuel) else return none
+  values[..real_count].map(value => value ^ mask) + values[real_count..]
+}
+
 fn attempt(goal: Problem, values: [u64], slices: Int, should_stop: fn() -> Bool) -> List<u64>? {
+  if Assignment.of(goal, values) is not none { return copy values }
   needed = Demands.of(goal) catch _ { return none }
   if bounds.find_obstacle(needed) is not none { return none }
   var repairer = Repairer(needed, values), backtracker = Backtracker(needed)

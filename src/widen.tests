@@ -125,6 +125,16 @@ test "margins come before widening, and are then widened too" {
   expect values.map(value => plain.flips(value, 0)) == expected
 }
 
+test "a code that's too tight to change is moved away from blank memory as a whole" {
+  // No word is more than 6 bits from all 32 words of this code.
+  asked = plain.uniform_problem(16, 32, 8)
+  values = widen(first_solution(asked), () => false).best.values
+  expect plain.is_met(
+    plain.away_from(asked, plain.blanks(asked), (_, _) => 6),
+    plain.blanks(asked) + values,
+  )
+}
+
 fn solve_briefly(asked: Problem) -> Assignment? {
   var slices = 0
   outcome = solve.solve(asked, () => {

@@ -38,10 +38,16 @@ uniform 17 3000 4 > in
 expect_exit 3 timeout 60 "$PROGRAM" in --time 500ms
 expect_text err 'may still exist'
 
+# A dozen states that each have their own gaps leave many pairs to widen one at a time.
+{ uniform 64 12 4; for state in $(seq 12); do echo "apart S$state * $((state * 2))"; done; } > in
+expect_exit 0 "$PROGRAM" in --time 1s
+test ! -s err
+
 # This is far more states than any firmware has. Their constants have to be the same on every run,
 # and stay as they are once they've shipped.
 uniform 32 1000 8 > in
-expect_exit 0 "$PROGRAM" in --time 5m
+expect_exit 0 "$PROGRAM" in
+test ! -s err  # The default time wasn't used up.
 mv out first
 expect_exit 0 "$PROGRAM" in --time 5m
 cmp first out
@@ -56,6 +62,11 @@ expect_text out 'read as EXTRA'
 uniform 24 4096 8 > in
 expect_exit 0 "$PROGRAM" in --time 5m
 expect_text out '8 bits apart  8 required'
+
+# No word is more than 4 bits from that code, so blank memory can't be any farther.
+expect_text out 'holds 0x000000, which is only 4 bits from'
+expect_text out 'holds 0xFFFFFF, which is only 4 bits from'
+if grep 'which is only [1-3] bit\|which is read as' out; then exit 1; fi
 
 expect_exit 2 "$PROGRAM" missing
 expect_text err 'no such file or folder'
