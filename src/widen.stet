@@ -40,11 +40,12 @@ pub data Widened { best: Assignment, was_stopped: Bool }
 data Tier {
   required: Gap,
   reached: Gap,  // The pairs that aren't stuck have this gap in the goal.
-  last: Gap,
+  last: Gap,     // It stops at this gap.
   retries: Size = 0,
   is_searched: Bool = true,  // After it fails with no retries left, it only takes spare bits.
 }
 
+// A pair is cramped if its values are no farther apart than the goal asks.
 data Pair { a: Int, b: Int }
 
 // The values always meet the goal, which starts as what was asked and only gets harder. Blank
@@ -116,6 +117,7 @@ inline fn Widener.required(self, asked: Problem, later: Int, earlier: Int) -> Ga
   if later < asked.size() { asked.gap(later, earlier) } else { @margins[earlier] }
 }
 
+// In a turn, each of the tier's pairs gains a bit in the goal, or else is left behind for good.
 fn Widener.take_turns(edit self, asked: Problem, tiers: [Tier], should_stop: fn() -> Bool) {
   states = copy @goal.states
   var turns = Deque<Tier>()
@@ -172,6 +174,7 @@ fn halves(pairs: [Pair]) -> List<List<Pair>> {
 }
 
 fn Widener.gain_bit(edit self, pairs: [Pair], slices: Int, should_stop: fn() -> Bool) -> Bool {
+  if should_stop() { fail Stopped {} }
   var wider = copy @goal
   for pair in pairs {
     wider.separate(pair.a, pair.b, @goal.gap(pair.a, pair.b) + 1)
