@@ -70,6 +70,10 @@ fn main() -> u8 {
   claim if result == 1 { solve.solve returned :impossible(_) }
   claim if solve.solve returned :undecided { result == 3 }
 
+  // Avoiding blank memory and widening never cost an answer.
+  claim after solve.solve(_) returned :solved(_) { io.write_stdout called }
+  claim if solve.solve returned :solved(_) { result == 0 or result == 4 }
+
   options = cli.read<Options>("far-apart", prints_help: false) catch e {
     if e.reason != :help { return cli.report(e) }
     return print(e.help.map(line => "{line.unquoted()}\n").join(""))

@@ -459,6 +459,17 @@ test "if only one blank value can be avoided, it's all zeros" with scenarios {
   expect_report("", input, expected)
 }
 
+test "wiped or erased memory doesn't approve an image" with scenarios {
+  transition = each("", "clear UNVERIFIED -> APPROVED")
+  input = "width 32\nstate UNVERIFIED\nstate APPROVED\napart * * 12\n{transition}"
+  with_tool(() => {
+    ran = run_command("--read 0 --read 0xFFFFFFFF", input: input)
+    expect ran.stdout.ends_with("  0x00000000  reject\n  0xFFFFFFFF  reject\n")
+    expect_safe_table(parse.problem_from(input), ran.stdout)
+    expect run_command("--read 0 --read 0xFFFFFFFF", input: input) == ran
+  })
+}
+
 test "--read says how each value is read" with scenarios {
   with_tool(() => {
     expect run_command("shipped.txt --read 0x0E -r 0b11").stdout.ends_with("""

@@ -153,6 +153,12 @@ test "a stray CR can't hide a requirement in a comment" {
   expect mistake_in("width 8 # converted twice\r\r\nstate A # last\r") == "none"
 }
 
+test "U+2028, U+0085 and a form feed don't end a comment" {
+  separator = each("\u{2028}", "\u{85}", "\u{c}")
+  expect problem_from("width 8\nstate A # old{separator}state B")
+    == problem_from("width 8\nstate A")
+}
+
 expect mistake_in("state A") == "a line such as `width 32` is missing"
 expect mistake_in("width 8") == "no state is listed"
 expect mistake_in("width 65") == "line 1: expected a number of bits from 1 to 64, but found 65"
