@@ -24,13 +24,8 @@ None.
 - A word has 1 to 64 bits.
 - A damaged value is safe to read only where the required separations still hold afterward, so a
   state with no bits to spare has to match exactly.
-- For each blank value that no state holds, a state's tolerance is also at most its distance from
-  that value minus its margin, and never below 0. That goes for shipped states too.
-- Neither blank value is chosen if a short search can meet the requirements without. If only one can
-  be avoided, it's all zeros where possible.
-- Before any widening, chosen states are brought as near as a short search can to their margins from
-  each blank value that no state holds. Where they compete for room, they gain a bit each in turn,
-  largest margin first. Those gaps are then widened as if the margin had been required.
+- Where states compete for room to reach their margins, they gain a bit each in turn, largest margin
+  first. A gap to blank memory is then widened as if the margin had been required.
 - Cautions about all zeros come first, then all ones, each in the states' order, and then interrupted
   transitions.
 - Two states with no `apart` line only have to differ, and count as 1 bit required.
@@ -43,13 +38,15 @@ None.
 - A distance of 0 or more than the width, a shipped value that doesn't fit, and a state that's apart
   from itself or cleared to itself are bad input (exit code 2). A longer cycle of transitions is an
   impossible problem (exit code 1).
-- When a pair can't be widened, the rest go on, a bit at a time and most dangerous first.
+- Only so many searches go to finding out which pairs can't be widened. With dozens of states or
+  more, some pairs may be left that could have gained a bit.
 - Among pairs with equal bits to spare, the one with the larger requirement is the weaker.
 - A state that has shipped as all zeros or all ones gets no caution for that, even if this program
   chose the value in an earlier run.
 - A state never tolerates flips in half of the word's bits or more, even if it's the only state.
-- If the time runs out while widening, the constants so far are printed with exit code 0, and a note
-  goes to standard error. Nothing goes to standard output for exit codes 1 to 3.
+- If the time runs out while avoiding blank memory or widening, the constants so far are printed
+  with their cautions and exit code 0, and a note goes to standard error. Nothing goes to standard
+  output for exit codes 1 to 3.
 - `--time` starts once the input is read, and the clock is looked at between slices of work. So even
   `0s` gets one slice, and with thousands of states the preparation can overrun it by seconds. It
   doesn't cover writing the report.

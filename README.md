@@ -1,10 +1,11 @@
 # far-apart
 
 Chooses bit patterns for firmware states, so that the most dangerous mix-ups need the most flipped
-bits. It keeps shipped values as they are, and respects transitions that may only clear flash bits.
+bits. It keeps shipped values as they are, respects transitions that may only clear flash bits, and
+stays away from blank memory.
 
     stet build -o tmp/far-apart
-    tmp/far-apart examples/update.txt --pairs 3 --read 0x0D0C0D0F
+    tmp/far-apart examples/update.txt --pairs 3 --read 0x2D0C580B
 
 ## Input
 
@@ -41,9 +42,9 @@ It reads a file, or standard input. This is examples/update.txt:
       state ERASED     = 0xFFFFFFFF  # shipped
       state ZEROED     = 0x00000000  # shipped
       state FACTORY    = 0x5AC3A53C  # shipped
-      state UNVERIFIED = 0x9FFDBDBD
-      state APPROVED   = 0x0D0C0D0D
-      state REJECTED   = 0x85A185A1
+      state UNVERIFIED = 0xADFDDBEF
+      state APPROVED   = 0x2D0C5809
+      state REJECTED   = 0x80F082E6
 
     Weakest pairs (3 of 15)
       ZEROED      APPROVED    11 bits apart  10 required  1 to spare
@@ -53,24 +54,26 @@ It reads a file, or standard input. This is examples/update.txt:
     Damaged values
       within 1 bit of   0xFFFFFFFF  read as ERASED
       within 1 bit of   0x00000000  read as ZEROED
-      within 6 bits of  0x5AC3A53C  read as FACTORY
-      within 1 bit of   0x9FFDBDBD  read as UNVERIFIED
-      within 1 bit of   0x0D0C0D0D  read as APPROVED
-      within 3 bits of  0x85A185A1  read as REJECTED
+      within 7 bits of  0x5AC3A53C  read as FACTORY
+      within 1 bit of   0xADFDDBEF  read as UNVERIFIED
+      within 1 bit of   0x2D0C5809  read as APPROVED
+      within 5 bits of  0x80F082E6  read as REJECTED
       anything else                 reject
 
     Values that you asked about
-      0x0D0C0D0F  read as APPROVED, with 1 bit flipped
+      0x2D0C580B  read as APPROVED, with 1 bit flipped
 
-- **Constants** meet every requirement. Bits that are left over go to widening the gaps, a bit at a
-  time and most dangerous first, which gives good constants but not always the best. Once they've
+- **Constants** meet every requirement. Bits that are left over go first to avoiding blank memory
+  (see below), and then to widening the gaps, a bit at a time and most dangerous first. If a pair
+  can't be widened, the rest go on. That gives good constants but not always the best. Once they've
   shipped, paste these lines over the `state` lines of your input.
 - **Weakest pairs** have the fewest bits to spare. `--pairs` says how many to list (10 by default).
 - **Damaged values** are corrected only as far as your separations still hold afterward. Above, it
   takes at least 12 flips to make UNVERIFIED into anything that's read as APPROVED. If shipped
   firmware already corrects N bits of a state, add N to that state's gaps before you add new states.
-- **Cautions** are listed if blank memory (all zeros or all ones) or an interrupted transition could
-  be read as the wrong state. To keep states away from blank memory, ship it, as the example does.
+- **Cautions** are listed if a blank value had to be chosen for a state, if a state is within its
+  margin of a blank value that no state holds, or if an interrupted transition could be read as the
+  wrong state.
 
 `--time` limits the search (10s by default). The clock can cut a search short, and the program says
 so when it does. Otherwise the same input always gives the same constants.
@@ -83,13 +86,29 @@ so when it does. Otherwise the same input always gives the same constants.
 | 3 | The time ran out. An assignment may still exist. |
 | 4 | The output couldn't be written. |
 
+## Blank memory
+
+Wiped or erased memory holds all zeros or all ones. A state's *margin* is the smallest gap that's
+required between it and another state, or 1 if it's alone.
+
+- Neither blank value is chosen if the requirements can be met without. If only one can be avoided,
+  it's all zeros where possible.
+- Chosen states are then brought as near as they can be to their margins from each blank value that
+  no state holds, and those gaps are widened along with the others.
+- A state's tolerance is at most its distance from such a value minus its margin, and never below 0.
+  That goes for shipped states too.
+
+The first two are preferences. A short search may give up on them, and they never cause exit code 1
+or 3. To require a distance from blank memory, ship it as a state, as the example does.
+
 ## How it searches
 
 Counting arguments first rule out hopeless problems (src/bounds.stet). Then a complete backtracking
 search (src/backtrack.stet) takes turns with a local one (src/repair.stet), and with a second
-backtracking that begins with the states that give the local one most trouble. A dozen states usually
-take a few hundredths of a second, and 1,000 states 8 bits apart in 32 take a third of a second.
-A tight problem can stay undecided, even a small one.
+backtracking that begins with the states that give the local one most trouble. A tight problem can
+stay undecided, even a small one. Short runs of the same searches then avoid blank memory and widen
+the gaps (src/widen.stet). A dozen states usually take a tenth of a second or less, and 1,000 states
+8 bits apart in 32 take under a second.
 
 ## What's proved and what's tested
 
@@ -108,8 +127,14 @@ unchanged. It follows that no two states share a value.
   that the scan skips and the backtracking's three symmetry rules (src/proofs/). An undecided search
   exits with 3.
 - *Damaged values are safe to read.* No value is within the tolerance of two states. A value that's
-  read as one state is at least the required number of flips from every other state. Blank memory
-  or an interrupted transition can still be read as a state, which is what the cautions are for.
+  read as one state is at least the required number of flips from every other state. An
+  interrupted transition can still be read as a state, which gets a caution.
+- *Blank memory doesn't pass for a state.* It's only read as a state whose constant it is. If no
+  state holds a blank value, anything that's read as a state is at least that state's margin from it,
+  or else is the constant itself. A constant that's nearer is always among the hazards from which
+  the cautions are written. Writing them is only tested.
+- *An answer is never dropped.* Once the requirements are met, the program writes a report and exits
+  with 0, or with 4 if the write fails, unless it crashes. Lost `--help` exits with 4 too.
 - *The rows of the report are the right ones.* Each row of "Constants" has its state's name and
   value. Each row of "Damaged values" has its state's name, value and tolerance, says "exactly" just
   when that's 0, and the last row rejects everything else. This proof stops at the text of each
@@ -128,5 +153,9 @@ unchanged. It follows that no two states share a value.
 - Laying the rows out as tables and joining those into the report. Tests read the printed "Damaged
   values" table as firmware would, and check it against the printed constants and the required
   separations.
-- The weakest pairs, the cautions, the `# shipped` marks, the lines that `--read` prints, and how
-  much widening gains.
+- That blank values are avoided, that margins are reached, and how much widening gains. On problems
+  of up to 5 bits, a plain search has to find no better choice of blank values to avoid, and no gap
+  that could gain a bit unless another lost one.
+- That the same input gives the same constants, and that widening never crashes.
+- The weakest pairs, the wording and order of the cautions, those about a chosen blank value or an
+  interrupted transition, the `# shipped` marks, and the lines that `--read` prints.
