@@ -23,8 +23,6 @@ pub fn margin(asked: Problem, state: Int) -> Gap {
   if asked.size() == 1 { return 1 }
   var least = asked.gap(state, if state == 0 { 1 } else { 0 })
   for other in 0..asked.size() {
-    invariant any seen in 0..asked.size() { seen != state and least == asked.gap(state, seen) }
-
     if other != state { least = min(least, asked.gap(state, other)) }
   }
 

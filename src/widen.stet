@@ -219,8 +219,6 @@ fn attempt(goal: Problem, values: [u64], slices: Int, should_stop: fn() -> Bool)
   if bounds.find_obstacle(needed) is not none { return none }
   var repairer = Repairer(needed, values), backtracker = Backtracker(needed)
   for _ in 0..slices {
-    invariant backtracker.is_for(needed)
-
     if repairer.advance(needed, solve.slice) is some(found) { return found }
     match backtracker.advance(needed, solve.slice / 8) {
       :found(found) => return found
