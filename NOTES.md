@@ -4,12 +4,12 @@
 None.
 
 ## Rules that must always hold
-1. The constants that I'm given fit my word, are all different, and are at least as far apart as I
-   asked.
+1. The constants that I'm given fit my word, are all different, are at least as far apart as I
+   asked, and keep my guards.
 2. A clear-only transition never needs a bit set.
 3. A value that I've shipped never changes.
-4. I'm told that no assignment exists only if none does. Running out of time is never reported that
-   way.
+4. I'm told that no assignment exists only if none meets my guards and other requirements together.
+   Running out of time is never reported that way.
 5. If I read damaged values as I'm told to, no value is read as two states, and one state is never
    mistaken for another after fewer flips than I required between them.
 6. If I read values as I'm told to, blank memory (all zeros or all ones) is read as a state only if
@@ -19,6 +19,8 @@ None.
    the smallest gap required between it and another state, or 1 if it's alone.
 8. Avoiding blank memory and widening never cost me a requirement or an answer, and unless the clock
    cuts a search short, the same input gives the same constants.
+9. If I read values as I'm told to, then wherever a guarded transition is cut, it takes at least the
+   guard's number of flips for the word to be read as the guarded state.
 
 ## Other rules
 - A word has 1 to 64 bits.
@@ -38,8 +40,14 @@ None.
 - A distance of 0 or more than the width, a shipped value that doesn't fit, and a state that's apart
   from itself or cleared to itself are bad input (exit code 2). A longer cycle of transitions is an
   impossible problem (exit code 1).
-- Only so many searches go to finding out which pairs can't be widened. With dozens of states or
-  more, some pairs may be left that could have gained a bit.
+- A transition that's listed twice counts once, in guards, in the report and for `--read`.
+- A guard that names a state on the way, or that three shipped values break, is the reason that's
+  given for an impossible problem, unless the transitions have a cycle or a chain that's too long.
+- The distances in other reasons include what guards imply, since a guarded state has to be at least
+  its guard from both ends of the transition.
+- A guard is widened in the same turn as the pairs that require as many bits.
+- Only so many searches go to finding out which pairs and guards can't be widened. With dozens of
+  states or a hundred guards, some may be left that could have gained a bit.
 - Among pairs with equal bits to spare, the one with the larger requirement is the weaker.
 - A state that has shipped as all zeros or all ones gets no caution for that, even if this program
   chose the value in an earlier run.
