@@ -45,9 +45,8 @@ fn blank_memory(found: Assignment, value: u64) -> List<Hazard> {
 // If the power fails during a transition, any subset of its bits may have been cleared.
 fn interrupted_writes(found: Assignment) -> List<Hazard> {
   tolerances = List.filled_by(found.values.size, state => reading.tolerance(found, state))
-  var hazards = List<Hazard>(), seen = Set<(Int, Int)>()
-  for step in found.problem.transitions {
-    if not seen.add((step.from, step.to)) { continue }
+  var hazards = List<Hazard>()
+  for step in found.problem.distinct_transitions() {
     for state, value in found.values {
       if state == step.from or state == step.to { continue }
       nearest = (value & found.values[step.from]) | found.values[step.to]

@@ -182,6 +182,7 @@ test "each state has its own tolerance, and one with no bit to spare has to matc
 
 test "--read agrees with the printed table on every value" with scenarios {
   input = each(uneven, all_shipped)
+  asked = parse.problem_from(input)
   with_tool(() => {
     ran = run_command(List.filled_by(256, value => "-r {value}").join(" "), input: input)
     rules = printed_rules(ran.stdout)
@@ -189,7 +190,18 @@ test "--read agrees with the printed table on every value" with scenarios {
     for value, verdict in verdicts {
       matching = rules.filter(rule => plain.flips(u64(value), rule.value) <= rule.flips)
       expected = match matching {
-        [] => "reject"
+        [] => {
+          cut = asked.transitions
+            .filter(
+              step => plain.leftovers(rules[step.from].value, rules[step.to].value).has(u64(value))
+            )
+            .map(step => "{asked.name(step.from)} -> {asked.name(step.to)}")
+          if cut.is_empty() {
+            "reject"
+          } else {
+            "reject, could be an interrupted {cut.join(" or ")}"
+          }
+        }
         [rule] => {
           flips = plain.flips(u64(value), rule.value)
           "read as {rule.name}, with {flips.with_noun("bit")} flipped"
@@ -475,7 +487,7 @@ test "--read says how each value is read" with scenarios {
     expect run_command("shipped.txt --read 0x0E -r 0b11").stdout.ends_with("""
       Values that you asked about
         0x0E  read as LOADED, with 1 bit flipped
-        0x03  reject
+        0x03  reject, could be an interrupted LOADED -> OK
 
       """)
     expect run_command("shipped.txt --read 0x100") == refusal(
@@ -483,6 +495,39 @@ test "--read says how each value is read" with scenarios {
       "--read: expected a value of 8 bits, written like 0x1F, 0b101 or 31, but found 0x100",
     )
   })
+}
+
+test "--read names each transition that could have left a rejected value" with scenarios {
+  input = """
+    width 12
+    state ERASED = 0xFFF
+    state APPROVED = 0x0F3
+    state REJECTED = 0x30F
+    apart * * 5
+    clear ERASED -> REJECTED
+    clear ERASED -> APPROVED
+    clear ERASED -> REJECTED
+    """
+  expected = """
+    Constants
+      state ERASED   = 0xFFF  # shipped
+      state APPROVED = 0x0F3  # shipped
+      state REJECTED = 0x30F  # shipped
+
+    Damaged values
+      within 1 bit of  0xFFF  read as ERASED
+      within 1 bit of  0x0F3  read as APPROVED
+      within 1 bit of  0x30F  read as REJECTED
+      anything else           reject
+
+    Values that you asked about
+      0x3FF  reject, could be an interrupted ERASED -> REJECTED or ERASED -> APPROVED
+      0x1F7  reject, could be an interrupted ERASED -> APPROVED
+      0x7FF  read as ERASED, with 1 bit flipped
+      0x003  reject
+
+    """
+  expect_report("--pairs 0 --read 0x3FF --read 0x1F7 --read 0x7FF --read 0x003", input, expected)
 }
 
 table Impossible | lines: Str                                  | reason: Str {

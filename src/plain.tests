@@ -42,6 +42,17 @@ pub fn flips(a: u64, b: u64) -> Int {
   count
 }
 
+// Lists what an interrupted transition can leave, by clearing each subset of its bits.
+pub fn leftovers(from: u64, to: u64) -> List<u64> {
+  var values: List<u64> = [from]
+  for bit in 0..64 {
+    mask = u64(1) << bit
+    if from & ~to & mask != 0 { values.append(values.map(value => value & ~mask)) }
+  }
+
+  values
+}
+
 pub fn blanks(asked: Problem) -> List<u64> { [0, u64.max_value() >> (64 - asked.width)] }
 
 pub fn margin(asked: Problem, state: Int) -> Int {

@@ -38,6 +38,15 @@ pub fn Problem.name(self, state: Int) -> Str {
   @states[state].name
 }
 
+// Returns each transition once, in the order that they were first listed.
+pub fn Problem.distinct_transitions(self) -> List<Transition> { Set.of(@transitions).keys() }
+
+pub fn Problem.transition_name(self, from: Int, to: Int) -> Text {
+  require 0 <= from < @size(), 0 <= to < @size()
+
+  "{@name(from)} -> {@name(to)}"
+}
+
 pub fn Problem.gap(self, a: Int, b: Int) -> Gap {
   require 0 <= a < @size(), 0 <= b < @size(), a != b
 

@@ -2,6 +2,7 @@
 import unicode
 import ./assignment { Assignment }
 import ./hazards
+import ./problem { Transition }
 import ./reading
 import ./weakest
 import ./word
@@ -96,7 +97,7 @@ fn cautions(found: Assignment) -> Text {
       :near_blank(value, bits, state) =>
         ("blank memory holds", value, "only {word.bits_text(bits)} from", state)
       :interrupted_write(from, to, value, state) =>
-        ("an interrupted {asked.name(from)} -> {asked.name(to)} can leave", value, "read as", state)
+        ("an interrupted {asked.transition_name(from, to)} can leave", value, "read as", state)
     }
 
     rows.push(["{cause} {hex(found, value)}, which is {danger} {asked.name(state)}"])
@@ -106,19 +107,28 @@ fn cautions(found: Assignment) -> Text {
 }
 
 fn readings(found: Assignment, samples: [u64]) -> Text {
+  steps = found.problem.distinct_transitions()
   var rows = List<List<Text>>()
   for value in samples {
     verdict = if reading.state_of(found, value) is some(state) {
       flips = word.distance(value, found.values[state])
       "read as {found.problem.name(state)}, with {word.bits_text(flips)} flipped"
     } else {
-      "reject"
+      rejection(found, steps, value)
     }
 
     rows.push([hex(found, value), verdict])
   }
 
   section("Values that you asked about", rows)
+}
+
+fn rejection(found: Assignment, steps: [Transition], value: u64) -> Text {
+  suspects = steps
+    .filter(step => word.can_leave(found.values[step.from], found.values[step.to], value))
+    .map(step => found.problem.transition_name(step.from, step.to))
+  if suspects.is_empty() { return "reject" }
+  "reject, could be an interrupted {suspects.join(" or ")}"
 }
 
 // A section with no rows is left out.

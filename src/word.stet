@@ -29,6 +29,11 @@ pub fn only_clears(from: u64, to: u64) -> Bool {
   to & ~from == 0
 }
 
+// If the power fails during a transition, any subset of its bits may have been cleared.
+pub fn can_leave(from: u64, to: u64, value: u64) -> Bool {
+  only_clears(from, value) and only_clears(value, to)
+}
+
 // No bit is cleared twice, so the distances along a chain of transitions add up.
 pub proof fn chains_add_up(from: u64, middle: u64, to: u64) {
   require only_clears(from, middle), only_clears(middle, to)
