@@ -13,6 +13,7 @@ pub spec fn is_solution(problem: Problem, values: [u64]) -> Bool {
       if problem.states[state].shipped is some(shipped) { value == shipped }
     })
     and (every step in problem.transitions { word.only_clears(values[step.from], values[step.to]) })
+    and (every step in problem.guarded { step.is_kept(values) })
     and (every a in 0..values.size {
       every b in 0..a { word.distance(values[a], values[b]) >= problem.gap(a, b) }
     })
@@ -38,6 +39,12 @@ pub fn Assignment.of(problem: Problem, values: [u64]) -> Assignment? {
 
   for step in problem.transitions {
     if not word.only_clears(values[step.from], values[step.to]) { return none }
+  }
+
+  for step in problem.guarded {
+    for state, bits in step.bits {
+      if word.clearance(values[state], values[step.from], values[step.to]) < bits { return none }
+    }
   }
 
   Assignment { problem, values: copy values }

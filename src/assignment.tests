@@ -1,4 +1,5 @@
-import ./problem { State }
+import ./plain
+import ./problem { GuardedStep, State }
 
 // NEW has shipped, and is cleared to OLD, which is at least 3 bits from BAD.
 fn accepts(values: [u64]) -> Bool {
@@ -22,4 +23,19 @@ test "each kind of mistake is refused" {
   expect not accepts([0b0111, 0b1011, 0b0100])    // OLD needs a bit set.
   expect not accepts([0b0111, 0b0011, 0b0000])    // BAD is too close to OLD.
   expect not accepts([0b0111, 0b0111, 0b1000])    // Two states share a value.
+}
+
+test "a guard is kept only if every value that its transition can leave is far enough" (
+  from: u8,
+  cleared: u8,
+  value: u8,
+) {
+  values: List<u64> = [from, from & ~cleared, value]
+  if Set.of(values).size < 3 { return }
+  bits = each(1..9)
+  var problem = plain.uniform_problem(8, 3, 1)
+  problem.add_transition(0, 1)
+  problem.add_guards(GuardedStep { from: 0, to: 1, bits: [0, 0, u8(bits)] })
+  expect (Assignment.of(problem, values) is not none)
+    == plain.leftovers(values[0], values[1]).all(left => plain.flips(left, value) >= bits)
 }

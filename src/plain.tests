@@ -1,7 +1,7 @@
 // Small random problems, and the plain search that the real ones are compared with. It's written
 // from the spec, and tries every value for every state.
 import random
-import ./problem { Gap, Problem, State }
+import ./problem { Bits, Gap, GuardedStep, Problem, State }
 import ./word { Width }
 
 // Makes a problem that's small enough to search in full. About half of them can be solved.
@@ -32,6 +32,51 @@ pub fn small_problem(seed: i128) -> Problem {
   made
 }
 
+// Returns the problem with guards on its transitions. `bits` is given a transition's ends and
+// another state, and returns 0 to leave that one unguarded.
+pub fn with_guards(asked: Problem, bits: fn(Int, Int, Int) -> Int) -> Problem {
+  var made = copy asked
+  for step in asked.distinct_transitions() {
+    (from, to) = (step.from, step.to)
+    row = List.filled_by(
+      asked.size(),
+      state => Bits(if state == from or state == to { 0 } else { bits(from, to, state) }),
+    )
+    made.add_guards(GuardedStep { from, to, bits: row })
+  }
+
+  made
+}
+
+// Makes a small problem that has guards. Its other requirements are mild, so that the guards often
+// decide whether it can be solved.
+pub fn guarded_problem(seed: i128) -> Problem {
+  var rng = random.new(seed)
+  width = rng.between(3, 5)
+  size = rng.between(3, if width == 5 { 4 } else { 5 })
+  shipped_chance = if rng.chance(0.5) { 0.0 } else { 0.3 }
+  var made = Problem(width, List.filled_by(size, state => State {
+    name: "S{state}",
+    shipped: if rng.chance(shipped_chance) { u64(rng.below(1 << width)) } else { none },
+  }))
+
+  var order = List.filled_by(size, state => state)
+  rng.shuffle(edit order)
+  for _ in 0..rng.between(1, 3) {
+    to = rng.between(1, size - 1)
+    made.add_transition(order[rng.below(to)], order[to])
+  }
+
+  for a in 0..size {
+    for b in 0..a {
+      if rng.chance(0.15) { made.separate(a, b, Gap(rng.between(2, 3))) }
+    }
+  }
+
+  usual = rng.between(1, 3)
+  with_guards(made, (_, _, _) => if rng.chance(0.3) { rng.between(0, 3) } else { usual })
+}
+
 pub fn flips(a: u64, b: u64) -> Int {
   var count = 0, rest = a ^ b
   while rest != 0 {
@@ -51,6 +96,19 @@ pub fn leftovers(from: u64, to: u64) -> List<u64> {
   }
 
   values
+}
+
+// Counts the bits that are wrong wherever the transition is cut. Listing what it can leave would
+// take too long in a wide word.
+pub fn clearance(value: u64, from: u64, to: u64) -> Int {
+  never_set = value & ~from
+  never_cleared = to & ~value
+  flips(0, never_set | never_cleared)
+}
+
+test "the clearance is the distance to the nearest leftover" (value: u8, from: u8, kept: u8) {
+  expect clearance(value, from, from & kept)
+    == leftovers(from, from & kept).map(left => flips(left, value)).min()
 }
 
 pub fn blanks(asked: Problem) -> List<u64> { [0, u64.max_value() >> (64 - asked.width)] }
@@ -75,6 +133,11 @@ pub fn away_from(asked: Problem, avoided: [u64], gap: fn(u64, Int) -> Int) -> Pr
   }
 
   for step in asked.transitions { made.add_transition(added + step.from, added + step.to) }
+  for step in asked.guarded {
+    bits = List.filled(added, Bits(0)) + step.bits
+    made.add_guards(GuardedStep { from: added + step.from, to: added + step.to, bits })
+  }
+
   made
 }
 
@@ -84,6 +147,15 @@ fn last_value_suits(asked: Problem, values: [u64]) -> Bool {
   if asked.states[state].shipped is some(shipped) and values[state] != shipped { return false }
   for other in 0..state {
     if flips(values[state], values[other]) < asked.gap(state, other) { return false }
+  }
+
+  for step in asked.guarded {
+    for guarded in 0..=state {
+      if max(guarded, max(step.from, step.to)) != state { continue }
+      if clearance(values[guarded], values[step.from], values[step.to]) < step.bits[guarded] {
+        return false
+      }
+    }
   }
 
   asked.transitions.all(
@@ -121,6 +193,26 @@ test "the random problems are a mix of solvable and impossible ones" {
   solvable =
     List.filled_by(200, seed => solve(small_problem(seed))).count(found => found is not none)
   expect 70 <= solvable <= 140
+}
+
+test "guards leave some of the guarded problems solvable, and make others impossible" {
+  var solvable = 0, spoiled = 0
+  for seed in 0..200 {
+    asked = guarded_problem(seed)
+    var unguarded = Problem(asked.width, asked.states)
+    for a in 0..asked.size() {
+      for b in 0..a { unguarded.separate(a, b, asked.gap(a, b)) }
+    }
+
+    for step in asked.transitions { unguarded.add_transition(step.from, step.to) }
+    if solve(asked) is not none {
+      solvable += 1
+    } else if solve(unguarded) is not none {
+      spoiled += 1
+    }
+  }
+
+  expect solvable >= 50 and spoiled >= 50
 }
 
 // Makes a problem in which every pair has the same gap.

@@ -9,19 +9,42 @@ pub data State { name: Text, shipped: u64? = none }
 // A change of state that has to work by only clearing bits.
 pub data Transition { from: Size, to: Size }
 
+// For each state, how far it has to be from every value that a transition can leave. That's 0 for
+// a state that isn't guarded.
+pub data GuardedStep { from: Size, to: Size, bits: List<Bits> }
+pub type Bits = u8 where it <= 64
+
+pub spec fn GuardedStep.is_for(self, state_count: Int) -> Bool {
+  @bits.size == state_count
+    and @from < state_count
+    and @to < state_count
+    and @from != @to
+    and @bits[@from] == 0
+    and @bits[@to] == 0
+}
+
+pub spec fn GuardedStep.is_kept(self, values: [u64]) -> Bool {
+  @is_for(values.size) and every state, bits in @bits {
+    word.clearance(values[state], values[@from], values[@to]) >= bits
+  }
+}
+
 pub type Problem {
   pub readonly width: Width,
   pub readonly states: List<State>,
   pub readonly transitions: List<Transition>,
+  pub readonly guarded: List<GuardedStep> = [],
   gaps: List<List<Gap>>,  // Each state has a row, with its gap to every earlier state.
 }
   claim @gaps.size == @states.size and every state, row in @gaps { row.size == state }
   claim every step in @transitions { step.from < @states.size and step.to < @states.size }
   claim every step in @transitions { step.from != step.to }
+  claim every step in @guarded { step.is_for(@states.size) }
 
 // At first the states only have to differ.
 pub fn Problem.new(width: Width, take states: List<State>) -> Problem {
   claim result.width == width and result.states == old states and result.transitions.is_empty()
+  claim result.guarded.is_empty()
   claim every a in 0..result.size() {
     every b in 0..result.size() { a == b or result.gap(a, b) == 1 }
   }
@@ -57,7 +80,7 @@ pub fn Problem.gap(self, a: Int, b: Int) -> Gap {
 pub fn Problem.separate(edit self, a: Int, b: Int, gap: Gap) {
   require 0 <= a < @size(), 0 <= b < @size(), a != b
   claim @width == old @width and @states == old @states and @transitions == old @transitions
-  claim @gap(a, b) >= gap
+  claim @guarded == old @guarded and @gap(a, b) >= gap
   claim every later in 0..@size() {
     every earlier in 0..later { @gap(later, earlier) >= (old self).gap(later, earlier) }
   }
@@ -76,6 +99,7 @@ pub fn Problem.separate(edit self, a: Int, b: Int, gap: Gap) {
 // At first the new state only has to differ from the others.
 pub fn Problem.add_state(edit self, take state: State) {
   @gaps.push(List.filled(@states.size, Gap(1)))
+  for edit step in @guarded { step.bits.push(0) }
   @states.push(state)
 }
 
@@ -85,6 +109,14 @@ pub fn Problem.add_transition(edit self, from: Size, to: Size) {
   claim @transitions == old @transitions + [Transition { from, to }]
 
   @transitions.push(Transition { from, to })
+}
+
+pub fn Problem.add_guards(edit self, take step: GuardedStep) {
+  proved require step.is_for(@size())
+  claim identical(self, Problem { ..old self, guarded: @guarded })
+  claim @guarded == old @guarded + [old step]
+
+  @guarded.push(step)
 }
 
 test "a pair keeps its largest gap, whichever way round it's named" {

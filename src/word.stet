@@ -34,6 +34,24 @@ pub fn can_leave(from: u64, to: u64, value: u64) -> Bool {
   only_clears(from, value) and only_clears(value, to)
 }
 
+// Returns the distance from a value to the nearest one that a transition can leave. Only the bits
+// in which it differs from both ends count, since the transition can leave the others either way.
+pub inline fn clearance(value: u64, from: u64, to: u64) -> Int {
+  claim 0 <= result <= 64
+
+  ((value ^ from) & (value ^ to)).count_ones()
+}
+
+// Every claim about guards uses `clearance`, so this says what it means.
+pub proof fn clearance_is_to_nearest(value: u64, from: u64, to: u64, left: u64) {
+  claim if can_leave(from, to, left) { distance(value, left) >= clearance(value, from, to) }
+
+  spec nearest = (value & from) | to
+  claim if only_clears(from, to) {
+    can_leave(from, to, nearest) and distance(value, nearest) == clearance(value, from, to)
+  }
+}
+
 // No bit is cleared twice, so the distances along a chain of transitions add up.
 pub proof fn chains_add_up(from: u64, middle: u64, to: u64) {
   require only_clears(from, middle), only_clears(middle, to)
