@@ -1,6 +1,6 @@
 // A value for every state. The searches only propose values, and nothing is printed unless the
 // check here has made an Assignment of them.
-import ./problem { Problem }
+import ./problem { GuardedStep, Problem }
 import ./word
 
 pub type Assignment { pub readonly problem: Problem, pub readonly values: List<u64> }
@@ -48,6 +48,13 @@ pub fn Assignment.of(problem: Problem, values: [u64]) -> Assignment? {
   }
 
   Assignment { problem, values: copy values }
+}
+
+// Returns how far a state is from the nearest value that the transition can leave.
+pub fn Assignment.clearance(self, step: GuardedStep, state: Int) -> Int {
+  require step.from < @values.size, step.to < @values.size, 0 <= state < @values.size
+
+  word.clearance(@values[state], @values[step.from], @values[step.to])
 }
 
 // Whatever gaps were asked for, firmware can always tell two states apart.

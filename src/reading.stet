@@ -2,7 +2,8 @@
 //
 // Correcting a value gives up some protection: if anything within 3 bits of APPROVED is read as
 // APPROVED, every other state is 3 flips closer to being taken for it. So a state only tolerates as
-// many flips as it has to spare beyond its required gaps, and beyond its margin from blank memory.
+// many flips as it has to spare beyond its required gaps, its guards and its margin from blank
+// memory.
 import ./assignment { Assignment }
 import ./blank
 import ./word
@@ -16,10 +17,12 @@ pub fn tolerance(found: Assignment, state: Int) -> Int {
   }
 
   claim result == 0 or keeps_margin(found, state, result)
+  claim keeps_guards(found, state, result)
 
   // It's as large as it can be.
   claim 2 * (result + 1) >= found.problem.width
     or not keeps_margin(found, state, result + 1)
+    or not keeps_guards(found, state, result + 1)
     or any other in 0..found.values.size {
       other != state and not leaves_room(found, state, result + 1, other)
     }
@@ -37,6 +40,12 @@ pub fn tolerance(found: Assignment, state: Int) -> Int {
     most = min(most, max(word.distance(found.values[state], value) - margin, 0))
   }
 
+  for step in found.problem.guarded {
+    if step.bits[state] > 0 {
+      most = min(most, found.clearance(step, state) - step.bits[state])
+    }
+  }
+
   most
 }
 
@@ -49,6 +58,12 @@ spec fn keeps_margin(found: Assignment, state: Int, flips: Int) -> Bool {
   every value in blank.values(found.problem.width) {
     found.values.has(value)
       or word.distance(found.values[state], value) - flips >= blank.margin(found.problem, state)
+  }
+}
+
+spec fn keeps_guards(found: Assignment, state: Int, flips: Int) -> Bool {
+  every step in found.problem.guarded {
+    step.bits[state] == 0 or found.clearance(step, state) - flips >= step.bits[state]
   }
 }
 
@@ -77,6 +92,18 @@ pub fn state_of(found: Assignment, value: u64) -> Int? {
   claim if result is some(state) and value != found.values[state] {
     every start in blank.values(found.problem.width) {
       found.values.has(start) or word.distance(value, start) >= blank.margin(found.problem, state)
+    }
+  }
+
+  // Had the value started as anything that a guarded transition can leave, it would have taken the
+  // guard's number of flips.
+  claim if result is some(state) {
+    every step in found.problem.guarded {
+      every left: u64 {
+        if word.can_leave(found.values[step.from], found.values[step.to], left) {
+          word.distance(value, left) >= step.bits[state]
+        }
+      }
     }
   }
 

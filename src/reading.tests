@@ -51,3 +51,27 @@ test "no damage short of the required gap turns one state into another" (seed: u
     }
   }
 }
+
+test "a state only tolerates the bits that its guards have to spare" {
+  // C is 7 bits from what A -> B can leave, and would tolerate 3 flips without a guard.
+  (bits, expected) = each((0, 3), (4, 3), (5, 2), (7, 0))
+  asked = parse.problem_from("width 16\nstate A\nstate B\nstate C\nclear A -> B")
+  guarded = plain.with_guards(asked, (_, _, _) => bits)
+  found = Assignment.of(guarded, [0xffff, 0x3f03, 0xc8f8]) else panic("they're too close")
+  expect [0, 1, 2].map(state => tolerance(found, state)) == [3, 3, expected]
+}
+
+test "wherever a transition is cut, it takes a guard's flips to be read as its state" (seed: u64) {
+  asked = plain.guarded_problem(seed)
+  values = plain.solve(asked) else return
+  found = Assignment.of(asked, values) else panic("the plain search's answer was refused")
+  for step in asked.guarded {
+    for left in plain.leftovers(values[step.from], values[step.to]) {
+      for damage in 0..1 << asked.width {
+        if state_of(found, left ^ u64(damage)) is some(seen) {
+          expect plain.flips(0, u64(damage)) >= step.bits[seen]
+        }
+      }
+    }
+  }
+}
