@@ -83,7 +83,7 @@ pub fn Backtracker.advance(edit self, asked: Demands, budget: Int) -> Progress {
     invariant @is_for(asked) and wanted.width == asked.width
 
     if fuel <= 0 { return :paused }
-    fuel -= 64 + 2 * @placed.size
+    fuel -= 64 + 2 * @placed.size + 2 * asked.guarded.size
     @describe(@turns[@placed.size], asked, edit wanted)
     spec before = self
     spec state = @turns[@placed.size].state
@@ -175,6 +175,32 @@ fn Backtracker.describe(self, turn: Turn, asked: Demands, edit wanted: Candidate
   if turn.least_zeros > 0 {
     wanted.limits.push(Limit { word: all, bits: turn.least_zeros })
   }
+
+  if not asked.guarded.is_empty() { @describe_guards(turn.state, asked, edit wanted) }
+}
+
+// A guard is about three states, and limits whichever of them is placed last.
+fn Backtracker.describe_guards(self, state: Int, asked: Demands, edit wanted: Candidates) {
+  proved require is_plan(asked, @turns, @starts_at_zero), @placed.size <= @turns.size
+  proved require @is_described(asked, state, wanted)
+  claim wanted.width == old wanted.width and @is_described(asked, state, wanted)
+
+  var known = List<u64?>.filled(asked.size(), none)
+  for at, value in @placed { known[@turns[at].state] = value }
+  for step in asked.guarded {
+    if state == step.from or state == step.to {
+      other_end = known[if state == step.from { step.to } else { step.from }] else continue
+      for guarded, bits in step.bits {
+        if bits > 0 and known[guarded] is some(value) {
+          wanted.limits.push(Limit { word: value, bits, among: value ^ other_end })
+        }
+      }
+    } else if step.bits[state] > 0
+        and known[step.from] is some(from)
+        and known[step.to] is some(to) {
+      wanted.limits.push(Limit { word: from, bits: step.bits[state], among: ~(from ^ to) })
+    }
+  }
 }
 
 fn Backtracker.place(edit self, value: u64) {
@@ -234,6 +260,12 @@ fn are_twins(asked: Demands, a: Int, b: Int) -> Bool {
     if other == a or other == b { continue }
     if asked.gaps[a][other] != asked.gaps[b][other] { return false }
     if asked.ranks[a][other] != asked.ranks[b][other] { return false }
+  }
+
+  // The ends of a guarded transition have 0 bits in it, but can't stand in for other such states.
+  for step in asked.guarded {
+    if step.from == a or step.from == b or step.to == a or step.to == b { return false }
+    if step.bits[a] != step.bits[b] { return false }
   }
 
   asked.ranks[a][b] == :unrelated

@@ -18,12 +18,12 @@ fn is_solvable(asked: Problem, budget: Int = 1_000_000) -> Bool {
 }
 
 test "it agrees with the plain search, however often it pauses" (seed: u64) {
-  asked = plain.small_problem(seed)
+  asked = plain.each_small_problem(seed)
   expect is_solvable(asked, each(1, 1_000_000)) == (plain.solve(asked) is not none)
 }
 
 test "it agrees with the plain search, whichever states it takes to be the hardest" (seed: u64) {
-  asked = plain.small_problem(seed)
+  asked = plain.each_small_problem(seed)
   needed = Demands.of(asked) catch _ { return }
   var rng = random.new(~seed)
   var search = Backtracker.by_difficulty(needed, List.filled_by(asked.size(), _ => rng.below(5)))
@@ -39,6 +39,14 @@ test "it agrees with the plain search on thousands of problems" {
   set_time_limit(120s)
   for seed in 0..5000 {
     asked = plain.small_problem(seed)
+    expect (seed, is_solvable(asked)) == (seed, plain.solve(asked) is not none)
+  }
+}
+
+test "it agrees with the plain search on thousands of problems with guards" {
+  set_time_limit(120s)
+  for seed in 0..3000 {
+    asked = plain.guarded_problem(seed)
     expect (seed, is_solvable(asked)) == (seed, plain.solve(asked) is not none)
   }
 }

@@ -6,8 +6,8 @@ part proofs/pruning
 
 import ./word { Width }
 
-// The value has to differ from `word` in at least this many bits.
-pub data Limit { word: u64, bits: Bits }
+// The value has to differ from `word` in at least this many of the bits in `among`.
+pub data Limit { word: u64, bits: Bits, among: u64 = u64.max_value() }
 type Bits = Int where 0 <= it <= 64
 
 pub data Candidates {
@@ -27,7 +27,11 @@ pub spec fn Candidates.admits(self, value: u64) -> Bool {
 }
 
 pub spec fn Candidates.is_far_enough(self, value: u64) -> Bool {
-  every limit in @limits { word.distance(value, limit.word) >= limit.bits }
+  every limit in @limits { limit.is_met_by(value) }
+}
+
+pub spec fn Limit.is_met_by(self, value: u64) -> Bool {
+  ((value ^ @word) & @among).count_ones() >= @bits
 }
 
 pub spec fn has_followers(value: u64, followers: [u64; 64]) -> Bool {
@@ -96,39 +100,41 @@ pub simd fn Candidates.scan(self, start: u64, edit fuel: Int) -> Scan {
 inline fn Candidates.can_reach_limits(self, set: u64, open: u64) -> Bool {
   claim result or every value: u64 { not (value & ~open == set and @is_far_enough(value)) }
 
-  var tightest: u64 = 0, least_spare = 64
+  var tightest = Limit { word: 0, bits: 0, among: 0 }, least_spare = 64
   for limit in @limits {
-    invariant least_spare == 64 or any known in @limits {
-      known.word == tightest and known.spare(set, open) == least_spare
-    }
+    invariant tightest.among == 0
+      or (@limits.has(tightest) and tightest.spare(set, open) == least_spare)
+    invariant least_spare >= 0
 
     spare = limit.spare(set, open)
     if spare < 0 { return false }
-    if spare < least_spare { (tightest, least_spare) = (limit.word, spare) }
+    if spare < least_spare { (tightest, least_spare) = (limit, spare) }
   }
 
   prove every value: u64 {
     if value & ~open == set and @is_far_enough(value) {
       every limit in @limits {
-        limit.spare(set, open) + least_spare >= ((limit.word ^ tightest) & open).count_ones()
+        limit.spare(set, open) + least_spare >= limit.clashes(tightest, open)
       }
     }
   } by {
     prove every limit in @limits {
-      limit.spare(set, open) + least_spare >= ((limit.word ^ tightest) & open).count_ones()
+      limit.spare(set, open) + least_spare >= limit.clashes(tightest, open)
     } by {
-      open_bits_are_shared(value, set, open, limit.word, tightest)
-      open_bits_at_best(value, set, open, limit.word)
+      open_bits_are_shared(value, set, open, limit, tightest)
+      open_bits_at_best(value, set, open, limit)
     }
   }
 
-  // An open bit where two words differ has to agree with one of them, and so costs it a spare bit.
-  @limits.all(
-    limit => limit.spare(set, open) + least_spare >= ((limit.word ^ tightest) & open).count_ones()
-  )
+  @limits.all(limit => limit.spare(set, open) + least_spare >= limit.clashes(tightest, open))
 }
 
 // Returns the bits to spare if every open bit were made to differ from the word.
 inline fn Limit.spare(self, set: u64, open: u64) -> Int {
-  ((set ^ @word) | open).count_ones() - @bits
+  (((set ^ @word) | open) & @among).count_ones() - @bits
+}
+
+// An open bit where two words differ has to agree with one of them, and so costs it a spare bit.
+inline fn Limit.clashes(self, other: Limit, open: u64) -> Int {
+  ((@word ^ other.word) & @among & other.among & open).count_ones()
 }

@@ -27,7 +27,8 @@ test "a scan finds exactly the values that suit, however often it pauses" (seed:
   }
 
   for _ in 0..rng.below(5) {
-    wanted.limits.push(Limit { word: rng.next() & 63, bits: rng.below(5) })
+    among = if rng.chance(0.5) { u64.max_value() } else { rng.next() | rng.next() }
+    wanted.limits.push(Limit { word: rng.next() & 63, bits: rng.below(5), among })
   }
 
   expected = List
@@ -35,7 +36,9 @@ test "a scan finds exactly the values that suit, however often it pauses" (seed:
     .filter(
       value => value & wanted.must_set == wanted.must_set
         and value & wanted.must_clear == 0
-        and wanted.limits.all(limit => plain.flips(value, limit.word) >= limit.bits)
+        and wanted.limits.all(
+          limit => plain.flips(value & limit.among, limit.word & limit.among) >= limit.bits
+        )
     )
   expect every_value(wanted, each(0, 1_000_000)) == expected
 }

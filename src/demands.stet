@@ -4,7 +4,7 @@
 // are as far apart as both steps together.
 import ./assignment { is_impossible, is_solution }
 import ./obstacle { Obstacle }
-import ./problem { Problem }
+import ./problem { GuardedStep, Problem }
 import ./word { Width }
 
 // How one state's bits relate to another's. A state is above those that it can be cleared to.
@@ -15,7 +15,9 @@ pub type Demands {
   pub readonly shipped: List<u64?>,
   pub readonly gaps: List<List<u8>>,  // A state's gap to itself is 0.
   pub readonly ranks: List<List<Rank>>,
+  pub readonly guarded: List<GuardedStep>,
 }
+  claim every step in @guarded { step.is_for(@shipped.size) }
   claim @gaps.size == @shipped.size and every row in @gaps { row.size == @shipped.size }
   claim @ranks.size == @shipped.size and every row in @ranks { row.size == @shipped.size }
   claim every a, row in @gaps {
@@ -32,6 +34,7 @@ pub spec fn Demands.allows(self, values: [u64]) -> Bool {
     and (every state, value in values {
       if @shipped[state] is some(shipped) { value == shipped }
     })
+    and (every step in @guarded { step.is_kept(values) })
     and every a in 0..values.size {
       every b in 0..values.size { @allows_pair(a, b, values[a], values[b]) }
     }
@@ -76,6 +79,7 @@ pub fn Demands.of(problem: Problem) -> Demands {
       u8(problem.gap(a, b))
     })),
     ranks: List.filled(size, List.filled(size, Rank.unrelated)),
+    guarded: problem.guarded,
   }
 
   for step in problem.transitions {

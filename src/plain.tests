@@ -77,6 +77,11 @@ pub fn guarded_problem(seed: i128) -> Problem {
   with_guards(made, (_, _, _) => if rng.chance(0.3) { rng.between(0, 3) } else { usual })
 }
 
+// Runs a test once on each kind of small problem.
+pub fn each_small_problem(seed: i128) -> Problem {
+  each(small_problem(seed), guarded_problem(seed))
+}
+
 pub fn flips(a: u64, b: u64) -> Int {
   var count = 0, rest = a ^ b
   while rest != 0 {

@@ -78,6 +78,13 @@ spec fn can_swap(asked: Demands, a: Int, b: Int) -> Bool {
     and asked.shipped[a] is none
     and asked.shipped[b] is none
     and asked.ranks[a][b] == :unrelated
+    and (every step in asked.guarded {
+      step.from != a
+        and step.from != b
+        and step.to != a
+        and step.to != b
+        and step.bits[a] == step.bits[b]
+    })
     and every other in 0..asked.size() {
       other == a
         or other == b
