@@ -231,7 +231,7 @@ pub fn uniform_problem(width: Width, size: Size, gap: Int) -> Problem {
 }
 
 // Makes a problem of any width from values that are known to solve it, mostly with no bit to spare.
-pub fn planted_problem(seed: i128, most_states: Int = 8) -> Problem {
+pub fn planted_problem(seed: i128, most_states: Int = 8, has_guards: Bool = false) -> Problem {
   var rng = random.new(seed)
   width = rng.between(1, 64)
   var values = List<u64>()
@@ -261,7 +261,12 @@ pub fn planted_problem(seed: i128, most_states: Int = 8) -> Problem {
     }
   }
 
-  made
+  if not has_guards { return made }
+  largest_guard = rng.between(1, width / 3 + 1)
+  with_guards(
+    made,
+    (from, to, state) => min(clearance(values[state], values[from], values[to]), largest_guard),
+  )
 }
 
 // Makes a problem as an engineer might write it: one gap for all, larger ones for a few dangerous

@@ -1,8 +1,8 @@
 // A local search, which starts from a guess and flips the bits that mend the most. It often finds
 // in a moment what backtracking would take years to reach, but it can't tell that nothing exists.
 //
-// Each pair of states has a weight. When no flip helps a state, its broken pairs get heavier, until
-// mending them is worth breaking others.
+// Each pair of states has a weight, and so does each guard. When no flip helps a state, its broken
+// pairs and guards get heavier, until mending them is worth breaking others.
 import random
 import ./demands { Demands, Rank }
 import ./word { Width }
@@ -15,6 +15,8 @@ const max_weight = 1000
 pub type Repairer {
   values: List<u64>,
   weights: List<List<u16>>,
+  // Each guarded transition has a row, with a weight for each state.
+  guard_weights: List<List<u16>>,
   rng: random.Rng,
   next_state: Size = 0,
   sound_run: Size = 0,  // This many states in a row had nothing to mend.
@@ -28,6 +30,7 @@ pub fn Repairer.new(asked: Demands, guess: [u64]) -> Repairer {
   Repairer {
     values: List.filled_by(guess.size, state => asked.shipped[state] else guess[state]),
     weights: List.filled(guess.size, List.filled(guess.size, u16(1))),
+    guard_weights: List.filled(asked.guarded.size, List.filled(guess.size, u16(1))),
     rng: random.new(1),
   }
 }
@@ -71,8 +74,17 @@ pub fn Repairer.advance(edit self, asked: Demands, budget: Int) -> List<u64>? {
   @values
 }
 
-// Returns a number for each state, which is highest for those whose pairs keep breaking.
-pub fn Repairer.trouble(self) -> List<Int> { @weights.map(row => row.sum(weight => Int(weight))) }
+// Returns a number for each state, which is highest for those whose pairs and guards keep breaking.
+pub fn Repairer.trouble(self, asked: Demands) -> List<Int> {
+  var totals = @weights.map(row => row.sum(weight => Int(weight)))
+  for at, step in asked.guarded {
+    for guarded, weight in @guard_weights[at] {
+      for state in [guarded, step.from, step.to] { totals[state] += weight - 1 }
+    }
+  }
+
+  totals
+}
 
 // Returns true if the state has nothing to mend, and otherwise takes one step toward that.
 simd fn Repairer.visit(edit self, asked: Demands, state: Int, edit fuel: Int) -> Bool {
@@ -88,6 +100,10 @@ simd fn Repairer.visit(edit self, asked: Demands, state: Int, edit fuel: Int) ->
       break
     }
   }
+
+  each_tight_guard(asked, @values, state, edit fuel, guard => {
+    if guard.spare < 0 { is_sound = false }
+  })
 
   if is_sound { return true }
   if asked.shipped[state] is not none { return false }
@@ -113,15 +129,52 @@ simd fn Repairer.visit(edit self, asked: Demands, state: Int, edit fuel: Int) ->
     }
   }
 
+  each_tight_guard(asked, @values, state, edit fuel, guard => {
+    mending = if guard.spare < 0 { guard.mending } else { 0 }
+    add_gains(edit gains, mending, guard.breaking, i32(@guard_weights[guard.step][guard.state]))
+  })
+
   fuel -= 64 + 2 * @values.size
   (gain, bit) = @best_flip(gains, asked.width)
   if gain > 0 or (gain == 0 and @rng.below(4) == 0) {
     @values[state] ^= u64(1) << bit
   } else {
-    @raise_weights(asked, state)
+    @raise_weights(asked, state, edit fuel)
   }
 
   false
+}
+
+// A guard with no bit to spare, and the flips of one of its three states that add a bit to it or
+// take one away.
+data TightGuard { step: Int, state: Int, spare: Int, mending: u64, breaking: u64 }
+
+// Visits those that the state is part of, whether it's the one guarded or an end of the transition.
+inline fn each_tight_guard(
+  asked: Demands,
+  values: [u64],
+  state: Int,
+  edit fuel: Int,
+  visit: fn(TightGuard),
+) {
+  for at, step in asked.guarded {
+    (from, to) = (values[step.from], values[step.to])
+    is_end = state == step.from or state == step.to
+    (first, end) = if is_end { (0, values.size) } else { (state, state + 1) }
+    fuel -= 2 + end - first
+    for guarded in first..end {
+      value = values[guarded]
+      spare = word.clearance(value, from, to) - step.bits[guarded]
+      if spare > 0 or step.bits[guarded] == 0 { continue }
+
+      // This state only has a say in the bits where the other two are right.
+      other_end = if state == step.from { to } else { from }
+      among = if is_end { value ^ other_end } else { ~(from ^ to) }
+      breaking = (value ^ from) & (value ^ to)
+      visit(TightGuard { step: at, state: guarded, spare, mending: among & ~breaking, breaking })
+      fuel -= 8
+    }
+  }
 }
 
 // Returns the bits in which a value may differ from theirs, if it has this rank to it.
@@ -162,7 +215,7 @@ inline fn Repairer.best_flip(edit self, gains: [i32; 64], width: Width) -> (i32,
   (best, tied.trailing_zeros())
 }
 
-fn Repairer.raise_weights(edit self, asked: Demands, state: Int) {
+fn Repairer.raise_weights(edit self, asked: Demands, state: Int, edit fuel: Int) {
   var is_too_heavy = false
   for other, theirs in @values {
     if is_broken(@values[state], theirs, asked.gaps[state][other], asked.ranks[state][other]) {
@@ -172,11 +225,23 @@ fn Repairer.raise_weights(edit self, asked: Demands, state: Int) {
     }
   }
 
+  each_tight_guard(asked, @values, state, edit fuel, guard => {
+    if guard.spare == 0 { return }
+    edit weight = @guard_weights[guard.step][guard.state]
+    weight += 1
+    is_too_heavy = is_too_heavy or weight >= max_weight
+  })
+
   @raises += 1
   if is_too_heavy or @raises == raises_per_halving * @values.size {
     @raises = 0
-    for edit row in @weights {
-      for edit weight in row { weight -= weight / 2 }
-    }
+    halve(edit @weights)
+    halve(edit @guard_weights)
+  }
+}
+
+fn halve(edit weights: [List<u16>]) {
+  for edit row in weights {
+    for edit weight in row { weight -= weight / 2 }
   }
 }

@@ -11,7 +11,7 @@ fn is_repaired(asked: Problem, budget: Int) -> Bool {
 }
 
 test "whatever it returns is a solution" (seed: u64) {
-  _ = is_repaired(plain.small_problem(seed), 20_000)
+  _ = is_repaired(plain.each_small_problem(seed), 20_000)
 }
 
 test "the first guess already puts twice as many states as bits half a word apart" {
@@ -46,6 +46,21 @@ test "a pair that can't be mended never outgrows its weight" {
   needed = Demands.of(plain.uniform_problem(1, 100, 1))
   var repairer = Repairer(needed, List.filled(100, u64(0)))
   repairer.weights[0].fill(max_weight - 1)
-  repairer.raise_weights(needed, 0)
+  var fuel = 0
+  repairer.raise_weights(needed, 0, edit fuel)
   expect repairer.weights[0][1] == max_weight / 2
+}
+
+test "a guard that can't be mended never outgrows its weight" {
+  asked = parse.problem_from("width 2\nstate A\nstate B\nstate C\nclear A -> B")
+  needed = Demands.of(plain.with_guards(asked, (_, _, _) => 1))
+  var repairer = Repairer(needed, [0b11, 0b00, 0b01]), fuel = 0
+  repairer.guard_weights[0][2] = max_weight - 1
+  repairer.raise_weights(needed, each(0..3), edit fuel)
+  expect repairer.guard_weights[0][2] == max_weight / 2
+}
+
+test "it moves a transition's ends away from a guarded state that has shipped" {
+  asked = parse.problem_from("width 32\nstate A\nstate B\nstate C = 0x5AC3A53C\nclear A -> B")
+  expect is_repaired(plain.with_guards(asked, (_, _, _) => 31), 1_000_000)
 }

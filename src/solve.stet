@@ -50,7 +50,7 @@ pub fn solve(asked: Problem, should_stop: fn() -> Bool) -> Outcome {
       // The trouble gets clearer as the local search goes on, so start over in rounds 1, 2, 4, 8…
       round += 1
       if round.count_ones() == 1 {
-        focused = Backtracker.by_difficulty(needed, repairer.trouble())
+        focused = Backtracker.by_difficulty(needed, repairer.trouble(needed))
       }
 
       progress = focused.advance(needed, focused_slice)

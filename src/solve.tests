@@ -11,7 +11,7 @@ fn solve_briefly(asked: Problem) -> Outcome {
 }
 
 test "given time, it decides a problem as the plain search does" (seed: u64) {
-  asked = plain.small_problem(seed)
+  asked = plain.each_small_problem(seed)
   match solve(asked, () => false) {
     :solved(found) => expect plain.is_met(asked, found.values)
     :impossible(_) => expect plain.solve(asked) is none
@@ -50,7 +50,7 @@ test "a problem with a planted solution is never called impossible" {
 // The proofs don't say that what a search proposes will pass the check, which panics if it doesn't.
 test "each search's answer passes the check, with dozens of states" (seed: u64) {
   set_time_limit(120s)
-  asked = plain.planted_problem(seed, most_states: 40)
+  asked = plain.planted_problem(seed, most_states: 40, has_guards: each(false, true))
   needed = Demands.of(asked)
   expect bounds.find_obstacle(needed) is none
   var repairer = Repairer(needed, repair.first_guess(needed)), backtracker = Backtracker(needed)
@@ -88,6 +88,14 @@ test "every planted problem of up to 16 states is solved in good time" {
   set_time_limit(120s)
   for seed in 0..1000 {
     asked = plain.planted_problem(seed, most_states: 16)
+    expect (seed, solve_briefly(asked) is :solved(_)) == (seed, true)
+  }
+}
+
+test "every planted problem with guards is solved in good time" {
+  set_time_limit(120s)
+  for seed in 0..500 {
+    asked = plain.planted_problem(seed, most_states: 12, has_guards: true)
     expect (seed, solve_briefly(asked) is :solved(_)) == (seed, true)
   }
 }
