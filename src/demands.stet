@@ -2,6 +2,8 @@
 //
 // If A is cleared to B and B to C, then A can be cleared to C. No bit is cleared twice, so A and C
 // are as far apart as both steps together.
+//
+// An interrupted transition can leave either of its ends, so a guard is also a gap to each of them.
 import ./assignment { is_impossible, is_solution }
 import ./obstacle { Obstacle }
 import ./problem { GuardedStep, Problem }
@@ -64,7 +66,7 @@ pub spec fn Demands.follow_from(self, problem: Problem) -> Bool {
   }
 }
 
-// Fails with an Obstacle if the transitions can't be made at all.
+// Fails with an Obstacle if the transitions can't be made at all, or a guard plainly can't be kept.
 pub fn Demands.of(problem: Problem) -> Demands {
   // Nothing is demanded that a solution doesn't have.
   claim if succeeds { result.follow_from(problem) } else { is_impossible(problem) }
@@ -89,12 +91,11 @@ pub fn Demands.of(problem: Problem) -> Demands {
   }
 
   // The first pass finds every ordered pair, so that the second can add in those pairs' own gaps.
-  for _ in 0..2 {
-    invariant demands.size() == size and demands.follow_from(problem)
-
-    for middle in 0..size { demands.join_chains_at(middle) }
-  }
-
+  // A guard is looked at before its gaps are, so that it gets the blame if it can't be kept.
+  for middle in 0..size { demands.join_chains_at(middle) }
+  if demands.hopeless_guard() is some(reason) { fail reason }
+  demands.add_gaps_for_guards()
+  for middle in 0..size { demands.join_chains_at(middle) }
   demands
 }
 
@@ -132,6 +133,42 @@ fn Demands.put_above(edit self, from: Int, to: Int) {
   if @ranks[from][to] == :below { fail Obstacle.cycle(min(from, to), max(from, to)) }
   @ranks[from][to] = :above
   @ranks[to][from] = :below
+}
+
+fn Demands.hopeless_guard(self) -> Obstacle? {
+  claim result is none or @allows_nothing()
+
+  for step in @guarded {
+    for state, required in step.bits {
+      if required == 0 { continue }
+      if @ranks[step.from][state] == :above and @ranks[step.to][state] == :below {
+        return :guarded_on_the_way(state, step.from, step.to)
+      }
+
+      (some(value), some(from), some(to)) =
+        (@shipped[state], @shipped[step.from], @shipped[step.to]) else continue
+      bits = word.clearance(value, from, to)
+      if bits < required and word.only_clears(from, to) {
+        return :shipped_breaks_guard(state, step.from, step.to, bits, required)
+      }
+    }
+  }
+
+  none
+}
+
+fn Demands.add_gaps_for_guards(edit self) {
+  claim @size() == (old self).size() and keeps_solutions(old self, self)
+
+  for step in @guarded {
+    for state, bits in step.bits {
+      for end in [step.from, step.to] {
+        if bits <= @gaps[end][state] { continue }
+        @gaps[end][state] = bits
+        @gaps[state][end] = bits
+      }
+    }
+  }
 }
 
 // This is one step of the Floyd-Warshall algorithm, for the longest paths.

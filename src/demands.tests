@@ -22,8 +22,36 @@ test "a chain can use every bit of the word, and no more" {
   expect demands_for("clear A -> B -> C -> D\napart * * 3") fails Obstacle.long_chain(0, 3, 9)
 }
 
+// Guards one state during the transition from A to B.
+fn guarded_demands(lines: Str, guarded: Int, bits: Int) -> Demands {
+  Demands.of(
+    plain.with_guards(
+      parse.problem_from("width 8\n{lines}\nclear A -> B"),
+      (from, to, state) => if (from, to, state) == (0, 1, guarded) { bits } else { 0 },
+    )
+  )
+}
+
+test "a guard is a gap to both ends, and adds up along a chain" {
+  demands = guarded_demands("state A\nstate B\nstate C\nstate D\nclear B -> C -> D", 2, 3)
+  expect demands.gaps[2] == [4, 3, 0, 1] and demands.gaps[0] == [0, 1, 4, 5]
+}
+
+test "a guarded state that's on the way is an obstacle, even if its gaps wouldn't fit either" {
+  lines = "state A\nstate B\nstate C\nstate D\nclear A -> C -> D -> B"
+  (state, bits) = (each(2, 3), each(1, 8))
+  expect guarded_demands(lines, state, bits) fails Obstacle.guarded_on_the_way(state, 0, 1)
+}
+
+test "a guard that three shipped values break is an obstacle" {
+  lines = "state A = 0x3F\nstate B = 0x03\nstate C = 0x46"
+  expect guarded_demands(lines, 2, 2).gaps[2] == [2, 2, 0]
+  expect guarded_demands(lines, 2, 3) fails Obstacle.shipped_breaks_guard(2, 0, 1, 2, 3)
+  expect guarded_demands(lines, 2, 8) fails Obstacle.shipped_breaks_guard(2, 0, 1, 2, 8)
+}
+
 test "nothing is demanded that a solution doesn't have" (seed: u64) {
-  asked = plain.small_problem(seed)
+  asked = plain.each_small_problem(seed)
   values = plain.solve(asked) else return
   demands = Demands.of(asked)
   for a, from in values {

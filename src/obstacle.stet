@@ -7,6 +7,8 @@ pub type Obstacle =
   | long_chain(from: Int, to: Int, bits: Int)
   | shipped_too_close(first: Int, second: Int, bits: Int, gap: Int)
   | shipped_needs_set(from: Int, to: Int, bits: u64)
+  | guarded_on_the_way(state: Int, from: Int, to: Int)
+  | shipped_breaks_guard(state: Int, from: Int, to: Int, bits: Int, required: Int)
   | too_many_states(gap: Int)
   | crowded(group: List<Int>)
   | stranded(state: Int)
@@ -19,6 +21,8 @@ pub fn Obstacle.explain(self, asked: Problem) -> Text {
     :long_chain(from, to, bits) => "going from {asked.name(from)} to {asked.name(to)} has to clear {bits} bits, and the word has {asked.width}"
     :shipped_too_close(first, second, bits, gap) => "{asked.name(first)} and {asked.name(second)} shipped {word.bits_text(bits)} apart, and need {gap}"
     :shipped_needs_set(from, to, bits) => "{asked.name(from)} and {asked.name(to)} have shipped, and going from one to the other sets {word.hex(bits, asked.width)}"
+    :guarded_on_the_way(state, from, to) => "{asked.name(state)} is on the way, so an interrupted {asked.transition_name(from, to)} can always leave its exact value"
+    :shipped_breaks_guard(state, from, to, bits, required) => "{asked.name(state)} and both ends of {asked.transition_name(from, to)} have shipped, and an interruption can leave a value {word.bits_text(bits)} from it, where the guard needs {required}"
     :too_many_states(gap) =>
       "the word has no room for {asked.size()} states that are {word.bits_text(gap)} apart"
     :crowded(group) => "the word is too narrow for all the distances among {group.map(state => asked.name(state)).join(", ")}"
