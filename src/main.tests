@@ -34,6 +34,15 @@ fn input_for(asked: Problem) -> Text {
     text.add("clear {asked.name(step.from)} -> {asked.name(step.to)}\n")
   }
 
+  for step in asked.guarded {
+    for state, bits in step.bits {
+      if bits == 0 { continue }
+      text.add(
+        "guard {asked.name(state)} {bits} during {asked.name(step.from)} -> {asked.name(step.to)}\n"
+      )
+    }
+  }
+
   text
 }
 
@@ -59,7 +68,7 @@ fn hex_value(text: Str) -> u64 {
 
 test "what's printed meets the input, and it's refused only if nothing can" (seed: u64)
     with scenarios {
-  asked = plain.small_problem(seed)
+  asked = plain.each_small_problem(seed)
   with_tool(() => {
     ran = run_command("", input: input_for(asked))
     if plain.solve(asked) is none {
@@ -93,8 +102,8 @@ fn printed_rules(output: Str) -> List<ReadingRule> {
   panic("the table doesn't say to reject other values")
 }
 
-// Checks rules 5 to 7 from the printed text alone. A rule's nearest value to another state or to
-// blank memory is its `flips` closer than its own value is, so this covers every damaged value.
+// Checks rules 5 to 7 and 9 from the printed text alone. A rule's nearest value to another state or
+// to blank memory is its `flips` closer than its own value is, so this covers every damaged value.
 fn expect_safe_table(asked: Problem, output: Str) {
   values = printed_values(asked, output)
   rules = printed_rules(output)
@@ -121,13 +130,19 @@ fn expect_safe_table(asked: Problem, output: Str) {
       if bits - rule.flips <= margin { could_be_wider = false }
     }
 
+    for step in asked.guarded.filter(step => step.bits[seen] > 0) {
+      bits = plain.clearance(rule.value, values[step.from], values[step.to])
+      expect bits - rule.flips >= step.bits[seen]
+      if bits - rule.flips == step.bits[seen] { could_be_wider = false }
+    }
+
     expect 0 <= 2 * rule.flips < asked.width and not could_be_wider
   }
 }
 
 test "firmware that follows the printed table keeps every required separation" (seed: u64)
     with scenarios {
-  asked = plain.planted_problem(seed)
+  asked = plain.planted_problem(seed, has_guards: each(false, true))
   with_tool(() => {
     ran = run_command("--time 0s", input: input_for(asked))
     if ran.exit_code == 3 { return }
@@ -547,6 +562,75 @@ test "an impossible problem comes with its reason" with scenarios {
     expect run_command("", input: "width 5\nstate A\nstate B\nstate C\n{example.lines}")
       == refusal(1, "no assignment exists: {example.reason}")
   })
+}
+
+fn expect_refusal(input: Str, exit_code: u8, message: Str) {
+  with_tool(() => {
+    expect run_command("", input: input) == refusal(exit_code, message)
+  })
+}
+
+test "a state that's on the way can't be guarded by name" with scenarios {
+  input = """
+    width 32
+    state UNVERIFIED
+    state APPROVED
+    state REVOKED
+    clear UNVERIFIED -> APPROVED -> REVOKED
+    clear UNVERIFIED -> REVOKED
+    guard APPROVED 1
+    """
+  expect_refusal(
+    input,
+    1,
+    "no assignment exists: APPROVED is on the way, so an interrupted UNVERIFIED -> REVOKED can always leave its exact value",
+  )
+}
+
+test "guards apply to shipped states" with scenarios {
+  input = """
+    width 16
+    state ERASED = 0xFFFF
+    state REJECTED = 0x3F03
+    state APPROVED = 0xC8F8
+    clear ERASED -> REJECTED
+    guard APPROVED 8
+    """
+  expect_refusal(
+    input,
+    1,
+    "no assignment exists: APPROVED and both ends of ERASED -> REJECTED have shipped, and an interruption can leave a value 7 bits from it, where the guard needs 8",
+  )
+}
+
+test "guards may not fit in the word" with scenarios {
+  input = """
+    width 5
+    state ERASED
+    state APPROVED
+    state REJECTED
+    clear ERASED -> APPROVED
+    clear ERASED -> REJECTED
+    guard * 3
+    """
+  expect_refusal(
+    input,
+    1,
+    "no assignment exists: the search ran to its end, and ruled out every choice",
+  )
+}
+
+test "a guard is for one listed step" with scenarios {
+  input = """
+    width 32
+    state A
+    state B
+    state C
+    state D
+    clear A -> B -> C
+    guard D 2 during A -> C
+    """
+  expect_refusal(input, 2, "line 7: A -> C isn't a step of any `clear` line")
 }
 
 test "running out of time has its own message and exit code" with scenarios {

@@ -5,9 +5,11 @@
 //   state APPROVED
 //   apart APPROVED * 16
 //   clear BLANK -> APPROVED
-part meaning
+//   guard * 4 during BLANK -> APPROVED
+part guard_lines, meaning
 
-import ./problem { Gap, Problem, State }
+import ./paths
+import ./problem { Bits, Gap, GuardedStep, Problem, State, Transition }
 import ./word { Width }
 
 pub type Mistake { pub readonly line: Int?, pub readonly message: Text }
@@ -48,6 +50,8 @@ pub fn problem_from(text: Str) -> Problem {
     if line.keyword == "clear" { read_transitions(line, positions, edit asked) }
   }
 
+  // What a guard covers depends on all of the transitions.
+  for step in read_guards(lines, positions, asked) { asked.add_guards(step) }
   asked
 }
 
@@ -111,7 +115,9 @@ fn split_lines(text: Str) -> List<Line> {
   }
 
   claim if succeeds {
-    every line in result { line.keyword is "width" | "state" | "apart" | "clear" }
+    every line in result {
+      line.keyword is "width" | "state" | "apart" | "clear" | "guard"
+    }
   }
 
   var lines = List<Line>()
@@ -126,8 +132,8 @@ fn split_lines(text: Str) -> List<Line> {
     words = content.words().list()
     keyword = words.first() else continue
     line = Line { number: index + 1, keyword, operands: copy words[1..] }
-    if keyword is not "width" | "state" | "apart" | "clear" {
-      fail line.mistake("expected width, state, apart or clear, but found {keyword}")
+    if keyword is not "width" | "state" | "apart" | "clear" | "guard" {
+      fail line.mistake("expected width, state, apart, clear or guard, but found {keyword}")
     }
 
     lines.push(line)

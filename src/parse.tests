@@ -1,5 +1,4 @@
 import random
-import ./problem { Transition }
 
 const sample = """
   apart * * 2   # This covers the states below.
@@ -11,6 +10,7 @@ const sample = """
   apart APPROVED * 4
   apart LOADED APPROVED 3
   clear BLANK -> LOADED -> APPROVED
+  guard BLANK 3 during LOADED -> APPROVED
   """
 
 test "every kind of line is read" {
@@ -20,6 +20,7 @@ test "every kind of line is read" {
   expect parsed.states.map(state => state.shipped) == [0xff, none, none]
   expect (parsed.gap(0, 1), parsed.gap(0, 2), parsed.gap(1, 2)) == (2, 4, 4)
   expect parsed.transitions == [Transition { from: 0, to: 1 }, Transition { from: 1, to: 2 }]
+  expect parsed.guarded == [GuardedStep { from: 1, to: 2, bits: [3, 0, 0] }]
 }
 
 test "`*` covers the states before and after a name, on either side of it" {
@@ -105,6 +106,84 @@ test "a file gives just what its lines ask for, in any order and layout" (seed: 
     == steps.sorted()
 }
 
+// Lists each guarded transition with its bits for A to E.
+fn guards_in(lines: Str) -> List<Text> {
+  parsed = problem_from("width 8\n{lines}\nstate A\nstate B\nstate C\nstate D\nstate E")
+  parsed.guarded.map(
+    step => "{parsed.transition_name(step.from, step.to)} {step.bits.map(bits => Int(bits))}"
+  )
+}
+
+test "the largest guard counts, and a transition is never guarded against its own ends" {
+  expect guards_in("""
+    guard C 5 during A -> B
+    guard C 3
+    guard * 4 during B -> C
+    clear B -> C
+    clear A -> B -> C -> D
+    guard A 2
+    """)
+    == ["B -> C [4, 0, 0, 4, 4]", "A -> B [0, 0, 5, 0, 0]", "C -> D [2, 0, 0, 0, 0]"]
+}
+
+test "`*` skips the states on any path between the ends, and a name doesn't" {
+  lines = "clear A -> B -> C -> D\nclear A -> D\nclear B -> E\nguard * 2 during A -> D"
+  expect guards_in(lines) == ["A -> D [0, 0, 0, 0, 2]"]
+  expect guards_in("{lines}\nguard C 1 during A -> D") == ["A -> D [0, 0, 1, 0, 2]"]
+}
+
+test "a guard may cover nothing" {
+  expect guards_in(each("guard * 8", "guard A 1", "clear A -> B\nguard B 3")).is_empty()
+}
+
+// Tries every path that doesn't come back to a state.
+fn is_reached(steps: [(Text, Text)], path: [Text], goal: Str) -> Bool {
+  last = path[path.size - 1]
+  last == goal
+    or steps.any(
+      ((from, to)) => from == last and not path.has(to) and is_reached(steps, path + [to], goal)
+    )
+}
+
+test "a file gives just the guards that its lines ask for, in any order" (seed: u64) {
+  var rng = random.new(seed), names: List<Text> = ["A", "B", "guard", "during", "a", "AB"]
+  var lines = names.map(name => "state {name}") + ["width 8"], steps = List<(Text, Text)>()
+  for _ in 0..rng.between(1, 8) {
+    rng.shuffle(edit names)
+    steps.push((names[0], names[1]))
+    lines.push("clear {names[0]} -> {names[1]}")
+  }
+
+  var expected = Map<(Text, Text, Text), Int>()
+  for _ in 0..rng.between(1, 5) {
+    (named, bits) = (if rng.chance(0.5) { "*" } else { names[rng.below(6)][..] }, rng.between(1, 8))
+    only = steps[rng.below(steps.size)]
+    is_for_one = rng.chance(0.5) and named != only.0 and named != only.1
+    lines.push("guard {named} {bits}{if is_for_one { " during {only.0} -> {only.1}" } else { "" }}")
+    for (from, to) in steps.filter(step => step == only or not is_for_one) {
+      for name in names.filter(name => name != from and name != to) {
+        is_on_the_way = is_reached(steps, [from], name) and is_reached(steps, [name], to)
+        if named == name or (named == "*" and not is_on_the_way) {
+          expected[(from, to, name)] = max(expected.get((from, to, name)) else 0, bits)
+        }
+      }
+    }
+  }
+
+  rng.shuffle(edit lines)
+  parsed = problem_from(lines.map(line => any_layout(line, edit rng)).join(""))
+  var found = Map<(Text, Text, Text), Int>()
+  for step in parsed.guarded {
+    for state, bits in step.bits {
+      key: (Text, Text, Text) = (parsed.name(step.from), parsed.name(step.to), parsed.name(state))
+      expect not found.has(key)
+      if bits > 0 { found[key] = bits }
+    }
+  }
+
+  expect found == expected
+}
+
 test "a file from Windows reads the same" {
   expect problem_from("\u{feff}" + sample.replace("\n", "\r\n")) == problem_from(sample)
 }
@@ -124,7 +203,7 @@ fn mistake_in(text: Str) -> Text {
 }
 
 table Faulty | line: Str         | message: Str {
-  keyword    | "State C"         | "expected width, state, apart or clear, but found State"
+  keyword    | "State C"         | "expected width, state, apart, clear or guard, but found State"
   two_widths | "width 8"         | "the width is given twice"
   twice      | "state A"         | "A is listed twice"
   name       | "state 2B"        | "a name has to be a C identifier, and 2B isn't"
@@ -145,6 +224,30 @@ table Faulty | line: Str         | message: Str {
 test "a mistake is reported with its line" {
   faulty = each(Faulty.all)
   expect mistake_in("width 8\nstate A\nstate B\n{faulty.line}") == "line 4: {faulty.message}"
+}
+
+const guard_usage = "expected `guard NAME BITS`, which may go on with `during NAME -> NAME`"
+
+table FaultyGuard | line: Str                      | message: Str {
+  no_bits         | "guard C"                      | guard_usage
+  zero            | "guard C 0"                    | "expected a number of bits from 1 to 8, but found 0"
+  wide            | "guard * 9"                    | "expected a number of bits from 1 to 8, but found 9"
+  unknown         | "guard D 2"                    | "no state is named D"
+  unknown_end     | "guard C 2 during A -> D"      | "no state is named D"
+  any_end         | "guard C 2 during * -> B"      | "no state is named *"
+  no_step         | "guard C 2 during"             | guard_usage
+  misspelled      | "guard C 2 while A -> B"       | guard_usage
+  two_steps       | "guard * 2 during A -> B -> C" | guard_usage
+  shortcut        | "guard * 2 during A -> C"      | "A -> C isn't a step of any `clear` line"
+  backward        | "guard C 2 during B -> A"      | "B -> A isn't a step of any `clear` line"
+  own_start       | "guard A 2 during A -> B"      | "A can't be guarded during A -> B, which it's an end of"
+  own_end         | "guard B 2 during A -> B"      | "B can't be guarded during A -> B, which it's an end of"
+}
+
+test "a faulty guard is reported with its line" {
+  faulty = each(FaultyGuard.all)
+  expect mistake_in("width 8\n{faulty.line}\nstate A\nstate B\nstate C\nclear A -> B -> C")
+    == "line 2: {faulty.message}"
 }
 
 test "a stray CR can't hide a requirement in a comment" {
