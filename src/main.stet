@@ -16,7 +16,7 @@ import ./widen
 data Options {
   file: cli.FileOrDash?,  // the states and requirements, or else standard input
   time: Duration = 10s,   // how long to search
-  pairs: Size = 10,       // how many of the weakest pairs to list
+  pairs: Size = 10,       // how many of the weakest pairs, and of the weakest guards, to list
   read: List<Text>,       // also say which state this value is read as
 }
 

@@ -172,6 +172,34 @@ test "the printed pairs have the distances of the printed constants, weakest fir
   })
 }
 
+test "the printed guards have the distances of the printed constants, weakest first" (
+  seed: u64,
+  count: u8,
+) with scenarios {
+  asked = plain.planted_problem(seed, has_guards: true)
+  with_tool(() => {
+    ran = run_command("--time 0s --pairs {count}", input: input_for(asked))
+    if ran.exit_code == 3 { return }
+    values = printed_values(asked, ran.stdout)
+    var expected = List<(Int, Int, Int, Text)>()
+    for step in asked.guarded {
+      for state, required in step.bits {
+        if required == 0 { continue }
+        bits = plain.clearance(values[state], values[step.from], values[step.to])
+        names = "{asked.name(step.from)} -> {asked.name(step.to)} {asked.name(state)}"
+        numbers = "{bits.with_noun("bit")} apart {required} required {bits - required} to spare"
+        expected.push((bits - required, -Int(required), expected.size, "{names} {numbers}"))
+      }
+    }
+
+    rows = ran.stdout.lines().filter(line => line.contains("->") and line.ends_with("to spare"))
+    expect rows.map(row => row.words().list().join(" "))
+      == expected.sorted().first_items(count).map(row => row.3)
+    title = "\nWeakest guards ({rows.size} of {expected.size})\n"
+    expect ran.stdout.contains(title) == not rows.is_empty()
+  })
+}
+
 const uneven = """
   width 8
   state A = 0x00
@@ -543,6 +571,158 @@ test "--read names each transition that could have left a rejected value" with s
 
     """
   expect_report("--pairs 0 --read 0x3FF --read 0x1F7 --read 0x7FF --read 0x003", input, expected)
+}
+
+test "guards are listed, and limit a state's tolerance" with scenarios {
+  input = """
+    width 16
+    state ERASED = 0xFFFF
+    state REJECTED = 0x3F03
+    state APPROVED = 0xC8F8
+    state ZEROED = 0x0000
+    apart * * 3
+    clear ERASED -> REJECTED
+    clear ERASED -> APPROVED
+    guard APPROVED 6 during ERASED -> REJECTED
+    guard * 2
+    """
+  expected = """
+    Constants
+      state ERASED   = 0xFFFF  # shipped
+      state REJECTED = 0x3F03  # shipped
+      state APPROVED = 0xC8F8  # shipped
+      state ZEROED   = 0x0000  # shipped
+
+    Weakest pairs (6 of 6)
+      ERASED    REJECTED  8 bits apart   3 required  5 to spare
+      ERASED    APPROVED  8 bits apart   3 required  5 to spare
+      REJECTED  ZEROED    8 bits apart   3 required  5 to spare
+      APPROVED  ZEROED    8 bits apart   3 required  5 to spare
+      REJECTED  APPROVED  14 bits apart  3 required  11 to spare
+      ERASED    ZEROED    16 bits apart  3 required  13 to spare
+
+    Weakest guards (4 of 4)
+      ERASED -> REJECTED  APPROVED  7 bits apart  6 required  1 to spare
+      ERASED -> APPROVED  REJECTED  7 bits apart  2 required  5 to spare
+      ERASED -> REJECTED  ZEROED    8 bits apart  2 required  6 to spare
+      ERASED -> APPROVED  ZEROED    8 bits apart  2 required  6 to spare
+
+    Damaged values
+      within 3 bits of  0xFFFF  read as ERASED
+      within 3 bits of  0x3F03  read as REJECTED
+      within 1 bit of   0xC8F8  read as APPROVED
+      within 3 bits of  0x0000  read as ZEROED
+      anything else             reject
+
+    Values that you asked about
+      0xC8F9  read as APPROVED, with 1 bit flipped
+      0xC8FB  reject, could be an interrupted ERASED -> APPROVED
+      0x3FF3  reject, could be an interrupted ERASED -> REJECTED
+      0xFFF8  read as ERASED, with 3 bits flipped
+      0x7F0F  read as REJECTED, with 3 bits flipped
+      0x3C3C  reject
+
+    """
+  expect_report(
+    "--read 0xC8F9 --read 0xC8FB --read 0x3FF3 --read 0xFFF8 --read 0x7F0F --read 0x3C3C",
+    input,
+    expected,
+  )
+}
+
+test "a guard decides which state gets which value" with scenarios {
+  input = """
+    width 5
+    state OPEN = 0x1D
+    state CLOSED = 0x11
+    state OLD = 0x09
+    state APPROVED
+    state SPARE
+    apart APPROVED OPEN 4
+    apart APPROVED CLOSED 2
+    apart APPROVED OLD 4
+    apart SPARE OPEN 4
+    apart SPARE CLOSED 2
+    apart SPARE OLD 4
+    clear OPEN -> CLOSED
+    guard APPROVED 3
+    """
+  expected = """
+    Constants
+      state OPEN     = 0x1D  # shipped
+      state CLOSED   = 0x11  # shipped
+      state OLD      = 0x09  # shipped
+      state APPROVED = 0x06
+      state SPARE    = 0x12
+
+    Weakest pairs (2 of 10)
+      OPEN  APPROVED  4 bits apart  4 required  0 to spare
+      OPEN  SPARE     4 bits apart  4 required  0 to spare
+
+    Weakest guards (1 of 1)
+      OPEN -> CLOSED  APPROVED  3 bits apart  3 required  0 to spare
+
+    Damaged values
+      exactly        0x1D  read as OPEN
+      exactly        0x11  read as CLOSED
+      exactly        0x09  read as OLD
+      exactly        0x06  read as APPROVED
+      exactly        0x12  read as SPARE
+      anything else        reject
+
+    """
+  expect_report("--pairs 2", input, expected)
+}
+
+test "states on the way aren't guarded by `*`, and keep their cautions" with scenarios {
+  input = """
+    width 8
+    guard * 1
+    state UNVERIFIED = 0xFE
+    state APPROVED = 0xF2
+    state INSTALLED = 0xC2
+    state REVOKED = 0x02
+    state FACTORY = 0x3D
+    clear UNVERIFIED -> APPROVED -> INSTALLED -> REVOKED
+    clear UNVERIFIED -> REVOKED
+    guard FACTORY 2 during UNVERIFIED -> REVOKED
+    """
+  expected = """
+    Constants
+      state UNVERIFIED = 0xFE  # shipped
+      state APPROVED   = 0xF2  # shipped
+      state INSTALLED  = 0xC2  # shipped
+      state REVOKED    = 0x02  # shipped
+      state FACTORY    = 0x3D  # shipped
+
+    Weakest pairs (3 of 10)
+      UNVERIFIED  APPROVED   2 bits apart  1 required  1 to spare
+      APPROVED    INSTALLED  2 bits apart  1 required  1 to spare
+      INSTALLED   REVOKED    2 bits apart  1 required  1 to spare
+
+    Weakest guards (3 of 10)
+      UNVERIFIED -> REVOKED   FACTORY     2 bits apart  2 required  0 to spare
+      UNVERIFIED -> APPROVED  INSTALLED   2 bits apart  1 required  1 to spare
+      APPROVED -> INSTALLED   UNVERIFIED  2 bits apart  1 required  1 to spare
+
+    Damaged values
+      exactly        0xFE  read as UNVERIFIED
+      exactly        0xF2  read as APPROVED
+      exactly        0xC2  read as INSTALLED
+      exactly        0x02  read as REVOKED
+      exactly        0x3D  read as FACTORY
+      anything else        reject
+
+    Cautions
+      an interrupted UNVERIFIED -> REVOKED can leave 0xF2, which is read as APPROVED
+      an interrupted UNVERIFIED -> REVOKED can leave 0xC2, which is read as INSTALLED
+
+    Values that you asked about
+      0xFA  reject, could be an interrupted UNVERIFIED -> APPROVED or UNVERIFIED -> REVOKED
+      0x82  reject, could be an interrupted INSTALLED -> REVOKED or UNVERIFIED -> REVOKED
+
+    """
+  expect_report("--pairs 3 --read 0xFA --read 0x82", input, expected)
 }
 
 table Impossible | lines: Str                                  | reason: Str {

@@ -12,6 +12,7 @@ pub fn whole(found: Assignment, pair_count: Size, samples: [u64]) -> Text {
   sections = [
     section("Constants", constant_rows(found)),
     weakest_pairs(found, pair_count),
+    weakest_guards(found, pair_count),
     section("Damaged values", damaged_value_rows(found)),
     cautions(found),
     readings(found, samples),
@@ -41,19 +42,39 @@ fn constant_rows(found: Assignment) -> List<List<Text>> {
 }
 
 fn weakest_pairs(found: Assignment, count: Size) -> Text {
-  rows = weakest.pairs(found, count).map(pair => {
-    row: List<Text> = [
-      found.problem.name(pair.first),
-      found.problem.name(pair.second),
-      "{word.bits_text(pair.bits)} apart",
-      "{pair.required} required",
-      "{pair.bits - pair.required} to spare",
-    ]
-    row
-  })
+  asked = found.problem
+  rows = weakest.pairs(found, count).map(
+    pair => separation_row(
+      asked.name(pair.first),
+      asked.name(pair.second),
+      pair.bits,
+      pair.required,
+    )
+  )
 
   total = found.values.size * (found.values.size - 1) / 2
   section("Weakest pairs ({rows.size} of {total})", rows)
+}
+
+fn weakest_guards(found: Assignment, count: Size) -> Text {
+  asked = found.problem
+  rows = weakest.guards(found, count).map(guard => {
+    step = asked.transition_name(guard.from, guard.to)
+    separation_row(step, asked.name(guard.state), guard.bits, guard.required)
+  })
+
+  total = asked.guarded.sum(step => step.bits.count(bits => bits > 0))
+  section("Weakest guards ({rows.size} of {total})", rows)
+}
+
+fn separation_row(first: Str, second: Str, bits: Int, required: Int) -> List<Text> {
+  [
+    first,
+    second,
+    "{word.bits_text(bits)} apart",
+    "{required} required",
+    "{bits - required} to spare",
+  ]
 }
 
 // Firmware is written from these rows, so they're what rule 5 has to hold for.

@@ -1,11 +1,20 @@
-// The pairs of states that come closest to breaking their requirement.
+// The pairs of states, and the guards, that come closest to breaking their requirement.
 import ./assignment { Assignment }
 import ./word
 
 pub data Pair { first: Int, second: Int, bits: Int, required: Int }
+pub data Guard { from: Int, to: Int, state: Int, bits: Int, required: Int }
 
-// The pair with the fewest bits to spare is the weakest. A tie goes to the more dangerous one.
-fn Pair.strength(self) -> (Int, Int) { (@bits - @required, -@required) }
+// The one with the fewest bits to spare is the weakest. A tie goes to the more dangerous one.
+trait Separation { strength(self) -> (Int, Int) }
+
+Pair is Separation {
+  fn strength(self) -> (Int, Int) { (@bits - @required, -@required) }
+}
+
+Guard is Separation {
+  fn strength(self) -> (Int, Int) { (@bits - @required, -@required) }
+}
 
 // Returns at most `count` pairs, weakest first, without holding all of them at once.
 pub fn pairs(found: Assignment, count: Size) -> List<Pair> {
@@ -23,7 +32,24 @@ pub fn pairs(found: Assignment, count: Size) -> List<Pair> {
   kept
 }
 
-fn keep_weakest(edit kept: List<Pair>, count: Size) {
-  kept.sort_by(pair => pair.strength())
+// The same for guards. Ties are in the order of the transitions, and then of the states.
+pub fn guards(found: Assignment, count: Size) -> List<Guard> {
+  var kept = List<Guard>()
+  for step in found.problem.guarded {
+    for state, required in step.bits {
+      if required == 0 { continue }
+      bits = found.clearance(step, state)
+      kept.push(Guard { from: step.from, to: step.to, state, bits, required })
+    }
+
+    if kept.size / 2 > count { keep_weakest(edit kept, count) }
+  }
+
+  keep_weakest(edit kept, count)
+  kept
+}
+
+fn keep_weakest<T: Separation>(edit kept: List<T>, count: Size) {
+  kept.sort_by(separation => separation.strength())
   kept.truncate(count)
 }
