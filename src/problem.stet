@@ -119,6 +119,13 @@ pub fn Problem.add_guards(edit self, take step: GuardedStep) {
   @guarded.push(step)
 }
 
+// Adds a bit to a state's guard. `step` is a position among the guarded transitions.
+pub fn Problem.widen_guard(edit self, step: Int, state: Int) {
+  require 0 <= step < @guarded.size, 0 <= state < @size(), 0 < @guarded[step].bits[state] < 64
+
+  @guarded[step].bits[state] += 1
+}
+
 test "a pair keeps its largest gap, whichever way round it's named" {
   var problem = Problem(8, ["A", "B", "C"].map(name => State { name }))
   problem.separate(0, 2, 5)

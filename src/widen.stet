@@ -3,9 +3,9 @@
 // value that's avoided counts as one more shipped state, and each state's margin as its required
 // gap.
 //
-// Pairs with the same required gap form a tier. The tiers take turns to gain one more bit, most
-// dangerous first. A pair that a short search can't widen keeps the gap that it has, and the rest
-// of its tier go on. So the result is good, but isn't known to be the best.
+// Pairs and guards with the same required gap form a tier. The tiers take turns to gain one more
+// bit, most dangerous first. One that a short search can't widen keeps the gap that it has, and the
+// rest of its tier go on. So the result is good, but isn't known to be the best.
 //
 // All of the limits here are counts. A count, unlike a time, gives the same constants on every
 // machine.
@@ -45,8 +45,8 @@ data Tier {
   is_searched: Bool = true,  // After it fails with no retries left, it only takes spare bits.
 }
 
-// A pair is cramped if its values are no farther apart than the goal asks.
-data Pair { a: Int, b: Int }
+// What's widened. It's cramped if its values are no farther apart than the goal asks.
+type Separation = pair(a: Int, b: Int) | guard(step: Int, state: Int)
 
 // The values always meet the goal, which starts as what was asked and only gets harder. Blank
 // values come after the real states.
@@ -92,6 +92,7 @@ fn Widener.margin_tiers(self) -> List<Tier> {
 fn Widener.widening_tiers(self, asked: Problem) -> List<Tier> {
   var is_used = [false; 65]
   each_movable_pair(@goal.states, (a, b) => { is_used[@required(asked, a, b)] = true })
+  each_movable_guard(asked, (_, _, required) => { is_used[required] = true })
   largest_first(is_used).map(gap => Tier { required: gap, reached: gap, last: Gap(asked.width) })
 }
 
@@ -113,11 +114,22 @@ inline fn each_movable_pair(states: [State], visit: fn(Int, Int)) {
   }
 }
 
+// Visits each guard with its transition's position, its state and the bits that it requires.
+inline fn each_movable_guard(asked: Problem, visit: fn(Int, Int, Int)) {
+  for at, step in asked.guarded {
+    for state, bits in step.bits {
+      if bits > 0 and [state, step.from, step.to].any(one => asked.states[one].shipped is none) {
+        visit(at, state, bits)
+      }
+    }
+  }
+}
+
 inline fn Widener.required(self, asked: Problem, later: Int, earlier: Int) -> Gap {
   if later < asked.size() { asked.gap(later, earlier) } else { @margins[earlier] }
 }
 
-// In a turn, each of the tier's pairs gains a bit in the goal, or else is left behind for good.
+// In a turn, each member of the tier gains a bit in the goal, or else is left behind for good.
 fn Widener.take_turns(edit self, asked: Problem, tiers: [Tier], should_stop: fn() -> Bool) {
   states = copy @goal.states
   var turns = Deque<Tier>()
@@ -128,11 +140,17 @@ fn Widener.take_turns(edit self, asked: Problem, tiers: [Tier], should_stop: fn(
   while turns.pop_front() is some(next) {
     if next.reached == next.last { continue }
     if should_stop() { fail Stopped {} }
-    var tier = next, is_alive = false, cramped = List<Pair>()
+    var tier = next, is_alive = false, cramped = List<Separation>()
     each_movable_pair(states, (a, b) => {
       if @goal.gap(a, b) != tier.reached or @required(asked, a, b) != tier.required { return }
       is_alive = true
-      if not @gain_spare_bit(a, b) { cramped.push(Pair { a, b }) }
+      if not @gain_spare_bit(:pair(a, b)) { cramped.push(:pair(a, b)) }
+    })
+
+    each_movable_guard(asked, (step, state, required) => {
+      if @goal.guarded[step].bits[state] != tier.reached or required != tier.required { return }
+      is_alive = true
+      if not @gain_spare_bit(:guard(step, state)) { cramped.push(:guard(step, state)) }
     })
 
     if not is_alive { continue }
@@ -142,23 +160,36 @@ fn Widener.take_turns(edit self, asked: Problem, tiers: [Tier], should_stop: fn(
   }
 }
 
-// Adds a bit to the pair's goal if its values are already that far apart.
-inline fn Widener.gain_spare_bit(edit self, a: Int, b: Int) -> Bool {
-  gap = @goal.gap(a, b)
-  if word.distance(@values[a], @values[b]) == gap { return false }
-  @goal.separate(a, b, gap + 1)
-  true
+// Adds a bit to the goal if the values are already that far apart.
+inline fn Widener.gain_spare_bit(edit self, separation: Separation) -> Bool {
+  is_cramped = match separation {
+    :pair(a, b) => word.distance(@values[a], @values[b]) == @goal.gap(a, b)
+    :guard(at, state) => {
+      step = @goal.guarded[at]
+      word.clearance(@values[state], @values[step.from], @values[step.to]) == step.bits[state]
+    }
+  }
+
+  if not is_cramped { add_bit(edit @goal, separation) }
+  not is_cramped
 }
 
-// Searches for one more bit for all of the pairs, or failing that for each half of them, and so on.
-fn Widener.make_room(edit self, edit tier: Tier, pairs: [Pair], should_stop: fn() -> Bool) {
+inline fn add_bit(edit goal: Problem, separation: Separation) {
+  match separation {
+    :pair(a, b) => goal.separate(a, b, goal.gap(a, b) + 1)
+    :guard(step, state) => goal.widen_guard(step, state)
+  }
+}
+
+// Searches for one more bit for all of them, or failing that for each half, and so on.
+fn Widener.make_room(edit self, edit tier: Tier, all: [Separation], should_stop: fn() -> Bool) {
   size = @values.size
-  if pairs.is_empty() { return }
-  if @gain_bit(pairs, slices_per_turn(size, pairs.size), should_stop) { return }
+  if all.is_empty() { return }
+  if @gain_bit(all, slices_per_turn(size, all.size), should_stop) { return }
   tier.is_searched = tier.retries > 0
-  var groups = halves(pairs)
+  var groups = halves(all)
   while groups.pop() is some(group) {
-    cramped = group.filter(pair => not @gain_spare_bit(pair.a, pair.b))
+    cramped = group.filter(separation => not @gain_spare_bit(separation))
     if cramped.is_empty() or tier.retries == 0 { continue }
     tier.retries -= 1
     if not @gain_bit(cramped, slices_per_retry(size), should_stop) {
@@ -167,19 +198,21 @@ fn Widener.make_room(edit self, edit tier: Tier, pairs: [Pair], should_stop: fn(
   }
 }
 
-// A single pair has no halves. If it failed by itself, it's stuck.
-fn halves(pairs: [Pair]) -> List<List<Pair>> {
-  if pairs.size == 1 { return [] }
-  [copy pairs[pairs.size / 2..], copy pairs[..pairs.size / 2]]
+// A single one has no halves. If it failed by itself, it's stuck.
+fn halves(group: [Separation]) -> List<List<Separation>> {
+  if group.size == 1 { return [] }
+  [copy group[group.size / 2..], copy group[..group.size / 2]]
 }
 
-fn Widener.gain_bit(edit self, pairs: [Pair], slices: Int, should_stop: fn() -> Bool) -> Bool {
+fn Widener.gain_bit(
+  edit self,
+  group: [Separation],
+  slices: Int,
+  should_stop: fn() -> Bool,
+) -> Bool {
   if should_stop() { fail Stopped {} }
   var wider = copy @goal
-  for pair in pairs {
-    wider.separate(pair.a, pair.b, @goal.gap(pair.a, pair.b) + 1)
-  }
-
+  for separation in group { add_bit(edit wider, separation) }
   @reach(wider, copy @values, slices, should_stop)
 }
 

@@ -61,8 +61,19 @@ fn unheld_blanks(asked: Problem, values: [u64]) -> List<u64> {
   plain.blanks(asked).filter(value => not values.has(value))
 }
 
-test "in a small problem, no gap could gain a bit unless another lost one" (seed: u64) {
-  asked = plain.small_problem(seed)
+fn guards_of(asked: Problem) -> List<(Int, Int)> {
+  var guards = List<(Int, Int)>()
+  for at, step in asked.guarded {
+    for state, bits in step.bits {
+      if bits > 0 { guards.push((at, state)) }
+    }
+  }
+
+  guards
+}
+
+test "in a small problem, no gap or guard could gain a bit unless another lost one" (seed: u64) {
+  asked = plain.each_small_problem(seed)
   start = plain.solve(asked) else return
   chosen = widen(solve.checked(asked, start), () => false).best.values
   blanks = unheld_blanks(asked, chosen)
@@ -72,6 +83,12 @@ test "in a small problem, no gap could gain a bit unless another lost one" (seed
     for b in 0..a { reached.separate(a, b, Gap(plain.flips(value, values[b]))) }
   }
 
+  for (at, state) in guards_of(reached) {
+    step = copy reached.guarded[at]
+    bits = plain.clearance(values[state], values[step.from], values[step.to])
+    for _ in step.bits[state]..bits { reached.widen_guard(at, state) }
+  }
+
   for a in 0..values.size {
     for b in 0..a {
       var wider = copy reached
@@ -79,10 +96,16 @@ test "in a small problem, no gap could gain a bit unless another lost one" (seed
       expect plain.solve(wider) is none
     }
   }
+
+  for (step, state) in guards_of(reached) {
+    var wider = copy reached
+    wider.widen_guard(step, state)
+    expect plain.solve(wider) is none
+  }
 }
 
 test "a small problem avoids both blank values, or else all zeros, or else all ones" (seed: u64) {
-  asked = plain.small_problem(seed)
+  asked = plain.each_small_problem(seed)
   start = plain.solve(asked) else return
   values = widen(solve.checked(asked, start), () => false).best.values
   both = plain.blanks(asked)
@@ -93,7 +116,7 @@ test "a small problem avoids both blank values, or else all zeros, or else all o
 }
 
 test "in a small problem, a state is only within its margin if it has to be" (seed: u64) {
-  asked = plain.small_problem(seed)
+  asked = plain.each_small_problem(seed)
   start = plain.solve(asked) else return
   values = widen(solve.checked(asked, start), () => false).best.values
   blanks = unheld_blanks(asked, values)
@@ -163,7 +186,7 @@ test "an everyday problem keeps its margins if shipping the blank values would h
 }
 
 test "wherever it's stopped, the requirements are still met" (seed: u64, stop_at: u8) {
-  asked = plain.small_problem(seed)
+  asked = plain.each_small_problem(seed)
   values = plain.solve(asked) else return
   var calls = 0
   widened = widen(solve.checked(asked, values), () => {
@@ -173,4 +196,9 @@ test "wherever it's stopped, the requirements are still met" (seed: u64, stop_at
 
   expect plain.is_met(asked, widened.best.values)
   expect widened.was_stopped == (calls > stop_at % 8)
+}
+
+test "spare bits widen a guard" {
+  values = widest("width 16\nstate A = 0xFFFF\nstate B = 0x00FF\nstate C\nclear A -> B\nguard C 1")
+  expect plain.clearance(values[2], values[0], values[1]) >= 6
 }
