@@ -10,7 +10,7 @@
 // - With no shipped values or transitions, a position can be inverted. So the first value is 0.
 part proofs/plan, proofs/symmetry, proofs/progress
 
-import ./candidates { Candidates, Limit, has_followers }
+import ./candidates { Candidates, Limit, MaskedLimit, has_followers }
 import ./demands { Demands }
 import ./word
 
@@ -159,6 +159,7 @@ fn Backtracker.describe(self, turn: Turn, asked: Demands, edit wanted: Candidate
 
   // The latest values come first, since they rule out the most of what's left to scan.
   wanted.limits.clear()
+  wanted.masked_limits.clear()
   for at, value in reverse @placed {
     invariant @is_described(asked, turn.state, wanted)
 
@@ -192,13 +193,17 @@ fn Backtracker.describe_guards(self, state: Int, asked: Demands, edit wanted: Ca
       other_end = known[if state == step.from { step.to } else { step.from }] else continue
       for guarded, bits in step.bits {
         if bits > 0 and known[guarded] is some(value) {
-          wanted.limits.push(Limit { word: value, bits, among: value ^ other_end })
+          wanted.masked_limits.push(MaskedLimit { word: value, bits, among: value ^ other_end })
         }
       }
     } else if step.bits[state] > 0
         and known[step.from] is some(from)
         and known[step.to] is some(to) {
-      wanted.limits.push(Limit { word: from, bits: step.bits[state], among: ~(from ^ to) })
+      wanted.masked_limits.push(MaskedLimit {
+        word: from,
+        bits: step.bits[state],
+        among: ~(from ^ to),
+      })
     }
   }
 }

@@ -6,8 +6,13 @@ part proofs/pruning
 
 import ./word { Width }
 
-// The value has to differ from `word` in at least this many of the bits in `among`.
-pub data Limit { word: u64, bits: Bits, among: u64 = u64.max_value() }
+// The value has to differ from `word` in at least this many bits.
+pub data Limit { word: u64, bits: Bits }
+
+// The same, where only the bits in `among` count. These are kept apart, since masking every limit
+// slows down the problems that have no guards.
+pub data MaskedLimit { word: u64, bits: Bits, among: u64 }
+
 type Bits = Int where 0 <= it <= 64
 
 pub data Candidates {
@@ -15,6 +20,7 @@ pub data Candidates {
   must_set: u64 = 0,
   must_clear: u64 = 0,
   limits: List<Limit> = [],
+  masked_limits: List<MaskedLimit> = [],
   followers: [u64; 64] = [0; 64],  // If a bit is set, these lower bits have to be set too.
 }
 
@@ -27,10 +33,11 @@ pub spec fn Candidates.admits(self, value: u64) -> Bool {
 }
 
 pub spec fn Candidates.is_far_enough(self, value: u64) -> Bool {
-  every limit in @limits { limit.is_met_by(value) }
+  (every limit in @limits { word.distance(value, limit.word) >= limit.bits })
+    and every limit in @masked_limits { limit.is_met_by(value) }
 }
 
-pub spec fn Limit.is_met_by(self, value: u64) -> Bool {
+pub spec fn MaskedLimit.is_met_by(self, value: u64) -> Bool {
   ((value ^ @word) & @among).count_ones() >= @bits
 }
 
@@ -75,7 +82,7 @@ pub simd fn Candidates.scan(self, start: u64, edit fuel: Int) -> Scan {
     clear = @must_clear | (all & ~value & ~lower)
     proof one_more_bit(self, value, bit, ones[bit + 1], set)
     is_new = (ones[bit + 1] | @must_clear) & mask == 0
-    fuel -= if is_new { 4 + @limits.size } else { 4 }
+    fuel -= if is_new { 4 + @limits.size + @masked_limits.size } else { 4 }
     if set & clear == 0 and (not is_new or @can_reach_limits(set, lower & ~(set | clear))) {
       if bit == 0 { return :found(value) }
       ones[bit] = set
@@ -100,41 +107,43 @@ pub simd fn Candidates.scan(self, start: u64, edit fuel: Int) -> Scan {
 inline fn Candidates.can_reach_limits(self, set: u64, open: u64) -> Bool {
   claim result or every value: u64 { not (value & ~open == set and @is_far_enough(value)) }
 
-  var tightest = Limit { word: 0, bits: 0, among: 0 }, least_spare = 64
+  for limit in @masked_limits {
+    if (((set ^ limit.word) | open) & limit.among).count_ones() < limit.bits { return false }
+  }
+
+  var tightest: u64 = 0, least_spare = 64
   for limit in @limits {
-    invariant tightest.among == 0
-      or (@limits.has(tightest) and tightest.spare(set, open) == least_spare)
-    invariant least_spare >= 0
+    invariant least_spare == 64 or any known in @limits {
+      known.word == tightest and known.spare(set, open) == least_spare
+    }
 
     spare = limit.spare(set, open)
     if spare < 0 { return false }
-    if spare < least_spare { (tightest, least_spare) = (limit, spare) }
+    if spare < least_spare { (tightest, least_spare) = (limit.word, spare) }
   }
 
   prove every value: u64 {
     if value & ~open == set and @is_far_enough(value) {
       every limit in @limits {
-        limit.spare(set, open) + least_spare >= limit.clashes(tightest, open)
+        limit.spare(set, open) + least_spare >= ((limit.word ^ tightest) & open).count_ones()
       }
     }
   } by {
     prove every limit in @limits {
-      limit.spare(set, open) + least_spare >= limit.clashes(tightest, open)
+      limit.spare(set, open) + least_spare >= ((limit.word ^ tightest) & open).count_ones()
     } by {
-      open_bits_are_shared(value, set, open, limit, tightest)
-      open_bits_at_best(value, set, open, limit)
+      open_bits_are_shared(value, set, open, limit.word, tightest)
+      open_bits_at_best(value, set, open, limit.word)
     }
   }
 
-  @limits.all(limit => limit.spare(set, open) + least_spare >= limit.clashes(tightest, open))
+  // An open bit where two words differ has to agree with one of them, and so costs it a spare bit.
+  @limits.all(
+    limit => limit.spare(set, open) + least_spare >= ((limit.word ^ tightest) & open).count_ones()
+  )
 }
 
 // Returns the bits to spare if every open bit were made to differ from the word.
 inline fn Limit.spare(self, set: u64, open: u64) -> Int {
-  (((set ^ @word) | open) & @among).count_ones() - @bits
-}
-
-// An open bit where two words differ has to agree with one of them, and so costs it a spare bit.
-inline fn Limit.clashes(self, other: Limit, open: u64) -> Int {
-  ((@word ^ other.word) & @among & other.among & open).count_ones()
+  ((set ^ @word) | open).count_ones() - @bits
 }

@@ -27,8 +27,12 @@ test "a scan finds exactly the values that suit, however often it pauses" (seed:
   }
 
   for _ in 0..rng.below(5) {
-    among = if rng.chance(0.5) { u64.max_value() } else { rng.next() | rng.next() }
-    wanted.limits.push(Limit { word: rng.next() & 63, bits: rng.below(5), among })
+    wanted.limits.push(Limit { word: rng.next() & 63, bits: rng.below(5) })
+  }
+
+  for _ in 0..rng.below(3) {
+    among = rng.next() | rng.next()
+    wanted.masked_limits.push(MaskedLimit { word: rng.next() & 63, bits: rng.below(4), among })
   }
 
   expected = List
@@ -36,7 +40,8 @@ test "a scan finds exactly the values that suit, however often it pauses" (seed:
     .filter(
       value => value & wanted.must_set == wanted.must_set
         and value & wanted.must_clear == 0
-        and wanted.limits.all(
+        and wanted.limits.all(limit => plain.flips(value, limit.word) >= limit.bits)
+        and wanted.masked_limits.all(
           limit => plain.flips(value & limit.among, limit.word & limit.among) >= limit.bits
         )
     )

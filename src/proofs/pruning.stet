@@ -81,11 +81,12 @@ proof fn same_prefix_implies_same(wanted: Candidates, value: u64, next: u64, bit
   claim wanted.implies(next, bit, set)
 }
 
-proof fn open_bits_at_best(value: u64, set: u64, open: u64, limit: Limit) {
-  claim if value & ~open == set and limit.is_met_by(value) { limit.spare(set, open) >= 0 }
+proof fn open_bits_at_best(value: u64, set: u64, open: u64, a: u64) {
+  claim if value & ~open == set { word.distance(value, a) <= ((set ^ a) | open).count_ones() }
 }
 
-proof fn open_bits_are_shared(value: u64, set: u64, open: u64, a: Limit, b: Limit) {
-  require value & ~open == set, a.is_met_by(value), b.is_met_by(value)
-  claim a.spare(set, open) + b.spare(set, open) >= a.clashes(b, open)
+proof fn open_bits_are_shared(value: u64, set: u64, open: u64, a: u64, b: u64) {
+  require value & ~open == set
+  claim word.distance(value, a) + word.distance(value, b) + ((a ^ b) & open).count_ones()
+    <= ((set ^ a) | open).count_ones() + ((set ^ b) | open).count_ones()
 }
