@@ -295,6 +295,25 @@ test "the README's example is solved, with nothing to caution about" with scenar
   })
 }
 
+const power_cut_example: [u8] = embed "../examples/power-cut.txt"
+
+test "with guards, no interrupted write is near to being read as another state" with scenarios {
+  text = power_cut_example.utf8_lossy()
+  asked = parse.problem_from(text)
+  with_tool(() => {
+    ran = run_command("", input: text)
+    expect ran.exit_code == 0 and ran.stderr == "" and not ran.stdout.contains("Cautions")
+    expect_safe_table(asked, ran.stdout)
+    rules = printed_rules(ran.stdout)
+    for written in rules[1..4] {
+      for rule in rules[1..].filter(rule => rule != written) {
+        flips = plain.clearance(rule.value, rules[0].value, written.value) - rule.flips
+        expect flips >= if rule.name == "APPROVED" { 8 } else { 4 }
+      }
+    }
+  })
+}
+
 test "--pairs limits the list of weakest pairs" with scenarios {
   with_tool(() => {
     expect run_command("shipped.txt --pairs 1").stdout.contains(

@@ -304,3 +304,26 @@ pub fn everyday_problem(seed: i128) -> Problem {
 
   made
 }
+
+// Makes a life cycle of a dozen states, as a tree of transitions with a guard for all of the states
+// and a larger one for one of them. It may or may not have a solution.
+pub fn life_cycle(seed: i128) -> Problem {
+  var rng = random.new(seed)
+  width = Width(16 << rng.below(3))
+  var states = List.filled_by(12, state => State { name: "S{state}" })
+  if rng.chance(0.7) { states[0].shipped = u64.max_value() >> (64 - width) }
+  if rng.chance(0.3) {
+    states[rng.between(1, 11)].shipped = rng.next() >> (64 - width)
+  }
+
+  var made = Problem(width, states)
+  usual_gap = Gap(rng.between(1, width / 6))
+  for a in 1..12 {
+    for b in 0..a { made.separate(a, b, usual_gap) }
+    if rng.chance(0.85) { made.add_transition(rng.below(a), a) }
+  }
+
+  (usual_guard, dangerous) = (rng.between(1, width / 8), rng.between(1, 11))
+  larger_guard = rng.between(width / 8, width / 4)
+  with_guards(made, (_, _, state) => if state == dangerous { larger_guard } else { usual_guard })
+}

@@ -136,3 +136,19 @@ test "every everyday problem is decided in good time, whether or not it has a so
   // There are plenty of each kind.
   expect 400 <= solved <= 1600
 }
+
+test "every life cycle with guards is decided in good time" {
+  set_time_limit(120s)
+  var solved = 0
+  for seed in 0..300 {
+    asked = plain.life_cycle(seed)
+    outcome = solve_briefly(asked)
+    expect (seed, outcome is :undecided) == (seed, false)
+    if outcome is :solved(found) {
+      expect plain.is_met(asked, found.values)
+      solved += 1
+    }
+  }
+
+  expect solved >= 200
+}

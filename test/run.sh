@@ -43,6 +43,18 @@ expect_text err 'may still exist'
 expect_exit 0 "$PROGRAM" in --time 1s
 test ! -s err
 
+# Guards make about a hundred more things to widen.
+{ uniform 32 12 4; for state in $(seq 2 12); do echo "clear S$((state / 2)) -> S$state"; done; } > in
+printf 'guard * 3\nguard S5 4\n' >> in
+expect_exit 0 "$PROGRAM" in --time 1s
+test ! -s err
+expect_text out 'Weakest guards (10 of 110)'
+
+{ uniform 32 1000 8; echo 'clear S1 -> S2'; echo 'guard * 2'; } > in
+expect_exit 0 "$PROGRAM" in
+test ! -s err
+expect_text out 'Weakest guards (10 of 998)'
+
 # This is far more states than any firmware has. Their constants have to be the same on every run,
 # and stay as they are once they've shipped.
 uniform 32 1000 8 > in
