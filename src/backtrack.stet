@@ -12,6 +12,7 @@ part proofs/plan, proofs/symmetry, proofs/progress
 
 import ./candidates { Candidates, Limit, MaskedLimit, has_followers }
 import ./demands { Demands }
+import ./problem { Bits }
 import ./word
 
 pub type Progress = found(List<u64>) | exhausted | paused
@@ -187,25 +188,47 @@ fn Backtracker.describe_guards(self, state: Int, asked: Demands, edit wanted: Ca
   claim wanted.width == old wanted.width and @is_described(asked, state, wanted)
 
   var known = List<u64?>.filled(asked.size(), none)
-  for at, value in @placed { known[@turns[at].state] = value }
+  for at, value in @placed {
+    invariant @has_placed(asked, known)
+
+    known[@turns[at].state] = value
+  }
+
   for step in asked.guarded {
+    invariant @is_described(asked, state, wanted)
+
     if state == step.from or state == step.to {
       other_end = known[if state == step.from { step.to } else { step.from }] else continue
       for guarded, bits in step.bits {
+        invariant @is_described(asked, state, wanted)
+
         if bits > 0 and known[guarded] is some(value) {
-          wanted.masked_limits.push(MaskedLimit { word: value, bits, among: value ^ other_end })
+          wanted.masked_limits.push(limit_on_end(value, other_end, bits))
         }
       }
     } else if step.bits[state] > 0
         and known[step.from] is some(from)
         and known[step.to] is some(to) {
-      wanted.masked_limits.push(MaskedLimit {
-        word: from,
-        bits: step.bits[state],
-        among: ~(from ^ to),
-      })
+      wanted.masked_limits.push(limit_on_guarded(from, to, step.bits[state]))
     }
   }
+}
+
+fn limit_on_guarded(from: u64, to: u64, bits: Bits) -> MaskedLimit {
+  claim every value: u64 {
+    result.is_met_by(value) == (word.clearance(value, from, to) >= bits)
+  }
+
+  MaskedLimit { word: from, bits, among: ~(from ^ to) }
+}
+
+fn limit_on_end(guarded: u64, other_end: u64, bits: Bits) -> MaskedLimit {
+  claim every end: u64 {
+    result.is_met_by(end) == (word.clearance(guarded, end, other_end) >= bits)
+      and result.is_met_by(end) == (word.clearance(guarded, other_end, end) >= bits)
+  }
+
+  MaskedLimit { word: guarded, bits, among: guarded ^ other_end }
 }
 
 fn Backtracker.place(edit self, value: u64) {

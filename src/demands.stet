@@ -142,6 +142,10 @@ fn Demands.hopeless_guard(self) -> Obstacle? {
     for state, required in step.bits {
       if required == 0 { continue }
       if @ranks[step.from][state] == :above and @ranks[step.to][state] == :below {
+        prove every values: List<u64> { not @allows(values) } by {
+          @cut_on_the_way(values, step, state)
+        }
+
         return :guarded_on_the_way(state, step.from, step.to)
       }
 
@@ -157,18 +161,52 @@ fn Demands.hopeless_guard(self) -> Obstacle? {
   none
 }
 
+proof fn Demands.cut_on_the_way(self, values: [u64], step: GuardedStep, state: Int) {
+  require @guarded.has(step), 0 <= state < @size(), step.bits[state] > 0
+  require @ranks[step.from][state] == :above, @ranks[step.to][state] == :below
+  claim not @allows(values)
+
+  if @allows(values) {
+    prove @allows_pair(state, step.to, values[state], values[step.to])
+    word.clearance_is_to_nearest(values[state], values[step.from], values[step.to], values[state])
+  }
+}
+
 fn Demands.add_gaps_for_guards(edit self) {
   claim @size() == (old self).size() and keeps_solutions(old self, self)
 
-  for step in @guarded {
+  for step in copy @guarded {
+    invariant @size() == (old self).size() and keeps_solutions(old self, self)
+
     for state, bits in step.bits {
-      for end in [step.from, step.to] {
-        if bits <= @gaps[end][state] { continue }
-        @gaps[end][state] = bits
-        @gaps[state][end] = bits
+      invariant @size() == (old self).size() and keeps_solutions(old self, self)
+
+      if bits == 0 { continue }
+      prove every values: List<u64> {
+        if (old self).allows(values) {
+          word.distance(values[step.from], values[state]) >= bits
+            and word.distance(values[step.to], values[state]) >= bits
+        }
+      } by {
+        word.ends_are_no_nearer(values[state], values[step.from], values[step.to])
       }
+
+      @separate(step.from, state, bits)
+      @separate(step.to, state, bits)
     }
   }
+}
+
+fn Demands.separate(edit self, a: Int, b: Int, gap: u8) {
+  proved require 0 <= a < @size(), 0 <= b < @size(), a != b
+  claim identical(self, Demands { ..old self, gaps: @gaps })
+  claim every values: List<u64> {
+    if (old self).allows(values) and word.distance(values[a], values[b]) >= gap { @allows(values) }
+  }
+
+  if gap <= @gaps[a][b] { return }
+  @gaps[a][b] = gap
+  @gaps[b][a] = gap
 }
 
 // This is one step of the Floyd-Warshall algorithm, for the longest paths.

@@ -111,6 +111,17 @@ pub fn state_of(found: Assignment, value: u64) -> Int? {
     if word.distance(value, exact) <= tolerance(found, state) {
       proof stays_clear_of(found, state, value, 0)
       proof stays_clear_of(found, state, value, word.low_bits(found.problem.width))
+      prove every step in found.problem.guarded {
+        every left: u64 {
+          if word.can_leave(found.values[step.from], found.values[step.to], left) {
+            word.distance(value, left) >= step.bits[state]
+          }
+        }
+      } by {
+        word.clearance_is_to_nearest(exact, found.values[step.from], found.values[step.to], left)
+        word.no_shortcut(exact, value, left)
+      }
+
       return state
     }
   }

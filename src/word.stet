@@ -52,6 +52,15 @@ pub proof fn clearance_is_to_nearest(value: u64, from: u64, to: u64, left: u64) 
   }
 }
 
+pub proof fn clearance_from_distances(value: u64, from: u64, to: u64) {
+  claim 2 * clearance(value, from, to)
+    == distance(value, from) + distance(value, to) - distance(from, to)
+}
+
+pub proof fn ends_are_no_nearer(value: u64, from: u64, to: u64) {
+  claim clearance(value, from, to) <= min(distance(from, value), distance(to, value))
+}
+
 // No bit is cleared twice, so the distances along a chain of transitions add up.
 pub proof fn chains_add_up(from: u64, middle: u64, to: u64) {
   require only_clears(from, middle), only_clears(middle, to)

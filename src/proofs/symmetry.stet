@@ -32,6 +32,15 @@ spec fn Backtracker.is_described(self, asked: Demands, state: Int, wanted: Candi
   }
 }
 
+// Each value that's known is its state's in every solution with these placed values.
+spec fn Backtracker.has_placed(self, asked: Demands, known: [u64?]) -> Bool {
+  known.size == asked.size() and every values: List<u64> {
+    if completes(asked, @turns, @placed, values) {
+      every state, value in known { value is none or value == values[state] }
+    }
+  }
+}
+
 // It's safe to rearrange bits, since that leaves the placed values alone.
 spec fn Backtracker.has_placed_all_shipped(self, asked: Demands) -> Bool {
   every at in @placed.size..@turns.size { asked.shipped.get(@turns[at].state) is some(none) }
@@ -167,6 +176,30 @@ proof fn swapping_bits_keeps_solution(asked: Demands, values: [u64], high: Int, 
   } by {
     swapping_keeps_pair(values[a], values[b], high, low)
   }
+
+  prove every step in asked.guarded {
+    every state, bits in step.bits {
+      word.clearance(after[state], after[step.from], after[step.to]) >= bits
+    }
+  } by {
+    swapping_keeps_clearance(values[state], values[step.from], values[step.to], high, low)
+  }
+}
+
+proof fn swapping_keeps_clearance(value: u64, from: u64, to: u64, high: Int, low: Int) {
+  require 0 <= low < high < 64
+  claim word.clearance(swapped(value, high, low), swapped(from, high, low), swapped(to, high, low))
+    == word.clearance(value, from, to)
+
+  word.clearance_from_distances(value, from, to)
+  word.clearance_from_distances(
+    swapped(value, high, low),
+    swapped(from, high, low),
+    swapped(to, high, low),
+  )
+  swapping_keeps_pair(value, from, high, low)
+  swapping_keeps_pair(value, to, high, low)
+  swapping_keeps_pair(from, to, high, low)
 }
 
 proof fn swapping_keeps_pair(a: u64, b: u64, high: Int, low: Int) {
