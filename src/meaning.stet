@@ -8,6 +8,7 @@ spec fn says_just(lines: [Line], asked: Problem) -> Bool {
     and lists_states(lines, asked.states)
     and gives_gaps(lines, asked)
     and gives_transitions(lines, asked)
+    and gives_guards(lines, asked.states, asked.transitions, asked.guarded)
     and every line in lines { line.is_understood(asked.states) }
 }
 
@@ -111,6 +112,78 @@ spec fn joins(words: [Str], from: Str, to: Str) -> Bool {
   any arrow in 1..words.size - 1 {
     arrow % 2 == 1 and words[arrow - 1] == from and words[arrow + 1] == to
   }
+}
+
+// Every transition has its guards, and is only left out if it has none.
+spec fn gives_guards(
+  lines: [Line],
+  states: [State],
+  steps: [Transition],
+  guarded: [GuardedStep],
+) -> Bool {
+  (every line in lines { line.keyword != "guard" or line.is_guard(states, steps) })
+    and (every row in guarded {
+      step = Transition { from: row.from, to: row.to }
+      steps.has(step) and are_largest_guards(lines, states, steps, step, row.bits)
+    })
+    and every step in steps {
+      (any row in guarded { row.from == step.from and row.to == step.to })
+        or every state in 0..states.size {
+          every line in lines { line.guard_on(states, steps, step, state) == 0 }
+        }
+    }
+}
+
+spec fn Line.is_guard(self, states: [State], steps: [Transition]) -> Bool {
+  match @operands {
+    [name, _] => name == "*" or is_listed(name, states)
+    [name, _, "during", from, "->", to] => (name == "*"
+        or (is_listed(name, states) and name != from and name != to))
+      and any step in steps {
+        is_named(states, step.from, from) and is_named(states, step.to, to)
+      }
+    else => false
+  }
+}
+
+spec fn are_largest_guards(
+  lines: [Line],
+  states: [State],
+  steps: [Transition],
+  step: Transition,
+  row: [Bits],
+) -> Bool {
+  row.size == states.size and every state, bits in row {
+    (every line in lines { line.guard_on(states, steps, step, state) <= bits })
+      and (bits == 0 or any line in lines { line.guard_on(states, steps, step, state) == bits })
+  }
+}
+
+// Returns 0 if the line doesn't cover this state during this transition.
+spec fn Line.guard_on(
+  self,
+  states: [State],
+  steps: [Transition],
+  step: Transition,
+  state: Int,
+) -> Int {
+  if @keyword != "guard" or state == step.from or state == step.to { return 0 }
+  [name, bits, ..] = @operands else return 0
+  covers_step = @operands.size == 2
+    or (@operands is [_, _, _, from, _, to]
+      and is_named(states, step.from, from)
+      and is_named(states, step.to, to))
+  covers_state = if name == "*" {
+    not (paths.leads_to(steps, step.from, state) and paths.leads_to(steps, state, step.to))
+  } else {
+    is_named(states, state, name)
+  }
+
+  if covers_step and covers_state { value_of_digits(bits, 10) } else { 0 }
+}
+
+spec fn is_named(states: [State], state: Int, name: Str) -> Bool {
+  0 <= state < states.size and states[state].name == name
 }
 
 spec fn words_in(whole: [u8]) -> [List<u8>] { whole.cut('#').0.word_list() }

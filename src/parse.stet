@@ -6,7 +6,7 @@
 //   apart APPROVED * 16
 //   clear BLANK -> APPROVED
 //   guard * 4 during BLANK -> APPROVED
-part guard_lines, meaning
+part guard_lines, meaning, proofs/coverage
 
 import ./paths
 import ./problem { Bits, Gap, GuardedStep, Problem, State, Transition }
@@ -193,7 +193,7 @@ fn read_separation(line: Line, positions: Map<Text, Size>, edit asked: Problem) 
   spec before = old asked
   claim asked.width == before.width and asked.states == before.states
   claim if succeeds { line.is_understood(asked.states) }
-  claim asked.transitions == before.transitions
+  claim asked.transitions == before.transitions and asked.guarded == before.guarded
   claim if succeeds {
     every a in 0..asked.size() {
       every b in 0..asked.size() {
@@ -232,6 +232,7 @@ spec fn has_raised(
   after.width == before.width
     and after.states == before.states
     and after.transitions == before.transitions
+    and after.guarded == before.guarded
     and every a in 0..after.size() {
       every b in 0..after.size() {
         is_covered = (left.0 <= a < left.1 and right.0 <= b < right.1)
@@ -252,6 +253,7 @@ fn read_transitions(line: Line, positions: Map<Text, Size>, edit asked: Problem)
   proved require line.keyword == "clear", is_index(positions, asked.states)
   spec before = old asked
   claim asked.width == before.width and asked.states == before.states
+  claim asked.guarded == before.guarded
   claim if succeeds { line.is_understood(asked.states) }
   claim every a in 0..asked.size() {
     every b in 0..asked.size() { a == b or asked.gap(a, b) == before.gap(a, b) }

@@ -62,7 +62,12 @@ pub fn Problem.name(self, state: Int) -> Str {
 }
 
 // Returns each transition once, in the order that they were first listed.
-pub fn Problem.distinct_transitions(self) -> List<Transition> { Set.of(@transitions).keys() }
+pub fn Problem.distinct_transitions(self) -> List<Transition> {
+  claim every step in result { @transitions.has(step) }
+  claim every step in @transitions { result.has(step) }
+
+  Set.of(@transitions).keys()
+}
 
 pub fn Problem.transition_name(self, from: Int, to: Int) -> Text {
   require 0 <= from < @size(), 0 <= to < @size()

@@ -1,0 +1,54 @@
+// Why the guards that are read cover just what their lines do.
+part of parse
+
+// The bits that it asks for between a state and a transition, which is 0 if it doesn't cover them.
+spec fn GuardLine.asks(self, steps: [Transition], step: Transition, state: Int) -> Int {
+  if state == step.from or state == step.to { return 0 }
+  if @step is some(only) and only != step { return 0 }
+  is_covered = if @state is some(named) {
+    state == named
+  } else {
+    not (paths.leads_to(steps, step.from, state) and paths.leads_to(steps, state, step.to))
+  }
+
+  if is_covered { @bits } else { 0 }
+}
+
+spec fn largest_of(guards: [GuardLine], steps: [Transition], step: Transition, state: Int) -> Int {
+  claim every guard in guards { guard.asks(steps, step, state) <= result }
+  claim result == 0 or any guard in guards { guard.asks(steps, step, state) == result }
+
+  last = guards.last() else return 0
+  max(largest_of(guards[..guards.size - 1], steps, step, state), last.asks(steps, step, state))
+}
+
+spec fn GuardLine.says(self, line: Line, asked: Problem) -> Bool {
+  every step in asked.transitions {
+    every state in 0..asked.size() {
+      @asks(asked.transitions, step, state)
+        == line.guard_on(asked.states, asked.transitions, step, state)
+    }
+  }
+}
+
+spec fn are_read(guards: [GuardLine], lines: [Line], asked: Problem) -> Bool {
+  (every guard in guards {
+    any line in lines { guard.says(line, asked) }
+  })
+    and every line in lines {
+      line.keyword != "guard"
+        or (line.is_guard(asked.states, asked.transitions)
+          and any guard in guards { guard.says(line, asked) })
+    }
+}
+
+// The step has its row among these, unless nothing guards it.
+spec fn is_settled(
+  guards: [GuardLine],
+  asked: Problem,
+  step: Transition,
+  guarded: [GuardedStep],
+) -> Bool {
+  (any row in guarded { row.from == step.from and row.to == step.to })
+    or every state in 0..asked.size() { largest_of(guards, asked.transitions, step, state) == 0 }
+}
