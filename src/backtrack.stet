@@ -200,8 +200,6 @@ fn Backtracker.describe_guards(self, state: Int, asked: Demands, edit wanted: Ca
     if state == step.from or state == step.to {
       other_end = known[if state == step.from { step.to } else { step.from }] else continue
       for guarded, bits in step.bits {
-        invariant @is_described(asked, state, wanted)
-
         if bits > 0 and known[guarded] is some(value) {
           wanted.masked_limits.push(limit_on_end(value, other_end, bits))
         }

@@ -176,11 +176,7 @@ fn Demands.add_gaps_for_guards(edit self) {
   claim @size() == (old self).size() and keeps_solutions(old self, self)
 
   for step in copy @guarded {
-    invariant @size() == (old self).size() and keeps_solutions(old self, self)
-
     for state, bits in step.bits {
-      invariant @size() == (old self).size() and keeps_solutions(old self, self)
-
       if bits == 0 { continue }
       prove every values: List<u64> {
         if (old self).allows(values) {

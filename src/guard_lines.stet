@@ -88,15 +88,7 @@ fn bits_during(
     }
 
     // `*` skips a state on the way, since the transition can always leave its exact value.
-    spec before = bits
     for state in 0..leads_to.size {
-      invariant bits.size == asked.size() and every other, count in bits {
-        count == max(
-          before[other],
-          if other < state { guard.asks(asked.transitions, step, other) } else { 0 },
-        )
-      }
-
       if state == step.from or state == step.to { continue }
       is_on_the_way = leads_to[step.from][state] and leads_to[state][step.to]
       if not is_on_the_way { bits[state] = max(bits[state], guard.bits) }

@@ -191,6 +191,7 @@ proof fn swapping_keeps_clearance(value: u64, from: u64, to: u64, high: Int, low
   claim word.clearance(swapped(value, high, low), swapped(from, high, low), swapped(to, high, low))
     == word.clearance(value, from, to)
 
+  // A clearance follows from three distances, both before the swap and after it.
   word.clearance_from_distances(value, from, to)
   word.clearance_from_distances(
     swapped(value, high, low),
