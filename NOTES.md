@@ -42,7 +42,8 @@ None.
   impossible problem (exit code 1).
 - A transition that's listed twice counts once, in guards, in the report and for `--read`.
 - A guard that names a state on the way, or that three shipped values break, is the reason that's
-  given for an impossible problem, unless the transitions have a cycle or a chain that's too long.
+  given for an impossible problem, unless the transitions have a cycle or a chain that's too long,
+  or the shipped transition would itself set a bit.
 - The distances in other reasons include what guards imply, since a guarded state has to be at least
   its guard from both ends of the transition.
 - A guard is widened in the same turn as the pairs that require as many bits.

@@ -1,8 +1,8 @@
 # far-apart
 
 Chooses bit patterns for firmware states, so that the most dangerous mix-ups need the most flipped
-bits. It keeps shipped values as they are, respects transitions that may only clear flash bits, and
-stays away from blank memory.
+bits. It keeps shipped values as they are, respects transitions that may only clear flash bits, guards
+states against writes that are cut short, and stays away from blank memory.
 
     stet build -o tmp/far-apart
     tmp/far-apart examples/update.txt --pairs 3 --read 0x2D0C580B
@@ -35,6 +35,8 @@ It reads a file, or standard input. This is examples/update.txt:
 | `state NAME = VALUE` | This value has shipped. Write it as `0x1F`, `0b101` or `31`. |
 | `apart A B BITS` | A and B differ in at least this many bits. `*` is every state. If several lines cover a pair, the largest number counts. |
 | `clear A -> B -> C` | Each step has to work by only clearing bits. |
+| `guard STATE BITS during A -> B` | Every value that this step can leave, if it's interrupted, is at least this many bits from the state. `*` is every state. |
+| `guard STATE BITS` | The same for every step of every `clear` line. |
 
 ## Output
 
@@ -68,12 +70,15 @@ It reads a file, or standard input. This is examples/update.txt:
   can't be widened, the rest go on. That gives good constants but not always the best. Once they've
   shipped, paste these lines over the `state` lines of your input.
 - **Weakest pairs** have the fewest bits to spare. `--pairs` says how many to list (10 by default).
+- **Weakest guards** follow if there are any guards, and `--pairs` limits them separately.
 - **Damaged values** are corrected only as far as your separations still hold afterward. Above, it
   takes at least 12 flips to make UNVERIFIED into anything that's read as APPROVED. If shipped
   firmware already corrects N bits of a state, add N to that state's gaps before you add new states.
 - **Cautions** are listed if a blank value had to be chosen for a state, if a state is within its
   margin of a blank value that no state holds, or if an interrupted transition could be read as the
   wrong state.
+- **Values that you asked about** are read as firmware would. For one that's rejected, it lists the
+  transitions that could have left it, guarded or not.
 
 `--time` limits the search (10s by default). The clock can cut a search short, and the program says
 so when it does. Otherwise the same input always gives the same constants.
@@ -85,6 +90,26 @@ so when it does. Otherwise the same input always gives the same constants.
 | 2 | The input or an option is wrong. |
 | 3 | The time ran out. An assignment may still exist. |
 | 4 | The output couldn't be written. |
+
+## Power cuts
+
+An interrupted transition may have cleared any subset of its bits, including none or all. A guard
+keeps all of those values away from a state. examples/power-cut.txt has `guard * 4` and
+`guard APPROVED 8`, and gives these rows:
+
+    Weakest guards (3 of 9)
+      ERASED -> UNVERIFIED  APPROVED    13 bits apart  8 required  5 to spare
+      ERASED -> REJECTED    APPROVED    13 bits apart  8 required  5 to spare
+      ERASED -> APPROVED    UNVERIFIED  9 bits apart   4 required  5 to spare
+
+- Guards are requirements, for shipped states too, and spare bits widen them as they do pairs. They
+  don't change a pair's required gap or a state's margin.
+- If several lines cover a state and a transition, the largest number counts. A transition is never
+  guarded against its own two ends, and a line may cover nothing.
+- With A -> M -> B and also A -> B, that last write can always leave exactly M. So `*` skips a state
+  on any path from A to B, and its caution stays. If a line names it, no assignment exists.
+- A state's tolerance is at most the bits that each of its guards has to spare.
+- `during` has to give one listed step, which doesn't have the named state as an end.
 
 ## Blank memory
 
@@ -107,28 +132,32 @@ Counting arguments first rule out hopeless problems (src/bounds.stet). Then a co
 search (src/backtrack.stet) takes turns with a local one (src/repair.stet), and with a second
 backtracking that begins with the states that give the local one most trouble. A tight problem can
 stay undecided, even a small one. Short runs of the same searches then avoid blank memory and widen
-the gaps (src/widen.stet). A dozen states usually take a tenth of a second or less, and 1,000 states
-8 bits apart in 32 take under a second.
+the gaps (src/widen.stet). A dozen states usually take a tenth of a second or less, or up to a
+quarter with guards, and 1,000 states 8 bits apart in 32 take under a second.
 
 ## What's proved and what's tested
 
 **Checked on every run.** The searches only propose values, and a check comes before any report. It's
 proved that nothing is reported without that check, and that it accepts exactly the values that fit
-the word, meet every distance, never set a bit in a clear-only transition and leave shipped values
-unchanged. It follows that no two states share a value.
+the word, meet every distance and guard, never set a bit in a clear-only transition and leave shipped
+values unchanged. It follows that no two states share a value.
 
 **Proved.** These hold for every width and any number of states.
 - *The problem is the one that you wrote.* If a file is accepted, the problem has its width, its
   states and shipped values, its transitions, and for each pair the largest distance of any `apart`
-  line that covers it. It has nothing else. A line with a misspelled keyword or name, or a missing
-  word, is never accepted. src/meaning.stet says what each line means.
+  line that covers it. For each transition and state, it has the largest guard that covers them,
+  where `*` skips just the states on a path between the ends. It has nothing else. A line with a
+  misspelled keyword or name, or a missing word, is never accepted. src/meaning.stet says what each
+  line means.
 - *"No assignment exists" is true.* Exit code 1 and its reason are only given if no values at all
-  would pass the check above. That covers the chains of transitions, the counting bounds, the values
-  that the scan skips and the backtracking's three symmetry rules (src/proofs/). An undecided search
-  exits with 3.
+  would pass the check above. That covers the chains of transitions, what guards imply, the counting
+  bounds, the values that the scan skips and the backtracking's three symmetry rules (src/proofs/).
+  An undecided search exits with 3.
 - *Damaged values are safe to read.* No value is within the tolerance of two states. A value that's
-  read as one state is at least the required number of flips from every other state. An
-  interrupted transition can still be read as a state, which gets a caution.
+  read as one state is at least the required number of flips from every other state.
+- *A power cut doesn't pass for a guarded state.* Anything that's read as a state is at least its
+  guard's number of flips from every value that the guarded transition can leave. Without a guard,
+  an interrupted transition can still be read as a state. The caution for that is only tested.
 - *Blank memory doesn't pass for a state.* It's only read as a state whose constant it is. If no
   state holds a blank value, anything that's read as a state is at least that state's margin from it,
   or else is the constant itself. A constant that's nearer is always among the hazards from which
@@ -146,16 +175,17 @@ unchanged. It follows that no two states share a value.
   code 101. The searches are compared with a plain one on thousands of problems of up to 5 bits and
   5 states, with the known sizes of the largest codes, and with planted solutions of up to 64 bits
   and 40 states. Each of 1,000 planted problems and 2,000 everyday ones has to be decided in about a
-  tenth of the default time.
+  tenth of the default time, and so do 500 planted problems and 300 life cycles with guards.
 - That the reason which follows "no assignment exists" names the right states and numbers.
-- That a valid file is accepted, in any order and layout, that the states keep their order, and that
-  a malformed number or name is refused, with the right message.
+- That a valid file is accepted, in any order and layout, that the states and transitions keep
+  their order, and that a malformed or out-of-range number, or a malformed name, is refused with the
+  right message.
 - Laying the rows out as tables and joining those into the report. Tests read the printed "Damaged
   values" table as firmware would, and check it against the printed constants and the required
-  separations.
+  separations and guards.
 - That blank values are avoided, that margins are reached, and how much widening gains. On problems
   of up to 5 bits, a plain search has to find no better choice of blank values to avoid, and no gap
-  that could gain a bit unless another lost one.
+  or guard that could gain a bit unless another lost one.
 - That the same input gives the same constants, and that widening never crashes.
-- The weakest pairs, the wording and order of the cautions, those about a chosen blank value or an
-  interrupted transition, the `# shipped` marks, and the lines that `--read` prints.
+- The weakest pairs and guards, the wording and order of the cautions, those about a chosen blank
+  value or an interrupted transition, the `# shipped` marks, and the lines that `--read` prints.
