@@ -1,8 +1,8 @@
 # far-apart
 
 Chooses bit patterns for firmware states, so that the most dangerous mix-ups need the most flipped
-bits. It keeps shipped values as they are, respects transitions that may only clear flash bits, guards
-states against writes that are cut short, and stays away from blank memory.
+bits. It keeps shipped values as they are, respects transitions that may only clear flash bits,
+guards states against writes that are cut short, and stays away from blank memory.
 
     stet build -o tmp/far-apart
     tmp/far-apart examples/update.txt --pairs 3 --read 0x2D0C580B
@@ -139,8 +139,8 @@ quarter with guards, and 1,000 states 8 bits apart in 32 take under a second.
 
 **Checked on every run.** The searches only propose values, and a check comes before any report. It's
 proved that nothing is reported without that check, and that it accepts exactly the values that fit
-the word, meet every distance and guard, never set a bit in a clear-only transition and leave shipped
-values unchanged. It follows that no two states share a value.
+the word, meet every distance and guard, never set a bit in a clear-only transition and leave
+shipped values unchanged. It follows that no two states share a value.
 
 **Proved.** These hold for every width and any number of states.
 - *The problem is the one that you wrote.* If a file is accepted, the problem has its width, its
