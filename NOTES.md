@@ -1,7 +1,13 @@
 # Notes
 
 ## Open questions
-None.
+- What should happen when a `tolerate` line can't be safe? The ticket doesn't say, and rules 5, 6, 7
+  and 9 outrank it. A smaller number wouldn't describe the firmware, so the line is a requirement:
+  constants are chosen to leave it room, and if none can, no assignment exists (exit code 1). That
+  holds even if every value has shipped. Would a report with a caution be more use there?
+- Rule 7 lets off a constant that's itself within its margin of blank memory, since it gets a
+  caution. So with a margin of 4 and `tolerate A 1`, A may be 3 or 5 bits from blank memory, but not
+  4. Should 4 get a caution too, or should 3 be refused?
 
 ## Rules that must always hold
 1. The constants that I'm given fit my word, are all different, are at least as far apart as I
@@ -21,11 +27,19 @@ None.
    cuts a search short, the same input gives the same constants.
 9. If I read values as I'm told to, then wherever a guarded transition is cut, it takes at least the
    guard's number of flips for the word to be read as the guarded state.
+10. "Damaged values", the cautions and `--read` always agree about how a word is read, and a state
+    that a `tolerate` line covers is read by that line's number.
+11. An input with no `tolerate` line gets the answer that it got before there were any, as quickly.
 
 ## Other rules
 - A word has 1 to 64 bits.
 - A damaged value is safe to read only where the required separations still hold afterward, so a
-  state with no bits to spare has to match exactly.
+  state with no bits to spare and no `tolerate` line has to match exactly.
+- A state that no `tolerate` line covers gets less than its usual tolerance where that would overlap
+  the words that a line gives to another state (rule 5).
+- `tolerate` lines change no state's margin, and "to spare" still counts from the `apart` or `guard`
+  line, though some of those bits may be taken by a tolerance.
+- Widening adds its bits on top of what a `tolerate` line takes.
 - Where states compete for room to reach their margins, they gain a bit each in turn, largest margin
   first. A gap to blank memory is then widened as if the margin had been required.
 - Cautions about all zeros come first, then all ones, each in the states' order, and then interrupted
@@ -43,9 +57,10 @@ None.
 - A transition that's listed twice counts once, in guards, in the report and for `--read`.
 - A guard that names a state on the way, or that three shipped values break, is the reason that's
   given for an impossible problem, unless the transitions have a cycle or a chain that's too long,
-  or the shipped transition would itself set a bit.
+  the shipped transition would itself set a bit, or a tolerance needs more bits than the word has.
 - The distances in other reasons include what guards imply, since a guarded state has to be at least
-  its guard from both ends of the transition.
+  its guard from both ends of the transition. They also include the room for `tolerate` lines, and
+  the message then says so.
 - A guard is widened in the same turn as the pairs that require as many bits.
 - Only so many searches go to finding out which pairs and guards can't be widened. With dozens of
   states or a hundred guards, some may be left that could have gained a bit.
