@@ -1,5 +1,6 @@
 // A value for every state. The searches only propose values, and nothing is printed unless the
 // check here has made an Assignment of them.
+import ./blank
 import ./problem { GuardedStep, Problem }
 import ./word
 
@@ -17,6 +18,29 @@ pub spec fn is_solution(problem: Problem, values: [u64]) -> Bool {
     and (every a in 0..values.size {
       every b in 0..a { word.distance(values[a], values[b]) >= problem.gap(a, b) }
     })
+    and every state in 0..values.size {
+      problem.corrected(state) == 0 or is_safe_to_correct(problem, values, state)
+    }
+}
+
+// Correcting the state's flips keeps rules 5, 9, 6 and 7 of NOTES.md, in that order.
+pub spec fn is_safe_to_correct(problem: Problem, values: [u64], state: Int) -> Bool {
+  require 0 <= state < values.size, values.size == problem.size()
+
+  flips = problem.corrected(state)
+  (every other in 0..values.size {
+    bits = word.distance(values[state], values[other])
+    other == state
+      or (bits > flips + problem.corrected(other) and bits - flips >= problem.gap(state, other))
+  })
+    and (every step in problem.guarded {
+      bits = word.clearance(values[state], values[step.from], values[step.to])
+      step.bits[state] == 0 or bits - flips >= step.bits[state]
+    })
+    and every value in blank.values(problem.width) {
+      (bits, margin) = (word.distance(values[state], value), blank.margin(problem, state))
+      values.has(value) or (bits > flips and (bits < margin or bits - flips >= margin))
+    }
 }
 
 pub spec fn is_impossible(problem: Problem) -> Bool {
@@ -47,7 +71,34 @@ pub fn Assignment.of(problem: Problem, values: [u64]) -> Assignment? {
     }
   }
 
+  for state in 0..values.size {
+    if problem.corrected(state) > 0 and not has_room(problem, values, state) { return none }
+  }
+
   Assignment { problem, values: copy values }
+}
+
+fn has_room(problem: Problem, values: [u64], state: Int) -> Bool {
+  proved require 0 <= state < values.size, values.size == problem.size()
+  proved require problem.corrected(state) > 0
+  claim result == is_safe_to_correct(problem, values, state)
+
+  value = values[state]
+  for other, theirs in values {
+    if other == state { continue }
+    bits = word.distance(value, theirs)
+    if bits <= problem.corrected(state) + problem.corrected(other) { return false }
+    if bits - problem.corrected(state) < problem.gap(state, other) { return false }
+  }
+
+  for step in problem.guarded {
+    bits = word.clearance(value, values[step.from], values[step.to])
+    if step.bits[state] > 0 and bits - problem.corrected(state) < step.bits[state] { return false }
+  }
+
+  keepout = blank.keepout(problem, state)
+  blank.values(problem.width)
+    .all(start => values.has(start) or keepout.allows_distance(word.distance(value, start)))
 }
 
 // Returns how far a state is from the nearest value that the transition can leave.

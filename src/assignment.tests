@@ -1,3 +1,4 @@
+import random
 import ./plain
 import ./problem { GuardedStep, State }
 
@@ -38,4 +39,16 @@ test "a guard is kept only if every value that its transition can leave is far e
   problem.add_guards(GuardedStep { from: 0, to: 1, bits: [0, 0, u8(bits)] })
   expect (Assignment.of(problem, values) is not none)
     == plain.leftovers(values[0], values[1]).all(left => plain.flips(left, value) >= bits)
+}
+
+test "a tolerance is accepted only if every word that it corrects is safe to read" (seed: u64) {
+  asked = plain.tolerant_problem(seed)
+  exact = plain.with_tolerances(asked, _ => none)
+  var rng = random.new(~seed)
+  for _ in 0..50 {
+    values = asked.states.map(state => state.shipped else u64(rng.below(1 << asked.width)))
+    is_safe = plain.is_met(exact, values) and plain.is_every_word_safe(asked, values)
+    expect (Assignment.of(asked, values) is not none) == is_safe
+    expect plain.is_met(asked, values) == is_safe
+  }
 }

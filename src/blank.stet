@@ -1,5 +1,5 @@
 // Blank memory is what's there before any state is written, or after it has been wiped or erased.
-import ./problem { Gap, Problem }
+import ./problem { Flips, Gap, Problem }
 import ./word { Width }
 
 // All zeros, and then all ones.
@@ -27,6 +27,36 @@ pub fn margin(asked: Problem, state: Int) -> Gap {
   }
 
   least
+}
+
+// The distances from blank memory that are closed to a state, since firmware corrects its flips.
+pub data Keepout { flips: Flips = 0, margin: Gap = 1 }
+
+pub fn keepout(asked: Problem, state: Int) -> Keepout {
+  require 0 <= state < asked.size()
+
+  flips = asked.corrected(state)
+  if flips == 0 { return Keepout {} }
+  Keepout { flips: Flips(flips), margin: margin(asked, state) }
+}
+
+// Blank memory is never corrected to a state, and a correction never eats into its margin, unless
+// the constant is within that already and so gets a caution.
+pub fn Keepout.allows_distance(self, bits: Int) -> Bool {
+  bits == 0 or (bits > @flips and (bits < @margin or bits - @flips >= @margin))
+}
+
+pub fn Keepout.allows(self, value: u64, width: Width) -> Bool {
+  @flips == 0
+    or (@allows_distance(word.distance(value, 0))
+      and @allows_distance(word.distance(value, word.low_bits(width))))
+}
+
+test "a keepout closes the distances that are corrected, and those just beyond the margin" {
+  expect List
+      .filled_by(17, bits => bits)
+      .filter(bits => not Keepout { flips: 2, margin: 5 }.allows_distance(bits))
+    == [1, 2, 5, 6]
 }
 
 expect values(1) == [0, 1] and values(12) == [0, 0xfff] and values(64) == [0, u64.max_value()]

@@ -29,7 +29,7 @@ test "a transition that skips a state can stop on it" {
 }
 
 test "it finds just the misreadings that trying every partial write does" (seed: u64) {
-  asked = plain.small_problem(seed)
+  asked = each(plain.small_problem(seed), plain.tolerant_problem(seed))
   values = plain.solve(asked) else return
   found = Assignment.of(asked, values) else panic("the plain search's answer was refused")
   var expected = Set<(Int, Int, Int)>(), reported = Set<(Int, Int, Int)>()

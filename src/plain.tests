@@ -1,7 +1,7 @@
 // Small random problems, and the plain search that the real ones are compared with. It's written
 // from the spec, and tries every value for every state.
 import random
-import ./problem { Bits, Gap, GuardedStep, Problem, State }
+import ./problem { Bits, Flips, Gap, GuardedStep, Problem, State }
 import ./word { Width }
 
 // Makes a problem that's small enough to search in full. About half of them can be solved.
@@ -75,6 +75,50 @@ pub fn guarded_problem(seed: i128) -> Problem {
 
   usual = rng.between(1, 3)
   with_guards(made, (_, _, _) => if rng.chance(0.3) { rng.between(0, 3) } else { usual })
+}
+
+// Returns the problem with the tolerance that `given` has for each state.
+pub fn with_tolerances(asked: Problem, given: fn(Int) -> Int?) -> Problem {
+  var made = Problem(asked.width, List.filled_by(asked.size(), state => State {
+    ..asked.states[state],
+    tolerance: given(state).map(bits => Flips(bits)),
+  }))
+
+  for a in 0..asked.size() {
+    for b in 0..a { made.separate(a, b, asked.gap(a, b)) }
+  }
+
+  for step in asked.transitions { made.add_transition(step.from, step.to) }
+  for step in asked.guarded { made.add_guards(step) }
+  made
+}
+
+// Makes a small problem in which firmware corrects some states. It has few of them, in a word
+// that's wide enough for a state to be on either side of its margin from blank memory.
+pub fn tolerant_problem(seed: i128) -> Problem {
+  var rng = random.new(seed)
+  width = rng.between(3, 6)
+  size = rng.between(1, if width == 6 { 3 } else { 4 })
+  shipped_chance = if rng.chance(0.5) { 0.0 } else { 0.35 }
+  var made = Problem(width, List.filled_by(size, state => State {
+    name: "S{state}",
+    shipped: if rng.chance(shipped_chance) { u64(rng.below(1 << width)) } else { none },
+  }))
+
+  usual_gap = Gap(rng.between(1, width / 2))
+  transition_chance = if rng.chance(0.5) { 0.0 } else { 0.3 }
+  for a in 0..size {
+    for b in 0..a {
+      made.separate(a, b, if rng.chance(0.2) { Gap(rng.between(1, width)) } else { usual_gap })
+      if rng.chance(transition_chance) { made.add_transition(b, a) }
+    }
+  }
+
+  with_tolerances(with_guards(made, (_, _, _) => rng.below(3)), _ => if rng.chance(0.3) {
+    none
+  } else {
+    rng.between(Int(rng.chance(0.6)), (width - 1) / 2)
+  })
 }
 
 // Runs a test once on each kind of small problem.
@@ -169,17 +213,70 @@ fn last_value_suits(asked: Problem, values: [u64]) -> Bool {
   )
 }
 
+// Tries every word that the firmware corrects to a state against rules 5, 6, 7 and 9.
+pub fn is_every_word_safe(asked: Problem, values: [u64]) -> Bool {
+  for seen, constant in values {
+    most = asked.states[seen].tolerance else continue
+    for value in List.filled_by(1 << asked.width, value => u64(value)) {
+      if flips(value, constant) > most { continue }
+      for stored, other in values {
+        if stored == seen { continue }
+        if flips(value, other) <= (asked.states[stored].tolerance else 0) { return false }
+        if flips(value, other) < asked.gap(stored, seen) { return false }
+      }
+
+      for blank in blanks(asked) {
+        if value == blank and value != constant { return false }
+        is_let_off = values.has(blank) or flips(constant, blank) < margin(asked, seen)
+        if not is_let_off and flips(value, blank) < margin(asked, seen) { return false }
+      }
+
+      for step in asked.guarded {
+        if clearance(value, values[step.from], values[step.to]) < step.bits[seen] { return false }
+      }
+    }
+  }
+
+  true
+}
+
+// The same for a word that's too wide for that. The nearest word that's corrected to a state is its
+// tolerance closer than the constant is.
+fn are_tolerances_safe(asked: Problem, values: [u64]) -> Bool {
+  for seen, constant in values {
+    most = Int(asked.states[seen].tolerance else continue)
+    for stored, other in values {
+      if stored == seen { continue }
+      nearest = flips(constant, other) - most
+      if nearest <= (asked.states[stored].tolerance else 0) { return false }
+      if nearest < asked.gap(stored, seen) { return false }
+    }
+
+    for blank in blanks(asked).filter(value => not values.has(value)) {
+      bits = flips(constant, blank)
+      if bits <= most or bits - most < margin(asked, seen) <= bits { return false }
+    }
+
+    for step in asked.guarded {
+      nearest = max(clearance(constant, values[step.from], values[step.to]) - most, 0)
+      if nearest < step.bits[seen] { return false }
+    }
+  }
+
+  true
+}
+
 pub fn is_met(asked: Problem, values: [u64]) -> Bool {
   for state, value in values {
     if asked.width < 64 and value >> asked.width != 0 { return false }
     if not last_value_suits(asked, values[..state + 1]) { return false }
   }
 
-  values.size == asked.size()
+  values.size == asked.size() and are_tolerances_safe(asked, values)
 }
 
 fn complete(asked: Problem, edit values: List<u64>) -> Bool {
-  if values.size == asked.size() { return true }
+  if values.size == asked.size() { return are_tolerances_safe(asked, values) }
   for value in 0..1 << asked.width {
     values.push(u64(value))
     if last_value_suits(asked, values) and complete(asked, edit values) { return true }
@@ -213,6 +310,20 @@ test "guards leave some of the guarded problems solvable, and make others imposs
     if solve(asked) is not none {
       solvable += 1
     } else if solve(unguarded) is not none {
+      spoiled += 1
+    }
+  }
+
+  expect solvable >= 50 and spoiled >= 50
+}
+
+test "tolerances leave some of their problems solvable, and make others impossible" {
+  var solvable = 0, spoiled = 0
+  for seed in 0..200 {
+    asked = tolerant_problem(seed)
+    if solve(asked) is not none {
+      solvable += 1
+    } else if solve(with_tolerances(asked, _ => none)) is not none {
       spoiled += 1
     }
   }

@@ -4,7 +4,11 @@ import ./word { Width }
 // The least number of bits in which two states have to differ.
 pub type Gap = u8 where 1 <= it <= 64
 
-pub data State { name: Text, shipped: u64? = none }
+// How many flipped bits firmware corrects. That's less than half of the widest word.
+pub type Flips = u8 where it <= 31
+
+// A state with no tolerance of its own is given one once the values are known.
+pub data State { name: Text, shipped: u64? = none, tolerance: Flips? = none }
 
 // A change of state that has to work by only clearing bits.
 pub data Transition { from: Size, to: Size }
@@ -61,6 +65,13 @@ pub fn Problem.name(self, state: Int) -> Str {
   @states[state].name
 }
 
+// Returns how many flips of the state the values have to leave room for.
+pub inline fn Problem.corrected(self, state: Int) -> Int {
+  require 0 <= state < @size()
+
+  Int(@states[state].tolerance else 0)
+}
+
 // Returns each transition once, in the order that they were first listed.
 pub fn Problem.distinct_transitions(self) -> List<Transition> {
   claim every step in result { @transitions.has(step) }
@@ -79,6 +90,15 @@ pub fn Problem.gap(self, a: Int, b: Int) -> Gap {
   require 0 <= a < @size(), 0 <= b < @size(), a != b
 
   @gaps[max(a, b)][min(a, b)]
+}
+
+// Returns how far apart two states have to be, for their gap to hold after either is corrected, and
+// for no word to be corrected to both.
+pub inline fn Problem.gap_with_tolerances(self, a: Int, b: Int) -> Int {
+  require 0 <= a < @size(), 0 <= b < @size(), a != b
+
+  (first, second) = (@corrected(a), @corrected(b))
+  max(Int(@gap(a, b)) + max(first, second), first + second + 1)
 }
 
 // Requires a gap between two states. If they already have a larger one, that stays.

@@ -3,7 +3,7 @@
 // Correcting a value gives up some protection: if anything within 3 bits of APPROVED is read as
 // APPROVED, every other state is 3 flips closer to being taken for it. So a state only tolerates as
 // many flips as it has to spare beyond its required gaps, its guards and its margin from blank
-// memory.
+// memory. If the firmware's own number is given, the values have already left room for it.
 import ./assignment { Assignment }
 import ./blank
 import ./word
@@ -11,27 +11,34 @@ import ./word
 // Returns how many flipped bits a value may have, and still be read as the state.
 pub fn tolerance(found: Assignment, state: Int) -> Int {
   require 0 <= state < found.values.size
+  spec given = found.problem.states[state].tolerance
   claim result >= 0
-  claim every other in 0..found.values.size {
+  claim if given is some(flips) { result == flips }
+  claim given is not none or every other in 0..found.values.size {
     other == state or leaves_room(found, state, result, other)
   }
 
-  claim result == 0 or keeps_margin(found, state, result)
+  claim given is not none or result == 0 or keeps_margin(found, state, result)
   claim keeps_guards(found, state, result)
 
-  // It's as large as it can be.
-  claim 2 * (result + 1) >= found.problem.width
+  // Unless it's given, it's as large as it can be.
+  claim given is not none
+    or 2 * (result + 1) >= found.problem.width
     or not keeps_margin(found, state, result + 1)
     or not keeps_guards(found, state, result + 1)
     or any other in 0..found.values.size {
       other != state and not leaves_room(found, state, result + 1, other)
     }
 
+  if found.problem.states[state].tolerance is some(flips) { return flips }
   var most = (found.problem.width - 1) / 2
   for other, value in found.values {
     if other == state { continue }
     bits = word.distance(found.values[state], value)
     most = min(most, min((bits - 1) / 2, bits - found.problem.gap(state, other)))
+
+    // A given tolerance may reach more than halfway.
+    most = min(most, bits - found.problem.corrected(other) - 1)
   }
 
   margin = blank.margin(found.problem, state)
@@ -51,7 +58,9 @@ pub fn tolerance(found: Assignment, state: Int) -> Int {
 
 spec fn leaves_room(found: Assignment, state: Int, flips: Int, other: Int) -> Bool {
   bits = word.distance(found.values[state], found.values[other])
-  2 * flips < bits and bits - flips >= found.problem.gap(state, other)
+  2 * flips < bits
+    and flips + found.problem.corrected(other) < bits
+    and bits - flips >= found.problem.gap(state, other)
 }
 
 spec fn keeps_margin(found: Assignment, state: Int, flips: Int) -> Bool {
@@ -88,11 +97,9 @@ pub fn state_of(found: Assignment, value: u64) -> Int? {
   }
 
   // Had the value started as blank memory that no state holds, it would have taken the state's
-  // margin in flips, unless it's the constant itself.
-  claim if result is some(state) and value != found.values[state] {
-    every start in blank.values(found.problem.width) {
-      found.values.has(start) or word.distance(value, start) >= blank.margin(found.problem, state)
-    }
+  // margin in flips, unless the constant itself is nearer.
+  claim if result is some(state) {
+    every start in blank.values(found.problem.width) { is_clear_of(found, state, value, start) }
   }
 
   // Had the value started as anything that a guarded transition can leave, it would have taken the
@@ -129,18 +136,30 @@ pub fn state_of(found: Assignment, value: u64) -> Int? {
   none
 }
 
+// A constant that's within its margin is only corrected to if the firmware is said to do that.
+spec fn is_clear_of(found: Assignment, state: Int, value: u64, start: u64) -> Bool {
+  require 0 <= state < found.values.size
+
+  margin = blank.margin(found.problem, state)
+  found.values.has(start)
+    or word.distance(value, start) >= margin
+    or (word.distance(found.values[state], start) < margin
+      and (value == found.values[state] or found.problem.corrected(state) > 0))
+}
+
 proof fn stays_clear_of(found: Assignment, state: Int, value: u64, start: u64) {
   require 0 <= state < found.values.size, blank.values(found.problem.width).has(start)
   require word.distance(value, found.values[state]) <= tolerance(found, state)
   claim value == found.values[state] or value != start
-  claim value == found.values[state]
-    or found.values.has(start)
-    or word.distance(value, start) >= blank.margin(found.problem, state)
+  claim is_clear_of(found, state, value, start)
 
   flips = tolerance(found, state)
   bits = word.distance(found.values[state], start)
   prove flips > 0 or value == found.values[state]
-  prove flips == 0 or found.values.has(start) or bits - flips >= blank.margin(found.problem, state)
+  prove flips == 0
+    or found.values.has(start)
+    or bits - flips >= blank.margin(found.problem, state)
+    or (found.problem.corrected(state) > 0 and flips < bits < blank.margin(found.problem, state))
   prove every other, held in found.values {
     other == state or word.distance(found.values[state], held) > flips
   }

@@ -20,7 +20,7 @@ test "a value halfway between two states is read as neither" {
 }
 
 test "blank memory is rejected, and it takes a state's margin to damage it into one" (seed: u64) {
-  asked = plain.small_problem(seed)
+  asked = each(plain.small_problem(seed), plain.tolerant_problem(seed))
   values = plain.solve(asked) else return
 
   // The plain search always starts from zero, so this also tries the inverse of its answer.
@@ -32,6 +32,8 @@ test "blank memory is rejected, and it takes a state's margin to damage it into 
     for damage in 0..1 << asked.width {
       value = start ^ u64(damage)
       if state_of(found, value) is some(seen) and value != found.values[seen] {
+        is_cautioned = plain.flips(found.values[seen], start) < plain.margin(asked, seen)
+        if is_cautioned and asked.states[seen].tolerance is not none { continue }
         expect plain.flips(0, u64(damage)) >= plain.margin(asked, seen)
       }
     }
@@ -39,7 +41,7 @@ test "blank memory is rejected, and it takes a state's margin to damage it into 
 }
 
 test "no damage short of the required gap turns one state into another" (seed: u64) {
-  asked = plain.small_problem(seed)
+  asked = each(plain.small_problem(seed), plain.tolerant_problem(seed))
   values = plain.solve(asked) else return
   found = Assignment.of(asked, values) else panic("the plain search's answer was refused")
   for stored, value in values {
@@ -62,7 +64,7 @@ test "a state only tolerates the bits that its guards have to spare" {
 }
 
 test "wherever a transition is cut, it takes a guard's flips to be read as its state" (seed: u64) {
-  asked = plain.guarded_problem(seed)
+  asked = each(plain.guarded_problem(seed), plain.tolerant_problem(seed))
   values = plain.solve(asked) else return
   found = Assignment.of(asked, values) else panic("the plain search's answer was refused")
   for step in asked.guarded {
@@ -74,4 +76,13 @@ test "wherever a transition is cut, it takes a guard's flips to be read as its s
       }
     }
   }
+}
+
+test "a given tolerance is used as it is, and another state's only gives way where they'd overlap" {
+  // The two are 8 bits apart, so each would tolerate 3.
+  (given, expected) = each((0, 3), (1, 3), (4, 3), (5, 2), (7, 0))
+  asked = parse.problem_from("width 16\nstate A\nstate B")
+  tolerant = plain.with_tolerances(asked, state => if state == 0 { given } else { none })
+  found = Assignment.of(tolerant, [0x5aa5, 0xc33c]) else panic("they're too close")
+  expect [0, 1].map(state => tolerance(found, state)) == [given, expected]
 }
