@@ -51,6 +51,14 @@ test "it agrees with the plain search on thousands of problems with guards" {
   }
 }
 
+test "it agrees with the plain search on thousands of problems with tolerances" {
+  set_time_limit(120s)
+  for seed in 0..2000 {
+    asked = plain.tolerant_problem(seed)
+    expect (seed, is_solvable(asked)) == (seed, plain.solve(asked) is not none)
+  }
+}
+
 // These are the known sizes of the largest binary codes, A(width, gap).
 test "it finds the largest codes, and rules out larger ones" {
   (width, gap, most) =

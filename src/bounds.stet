@@ -3,6 +3,7 @@
 part proofs/plotkin, proofs/spheres
 
 import ./backtrack
+import ./blank
 import ./demands { Demands }
 import ./obstacle { Obstacle }
 import ./word
@@ -15,6 +16,7 @@ pub fn find_obstacle(asked: Demands) -> Obstacle? {
   claim result is none or asked.allows_nothing()
 
   shipped_conflict(asked)
+    else shipped_near_blank(asked)
     else too_many_states(asked)
     else crowded_group(asked)
     else backtrack.stranded_state(asked, stranded_state_budget)
@@ -34,6 +36,22 @@ fn shipped_conflict(asked: Demands) -> Obstacle? {
 
       bits = word.distance(from, to)
       if bits < asked.gaps[a][b] { return :shipped_too_close(a, b, bits, asked.gaps[a][b]) }
+    }
+  }
+
+  none
+}
+
+fn shipped_near_blank(asked: Demands) -> Obstacle? {
+  claim result is none or asked.allows_nothing()
+
+  for state, keepout in asked.keepouts {
+    constant = asked.shipped[state] else continue
+    for value in blank.values(asked.width) {
+      bits = word.distance(constant, value)
+      if not keepout.allows_distance(bits) {
+        return :shipped_near_blank(state, value, bits, Int(keepout.margin) + keepout.flips)
+      }
     }
   }
 

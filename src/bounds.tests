@@ -57,3 +57,15 @@ test "a state that's shut out by shipped values is named" {
     """)
   expect find_obstacle(Demands.of(asked)) == :stranded(3)
 }
+
+fn obstacle_to_correcting(value: Str) -> Obstacle? {
+  asked = parse.problem_from("width 16\nstate A = {value}\nstate B\napart A B 4")
+  find_obstacle(Demands.of(plain.with_tolerances(asked, state => 1 - state)))
+}
+
+test "a shipped state that would be corrected too near to blank memory is named" {
+  expect obstacle_to_correcting("0x0001") == :shipped_near_blank(0, 0, 1, 5)
+  expect obstacle_to_correcting("0x000F") == :shipped_near_blank(0, 0, 4, 5)
+  expect obstacle_to_correcting("0x0FFF") == :shipped_near_blank(0, 0xffff, 4, 5)
+  expect obstacle_to_correcting(each("0x0000", "0x0007", "0x001F", "0xFFFF")) is none
+}

@@ -4,6 +4,7 @@
 // still be reached, and if not, all the values that begin that way are skipped together.
 part proofs/pruning
 
+import ./blank { Keepout }
 import ./word { Width }
 
 // The value has to differ from `word` in at least this many bits.
@@ -21,6 +22,7 @@ pub data Candidates {
   must_clear: u64 = 0,
   limits: List<Limit> = [],
   masked_limits: List<MaskedLimit> = [],
+  keepout: Keepout = Keepout {},
   followers: [u64; 64] = [0; 64],  // If a bit is set, these lower bits have to be set too.
 }
 
@@ -29,6 +31,7 @@ pub spec fn Candidates.admits(self, value: u64) -> Bool {
     and @must_set & ~value == 0
     and @must_clear & value == 0
     and @is_far_enough(value)
+    and @keepout.allows(value, @width)
     and has_followers(value, @followers)
 }
 
@@ -83,7 +86,9 @@ pub simd fn Candidates.scan(self, start: u64, edit fuel: Int) -> Scan {
     proof one_more_bit(self, value, bit, ones[bit + 1], set)
     is_new = (ones[bit + 1] | @must_clear) & mask == 0
     fuel -= if is_new { 4 + @limits.size + @masked_limits.size } else { 4 }
-    if set & clear == 0 and (not is_new or @can_reach_limits(set, lower & ~(set | clear))) {
+    if set & clear == 0
+        and (not is_new or @can_reach_limits(set, lower & ~(set | clear)))
+        and (bit > 0 or @keepout.allows(value, @width)) {
       if bit == 0 { return :found(value) }
       ones[bit] = set
       bit -= 1

@@ -4,9 +4,12 @@
 // are as far apart as both steps together.
 //
 // An interrupted transition can leave either of its ends, so a guard is also a gap to each of them.
+//
+// The flips that firmware corrects are added to the gaps and guards here.
 import ./assignment { is_impossible, is_solution }
+import ./blank { Keepout }
 import ./obstacle { Obstacle }
-import ./problem { GuardedStep, Problem }
+import ./problem { Bits, GuardedStep, Problem }
 import ./word { Width }
 
 // How one state's bits relate to another's. A state is above those that it can be cleared to.
@@ -18,7 +21,9 @@ pub type Demands {
   pub readonly gaps: List<List<u8>>,  // A state's gap to itself is 0.
   pub readonly ranks: List<List<Rank>>,
   pub readonly guarded: List<GuardedStep>,
+  pub readonly keepouts: List<Keepout>,
 }
+  claim @keepouts.size == @shipped.size
   claim every step in @guarded { step.is_for(@shipped.size) }
   claim @gaps.size == @shipped.size and every row in @gaps { row.size == @shipped.size }
   claim @ranks.size == @shipped.size and every row in @ranks { row.size == @shipped.size }
@@ -37,6 +42,7 @@ pub spec fn Demands.allows(self, values: [u64]) -> Bool {
       if @shipped[state] is some(shipped) { value == shipped }
     })
     and (every step in @guarded { step.is_kept(values) })
+    and (every state, value in values { @keepouts[state].allows(value, @width) })
     and every a in 0..values.size {
       every b in 0..values.size { @allows_pair(a, b, values[a], values[b]) }
     }
@@ -66,7 +72,8 @@ pub spec fn Demands.follow_from(self, problem: Problem) -> Bool {
   }
 }
 
-// Fails with an Obstacle if the transitions can't be made at all, or a guard plainly can't be kept.
+// Fails with an Obstacle if the transitions can't be made at all, or a guard or a tolerance plainly
+// can't be kept.
 pub fn Demands.of(problem: Problem) -> Demands {
   // Nothing is demanded that a solution doesn't have.
   claim if succeeds { result.follow_from(problem) } else { is_impossible(problem) }
@@ -82,6 +89,13 @@ pub fn Demands.of(problem: Problem) -> Demands {
     })),
     ranks: List.filled(size, List.filled(size, Rank.unrelated)),
     guarded: problem.guarded,
+    keepouts: List.filled(size, Keepout {}),
+  }
+
+  for state in 0..size {
+    invariant demands.size() == size and demands.follow_from(problem)
+
+    if problem.corrected(state) > 0 { demands.make_room(problem, state) }
   }
 
   for step in problem.transitions {
@@ -119,6 +133,25 @@ pub fn Demands.longest_chain(self, state: Int, rank: Rank) -> Int {
   }
 
   longest
+}
+
+// Leaves room for the flips that firmware corrects in this state.
+fn Demands.make_room(edit self, problem: Problem, state: Int) {
+  for other in 0..@size() {
+    if other == state { continue }
+    bits = problem.gap_with_tolerances(state, other)
+    if bits > problem.width { fail Obstacle.wide_pair(state, other, bits) }
+    @separate(state, other, u8(bits))
+  }
+
+  for at, step in problem.guarded {
+    if step.bits[state] == 0 { continue }
+    bits = Int(step.bits[state]) + problem.corrected(state)
+    if bits > problem.width { fail Obstacle.wide_guard(state, step.from, step.to, bits) }
+    @guarded[at].bits[state] = Bits(bits)
+  }
+
+  @keepouts[state] = blank.keepout(problem, state)
 }
 
 fn Demands.put_above(edit self, from: Int, to: Int) {

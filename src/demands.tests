@@ -61,3 +61,28 @@ test "nothing is demanded that a solution doesn't have" (seed: u64) {
     }
   }
 }
+
+// Firmware corrects this many flips of A, B and C.
+fn tolerant_demands(lines: Str, given: [Int]) -> Demands {
+  asked = parse.problem_from("width 8\nstate A\nstate B\nstate C\n{lines}")
+  Demands.of(plain.with_tolerances(asked, state => given[state]))
+}
+
+test "a gap holds after either state is corrected, and no word is corrected to both" {
+  expect tolerant_demands("apart * * 4", [1, 2, 0]).gaps == [[0, 6, 5], [6, 0, 6], [5, 6, 0]]
+  expect tolerant_demands("", [3, 2, 0]).gaps == [[0, 6, 4], [6, 0, 3], [4, 3, 0]]
+}
+
+test "a guard holds after its state is corrected" {
+  expect tolerant_demands("clear A -> B\nguard C 3", [1, 1, 2]).guarded[0].bits == [0, 0, 5]
+}
+
+test "a tolerance that needs more bits than the word has is an obstacle" {
+  expect tolerant_demands("apart A B 7", [0, 2, 0]) fails Obstacle.wide_pair(1, 0, 9)
+  expect tolerant_demands("clear A -> B\nguard C 7", [0, 0, 2]) fails Obstacle.wide_guard(
+    2,
+    0,
+    1,
+    9,
+  )
+}
