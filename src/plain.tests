@@ -342,7 +342,12 @@ pub fn uniform_problem(width: Width, size: Size, gap: Int) -> Problem {
 }
 
 // Makes a problem of any width from values that are known to solve it, mostly with no bit to spare.
-pub fn planted_problem(seed: i128, most_states: Int = 8, has_guards: Bool = false) -> Problem {
+pub fn planted_problem(
+  seed: i128,
+  most_states: Int = 8,
+  has_guards: Bool = false,
+  has_tolerances: Bool = false,
+) -> Problem {
   var rng = random.new(seed)
   width = rng.between(1, 64)
   var values = List<u64>()
@@ -362,22 +367,37 @@ pub fn planted_problem(seed: i128, most_states: Int = 8, has_guards: Bool = fals
     shipped: if rng.chance(shipped_chance) { values[state] } else { none },
   }))
 
+  corrected = values.map(value => {
+    nearest = values.filter(other => other != value).map(other => flips(value, other)).min()
+    if has_tolerances { rng.between(0, ((nearest else width) - 1) / 2) } else { 0 }
+  })
+
   largest_gap = rng.between(width / 3 + 1, 64)
   transition_chance = if rng.chance(0.3) { 0.0 } else { 0.7 }
   for a, from in values {
     for b, to in values {
       if a == b { continue }
-      made.separate(a, b, Gap(min(flips(from, to), largest_gap)))
+      room = flips(from, to) - max(corrected[a], corrected[b])
+      made.separate(a, b, Gap(min(room, largest_gap)))
       if from | to == from and rng.chance(transition_chance) { made.add_transition(a, b) }
     }
   }
 
-  if not has_guards { return made }
-  largest_guard = rng.between(1, width / 3 + 1)
-  with_guards(
-    made,
-    (from, to, state) => min(clearance(values[state], values[from], values[to]), largest_guard),
-  )
+  if has_guards {
+    largest_guard = rng.between(1, width / 3 + 1)
+    made = with_guards(made, (from, to, state) => {
+      room = clearance(values[state], values[from], values[to]) - corrected[state]
+      room.clamp(0, largest_guard)
+    })
+  }
+
+  if not has_tolerances { return made }
+
+  // A state that's too near to blank memory for its tolerance goes without.
+  with_tolerances(made, state => {
+    alone = with_tolerances(made, one => if one == state { corrected[state] } else { none })
+    if is_met(alone, values) { corrected[state] } else { none }
+  })
 }
 
 // Makes a problem as an engineer might write it: one gap for all, larger ones for a few dangerous

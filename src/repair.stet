@@ -2,8 +2,10 @@
 // in a moment what backtracking would take years to reach, but it can't tell that nothing exists.
 //
 // Each pair of states has a weight, and so does each guard. When no flip helps a state, its broken
-// pairs and guards get heavier, until mending them is worth breaking others.
+// pairs and guards get heavier, until mending them is worth breaking others. A state's weight
+// with itself is for its keepout.
 import random
+import ./blank { Keepout }
 import ./demands { Demands, Rank }
 import ./word { Width }
 
@@ -93,7 +95,8 @@ simd fn Repairer.visit(edit self, asked: Demands, state: Int, edit fuel: Int) ->
   ranks = asked.ranks[state]
   weights = @weights[state]
   fuel -= 8 + @values.size
-  var is_sound = true
+  keepout = asked.keepouts[state]
+  var is_sound = keepout.allows(value, asked.width)
   for other, theirs in @values {
     if is_broken(value, theirs, gaps[other], ranks[other]) {
       is_sound = false
@@ -134,6 +137,11 @@ simd fn Repairer.visit(edit self, asked: Demands, state: Int, edit fuel: Int) ->
     add_gains(edit gains, mending, guard.breaking, i32(@guard_weights[guard.step][guard.state]))
   })
 
+  if keepout.flips > 0 {
+    add_keepout_gains(edit gains, keepout, value, asked.width, i32(weights[state]))
+    fuel -= 32
+  }
+
   fuel -= 64 + 2 * @values.size
   (gain, bit) = @best_flip(gains, asked.width)
   if gain > 0 or (gain == 0 and @rng.below(4) == 0) {
@@ -143,6 +151,36 @@ simd fn Repairer.visit(edit self, asked: Demands, state: Int, edit fuel: Int) ->
   }
 
   false
+}
+
+// Only the number of ones matters to a keepout, and it may be left in either direction.
+fn add_keepout_gains(
+  edit gains: [i32; 64],
+  keepout: Keepout,
+  value: u64,
+  width: Width,
+  weight: i32,
+) {
+  ones = value.count_ones()
+  depth = depth_in(keepout, ones, width)
+  for (next, bits) in [(ones + 1, ~value), (ones - 1, value)] {
+    if next < 0 or next > width { continue }
+    next_depth = depth_in(keepout, next, width)
+    if next_depth < depth { add_gains(edit gains, bits, 0, weight) }
+    if next_depth > depth { add_gains(edit gains, 0, bits, weight) }
+  }
+}
+
+// Returns how many flips it takes to get a value with this many ones out of the keepout. If there's
+// no way out, that's more than the width.
+fn depth_in(keepout: Keepout, ones: Int, width: Width) -> Int {
+  for flips in 0..=width {
+    for count in [ones + flips, ones - flips] {
+      if 0 <= count <= width and keepout.allows(word.low_bits(count), width) { return flips }
+    }
+  }
+
+  width + 1
 }
 
 // A guard with no bit to spare, and the flips of one of its three states that add a bit to it or
@@ -223,6 +261,11 @@ fn Repairer.raise_weights(edit self, asked: Demands, state: Int, edit fuel: Int)
       @weights[other][state] += 1
       is_too_heavy = is_too_heavy or @weights[state][other] >= max_weight
     }
+  }
+
+  if not asked.keepouts[state].allows(@values[state], asked.width) {
+    @weights[state][state] += 1
+    is_too_heavy = is_too_heavy or @weights[state][state] >= max_weight
   }
 
   each_tight_guard(asked, @values, state, edit fuel, guard => {

@@ -12,6 +12,7 @@ fn is_repaired(asked: Problem, budget: Int) -> Bool {
 
 test "whatever it returns is a solution" (seed: u64) {
   _ = is_repaired(plain.each_small_problem(seed), 20_000)
+  _ = is_repaired(plain.tolerant_problem(seed), 20_000)
 }
 
 test "the first guess already puts twice as many states as bits half a word apart" {
@@ -63,4 +64,21 @@ test "a guard that can't be mended never outgrows its weight" {
 test "it moves a transition's ends away from a guarded state that has shipped" {
   asked = parse.problem_from("width 32\nstate A\nstate B\nstate C = 0x5AC3A53C\nclear A -> B")
   expect is_repaired(plain.with_guards(asked, (_, _, _) => 31), 1_000_000)
+}
+
+test "it takes a state out of its keepout, on the side that the other demands leave open" {
+  // B has at most 14 ones, and its keepout closes 1 to 5 of them, and 13 to 17.
+  asked = parse.problem_from("width 64\nstate A = 0xFFFFFFFF\nstate B\napart A B 13\nclear A -> B")
+  needed = Demands.of(plain.with_tolerances(asked, state => 5 * state))
+  var repairer = Repairer(needed, [0, word.low_bits(each(0..33))])
+  expect repairer.advance(needed, 100_000) is some([_, value]) and value.count_ones() is 0 | 6..=12
+}
+
+test "a keepout that can't be left never outgrows its weight" {
+  asked = parse.problem_from("width 8\nstate A = 1")
+  needed = Demands.of(plain.with_tolerances(asked, _ => 1))
+  var repairer = Repairer(needed, [1]), fuel = 0
+  repairer.weights[0][0] = max_weight - 1
+  repairer.raise_weights(needed, 0, edit fuel)
+  expect repairer.weights[0][0] == max_weight / 2
 }

@@ -100,6 +100,15 @@ test "every planted problem with guards is solved in good time" {
   }
 }
 
+test "every planted problem with tolerances is solved in good time" {
+  set_time_limit(120s)
+  for seed in 0..500 {
+    asked = plain.planted_problem(seed, 12, has_guards: seed % 2 == 0, has_tolerances: true)
+    expect (seed, solve_briefly(asked) is :solved(found) and plain.is_met(asked, found.values))
+      == (seed, true)
+  }
+}
+
 test "states that are no part of a conflict don't hide it" {
   // S6 needs 9 ones and S4 needs 7 more, but S0 already has all 16.
   asked = parse.problem_from("""
