@@ -135,6 +135,13 @@ pub fn Demands.longest_chain(self, state: Int, rank: Rank) -> Int {
   longest
 }
 
+// Gives the first states these keepouts in place of their own.
+pub fn Demands.replace_keepouts(edit self, keepouts: [Keepout]) {
+  require keepouts.size <= @size()
+
+  for state, keepout in keepouts { @keepouts[state] = keepout }
+}
+
 // Leaves room for the flips that firmware corrects in this state.
 fn Demands.make_room(edit self, problem: Problem, state: Int) {
   for other in 0..@size() {

@@ -68,7 +68,7 @@ fn hex_value(text: Str) -> u64 {
 
 test "what's printed meets the input, and it's refused only if nothing can" (seed: u64)
     with scenarios {
-  asked = plain.each_small_problem(seed)
+  asked = each(plain.small_problem(seed), plain.guarded_problem(seed))
   with_tool(() => {
     ran = run_command("", input: input_for(asked))
     if plain.solve(asked) is none {

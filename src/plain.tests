@@ -123,7 +123,7 @@ pub fn tolerant_problem(seed: i128) -> Problem {
 
 // Runs a test once on each kind of small problem.
 pub fn each_small_problem(seed: i128) -> Problem {
-  each(small_problem(seed), guarded_problem(seed))
+  each(small_problem(seed), guarded_problem(seed), tolerant_problem(seed))
 }
 
 pub fn flips(a: u64, b: u64) -> Int {
@@ -275,11 +275,11 @@ pub fn is_met(asked: Problem, values: [u64]) -> Bool {
   values.size == asked.size() and are_tolerances_safe(asked, values)
 }
 
-fn complete(asked: Problem, edit values: List<u64>) -> Bool {
-  if values.size == asked.size() { return are_tolerances_safe(asked, values) }
+fn complete(asked: Problem, edit values: List<u64>, accepts: fn([u64]) -> Bool) -> Bool {
+  if values.size == asked.size() { return accepts(values) }
   for value in 0..1 << asked.width {
     values.push(u64(value))
-    if last_value_suits(asked, values) and complete(asked, edit values) { return true }
+    if last_value_suits(asked, values) and complete(asked, edit values, accepts) { return true }
     _ = values.pop()
   }
 
@@ -288,7 +288,14 @@ fn complete(asked: Problem, edit values: List<u64>) -> Bool {
 
 pub fn solve(asked: Problem) -> List<u64>? {
   var values = List<u64>()
-  if complete(asked, edit values) { values } else { none }
+  if complete(asked, edit values, all => are_tolerances_safe(asked, all)) { values } else { none }
+}
+
+// Says whether a solution to what was asked can also meet the gaps and guards of `harder`, whose
+// last states are the same. The tolerances only have to be safe for what was asked.
+pub fn can_also_meet(asked: Problem, harder: Problem) -> Bool {
+  var values = List<u64>()
+  complete(harder, edit values, all => are_tolerances_safe(asked, all.last_items(asked.size())))
 }
 
 test "the random problems are a mix of solvable and impossible ones" {

@@ -12,7 +12,6 @@ fn is_repaired(asked: Problem, budget: Int) -> Bool {
 
 test "whatever it returns is a solution" (seed: u64) {
   _ = is_repaired(plain.each_small_problem(seed), 20_000)
-  _ = is_repaired(plain.tolerant_problem(seed), 20_000)
 }
 
 test "the first guess already puts twice as many states as bits half a word apart" {

@@ -1,7 +1,7 @@
 // Spends the bits that are left over once the requirements are met. First it moves the states off
 // blank memory, then as far from it as their margins, and then it widens all of the gaps. A blank
 // value that's avoided counts as one more shipped state, and each state's margin as its required
-// gap.
+// gap. The room for a given tolerance comes on top of each gap.
 //
 // Pairs and guards with the same required gap form a tier. The tiers take turns to gain one more
 // bit, most dangerous first. One that a short search can't widen keeps the gap that it has, and the
@@ -11,7 +11,7 @@
 // machine.
 import ./assignment { Assignment }
 import ./backtrack { Backtracker }
-import ./blank
+import ./blank { Keepout }
 import ./bounds
 import ./candidates { Candidates, Limit }
 import ./demands { Demands }
@@ -49,8 +49,9 @@ data Tier {
 type Separation = pair(a: Int, b: Int) | guard(step: Int, state: Int)
 
 // The values always meet the goal, which starts as what was asked and only gets harder. Blank
-// values come after the real states.
-data Widener { margins: List<Gap>, goal: Problem, values: List<u64> }
+// values come after the real states. The margins and keepouts stay those of what was asked, though
+// the goal's gaps would give others.
+data Widener { margins: List<Gap>, keepouts: List<Keepout>, goal: Problem, values: List<u64> }
 
 type Stopped {}
 
@@ -59,7 +60,9 @@ pub fn widen(start: Assignment, should_stop: fn() -> Bool) -> Widened {
 
   asked = start.problem
   margins = List.filled_by(asked.size(), state => blank.margin(asked, state))
-  var widener = Widener { margins, goal: asked, values: start.values }, was_stopped = false
+  keepouts = List.filled_by(asked.size(), state => blank.keepout(asked, state))
+  var widener = Widener { margins, keepouts, goal: asked, values: start.values }
+  var was_stopped = false
   {
     for value in blank.values(asked.width) { widener.avoid(value, should_stop) }
     widener.take_turns(asked, widener.margin_tiers(), should_stop)
@@ -163,10 +166,14 @@ fn Widener.take_turns(edit self, asked: Problem, tiers: [Tier], should_stop: fn(
 // Adds a bit to the goal if the values are already that far apart.
 inline fn Widener.gain_spare_bit(edit self, separation: Separation) -> Bool {
   is_cramped = match separation {
-    :pair(a, b) => word.distance(@values[a], @values[b]) == @goal.gap(a, b)
+    :pair(a, b) => {
+      bits = word.distance(@values[a], @values[b])
+      bits - max(@goal.corrected(a), @goal.corrected(b)) == @goal.gap(a, b)
+    }
     :guard(at, state) => {
       step = @goal.guarded[at]
-      word.clearance(@values[state], @values[step.from], @values[step.to]) == step.bits[state]
+      bits = word.clearance(@values[state], @values[step.from], @values[step.to])
+      bits - @goal.corrected(state) == step.bits[state]
     }
   }
 
@@ -225,7 +232,7 @@ fn Widener.reach(
   should_stop: fn() -> Bool,
 ) -> Bool {
   start = inverted(goal, guess, @margins.size) else copy guess
-  @values = attempt(goal, start, slices, should_stop) else return false
+  @values = attempt(goal, @keepouts, start, slices, should_stop) else return false
   @goal = goal
   true
 }
@@ -238,7 +245,9 @@ fn inverted(goal: Problem, values: [u64], real_count: Size) -> List<u64>? {
   var masks = Candidates { width: goal.width }, fuel = solve.slice
   for at in real_count..values.size {
     for state in 0..real_count {
-      masks.limits.push(Limit { word: values[state] ^ values[at], bits: goal.gap(state, at) })
+      bits = goal.gap_with_tolerances(state, at)
+      if bits > goal.width { return none }
+      masks.limits.push(Limit { word: values[state] ^ values[at], bits })
     }
   }
 
@@ -246,9 +255,21 @@ fn inverted(goal: Problem, values: [u64], real_count: Size) -> List<u64>? {
   values[..real_count].map(value => value ^ mask) + values[real_count..]
 }
 
-fn attempt(goal: Problem, values: [u64], slices: Int, should_stop: fn() -> Bool) -> List<u64>? {
-  if Assignment.of(goal, values) is not none { return copy values }
-  needed = Demands.of(goal) catch _ { return none }
+fn attempt(
+  goal: Problem,
+  keepouts: [Keepout],
+  values: [u64],
+  slices: Int,
+  should_stop: fn() -> Bool,
+) -> List<u64>? {
+  var is_kept_out = true
+  for state, keepout in keepouts {
+    if not keepout.allows(values[state], goal.width) { is_kept_out = false }
+  }
+
+  if is_kept_out and Assignment.of(goal, values) is not none { return copy values }
+  var needed = Demands.of(goal) catch _ { return none }
+  needed.replace_keepouts(keepouts)
   if bounds.find_obstacle(needed) is not none { return none }
   var repairer = Repairer(needed, values), backtracker = Backtracker(needed)
   for _ in 0..slices {

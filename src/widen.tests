@@ -93,14 +93,14 @@ test "in a small problem, no gap or guard could gain a bit unless another lost o
     for b in 0..a {
       var wider = copy reached
       wider.separate(a, b, reached.gap(a, b) + 1)
-      expect plain.solve(wider) is none
+      expect not plain.can_also_meet(asked, wider)
     }
   }
 
   for (step, state) in guards_of(reached) {
     var wider = copy reached
     wider.widen_guard(step, state)
-    expect plain.solve(wider) is none
+    expect not plain.can_also_meet(asked, wider)
   }
 }
 
@@ -111,7 +111,7 @@ test "a small problem avoids both blank values, or else all zeros, or else all o
   both = plain.blanks(asked)
   choices: List<List<u64>> = [both, [both[0]], [both[1]], []]
   expect unheld_blanks(asked, values) == choices.first_where(
-    avoided => plain.solve(plain.away_from(asked, avoided, (_, _) => 1)) is not none
+    avoided => plain.can_also_meet(asked, plain.away_from(asked, avoided, (_, _) => 1))
   )
 }
 
@@ -131,7 +131,7 @@ test "in a small problem, a state is only within its margin if it has to be" (se
         kept + Int(state == near and from == value)
       })
 
-      expect plain.solve(farther) is none
+      expect not plain.can_also_meet(asked, farther)
     }
   }
 }
@@ -201,4 +201,30 @@ test "wherever it's stopped, the requirements are still met" (seed: u64, stop_at
 test "spare bits widen a guard" {
   values = widest("width 16\nstate A = 0xFFFF\nstate B = 0x00FF\nstate C\nclear A -> B\nguard C 1")
   expect plain.clearance(values[2], values[0], values[1]) >= 6
+}
+
+test "widening takes a state across its keepout, and on to the middle" {
+  asked = parse.problem_from("width 32\nstate A\nstate B\napart A B 8")
+  start = solve.checked(plain.with_tolerances(asked, _ => 3), [each(u64(0), 0x7f), 0xffff_0000])
+  expect widen(start, () => false).best.values.map(value => plain.flips(value, 0)) == [16, 16]
+}
+
+test "a state that can't get across its keepout stops just short of it" {
+  // B has at most 7 ones, and would need 8 to keep its margin of 6 once it's corrected.
+  asked = parse.problem_from("width 32\nstate A = 0x7FFF\nstate B\napart A B 6\nclear A -> B")
+  found = first_solution(plain.with_tolerances(asked, state => 2 * state))
+  expect widen(found, () => false).best.values[1].count_ones() == 5
+}
+
+test "widening never undoes the room for a tolerance, in a word of any width" (seed: u64) {
+  set_time_limit(120s)
+  asked = plain.planted_problem(seed, 5, has_guards: true, has_tolerances: true)
+  found = solve_briefly(asked) else return
+  var calls = 0
+  widened = widen(found, () => {
+    calls += 1
+    calls > 100
+  })
+
+  expect plain.is_met(asked, widened.best.values)
 }
