@@ -25,6 +25,7 @@ fn input_for(asked: Problem) -> Text {
   for at, state in asked.states {
     text.add("state {state.name}")
     text.add(if state.shipped is some(value) { " = {value}\n" } else { "\n" })
+    if state.tolerance is some(bits) { text.add("tolerate {state.name} {bits}\n") }
     for other in 0..at {
       text.add("apart {state.name} {asked.name(other)} {asked.gap(at, other)}\n")
     }
@@ -68,7 +69,7 @@ fn hex_value(text: Str) -> u64 {
 
 test "what's printed meets the input, and it's refused only if nothing can" (seed: u64)
     with scenarios {
-  asked = each(plain.small_problem(seed), plain.guarded_problem(seed))
+  asked = plain.each_small_problem(seed)
   with_tool(() => {
     ran = run_command("", input: input_for(asked))
     if plain.solve(asked) is none {
@@ -77,6 +78,7 @@ test "what's printed meets the input, and it's refused only if nothing can" (see
     } else {
       expect ran.exit_code == 0 and ran.stderr == ""
       expect plain.is_met(asked, printed_values(asked, ran.stdout))
+      expect_safe_table(asked, ran.stdout)
     }
   })
 }
@@ -110,13 +112,17 @@ fn expect_safe_table(asked: Problem, output: Str) {
   expect rules.map(rule => rule.value) == values
   expect rules.map(rule => rule.name) == asked.states.map(state => state.name)
   for seen, rule in rules {
-    var could_be_wider = 2 * (rule.flips + 1) < asked.width
+    given = asked.states[seen].tolerance
+    if given is some(flips) { expect rule.flips == flips }
+    var could_be_wider = given is none and 2 * (rule.flips + 1) < asked.width
     for stored, other in rules {
       if stored == seen { continue }
       bits = plain.flips(rule.value, other.value)
       expect bits > rule.flips + other.flips
       expect bits - rule.flips >= asked.gap(stored, seen)
-      if bits - rule.flips == asked.gap(stored, seen) or bits <= 2 * (rule.flips + 1) {
+      if bits - rule.flips == asked.gap(stored, seen)
+          or bits <= 2 * (rule.flips + 1)
+          or bits == rule.flips + other.flips + 1 {
         could_be_wider = false
       }
     }
@@ -126,7 +132,8 @@ fn expect_safe_table(asked: Problem, output: Str) {
       hex = blank.hex(asked.width.ceil_div(4)).upper_ascii()
       caution = "holds 0x{hex}, which is only {bits.with_noun("bit")} from {rule.name}\n"
       expect output.contains(caution) == (bits < margin)
-      expect rule.flips <= max(bits - margin, 0)
+      most = if given is not none and bits < margin { bits - 1 } else { max(bits - margin, 0) }
+      expect rule.flips <= most
       if bits - rule.flips <= margin { could_be_wider = false }
     }
 
@@ -142,7 +149,8 @@ fn expect_safe_table(asked: Problem, output: Str) {
 
 test "firmware that follows the printed table keeps every required separation" (seed: u64)
     with scenarios {
-  asked = plain.planted_problem(seed, has_guards: each(false, true))
+  asked =
+    plain.planted_problem(seed, has_guards: each(false, true), has_tolerances: each(false, true))
   with_tool(() => {
     ran = run_command("--time 0s", input: input_for(asked))
     if ran.exit_code == 3 { return }
@@ -224,7 +232,12 @@ test "each state has its own tolerance, and one with no bit to spare has to matc
 }
 
 test "--read agrees with the printed table on every value" with scenarios {
-  input = each(uneven, all_shipped)
+  input = each(
+    uneven,
+    all_shipped,
+    "{uneven}\ntolerate C 0",
+    "{all_shipped}\ntolerate * 0\ntolerate OK 2",
+  )
   asked = parse.problem_from(input)
   with_tool(() => {
     ran = run_command(List.filled_by(256, value => "-r {value}").join(" "), input: input)

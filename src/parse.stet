@@ -6,10 +6,11 @@
 //   apart APPROVED * 16
 //   clear BLANK -> APPROVED
 //   guard * 4 during BLANK -> APPROVED
-part guard_lines, meaning, proofs/coverage
+//   tolerate APPROVED 1
+part guard_lines, tolerate_lines, meaning, proofs/coverage
 
 import ./paths
-import ./problem { Bits, Gap, GuardedStep, Problem, State, Transition }
+import ./problem { Bits, Flips, Gap, GuardedStep, Problem, State, Transition }
 import ./word { Width }
 
 pub type Mistake { pub readonly line: Int?, pub readonly message: Text }
@@ -41,7 +42,7 @@ pub fn problem_from(text: Str) -> Problem {
   }
 
   if states.is_empty() { fail Mistake { line: none, message: "no state is listed" } }
-  var asked = Problem(width, states)
+  var asked = Problem(width, with_tolerances(lines, positions, states, width))
   for at, line in lines {
     invariant gives_gaps(lines[..at], asked) and gives_transitions(lines[..at], asked)
     invariant every done in lines[..at] { done.is_understood(asked.states) }
@@ -116,7 +117,7 @@ fn split_lines(text: Str) -> List<Line> {
 
   claim if succeeds {
     every line in result {
-      line.keyword is "width" | "state" | "apart" | "clear" | "guard"
+      line.keyword is "width" | "state" | "apart" | "clear" | "guard" | "tolerate"
     }
   }
 
@@ -132,8 +133,10 @@ fn split_lines(text: Str) -> List<Line> {
     words = content.words().list()
     keyword = words.first() else continue
     line = Line { number: index + 1, keyword, operands: copy words[1..] }
-    if keyword is not "width" | "state" | "apart" | "clear" | "guard" {
-      fail line.mistake("expected width, state, apart, clear or guard, but found {keyword}")
+    if keyword is not "width" | "state" | "apart" | "clear" | "guard" | "tolerate" {
+      fail line.mistake(
+        "expected width, state, apart, clear, guard or tolerate, but found {keyword}"
+      )
     }
 
     lines.push(line)

@@ -11,6 +11,7 @@ const sample = """
   apart LOADED APPROVED 3
   clear BLANK -> LOADED -> APPROVED
   guard BLANK 3 during LOADED -> APPROVED
+  tolerate APPROVED 1
   """
 
 test "every kind of line is read" {
@@ -18,6 +19,7 @@ test "every kind of line is read" {
   expect parsed.width == 8
   expect parsed.states.map(state => state.name) == ["BLANK", "LOADED", "APPROVED"]
   expect parsed.states.map(state => state.shipped) == [0xff, none, none]
+  expect parsed.states.map(state => state.tolerance) == [none, none, 1]
   expect (parsed.gap(0, 1), parsed.gap(0, 2), parsed.gap(1, 2)) == (2, 4, 4)
   expect parsed.transitions == [Transition { from: 0, to: 1 }, Transition { from: 1, to: 2 }]
   expect parsed.guarded == [GuardedStep { from: 1, to: 2, bits: [3, 0, 0] }]
@@ -184,6 +186,25 @@ test "a file gives just the guards that its lines ask for, in any order" (seed: 
   expect found == expected
 }
 
+test "a name outranks `*`, in any order and however often a line is repeated" (seed: u64) {
+  var rng = random.new(seed), names: List<Text> = ["A", "a", "AB", "tolerate"]
+  width = rng.between(1, 64)
+  var lines = names.map(name => "state {name}") + ["width {width}"], given = Map<Text, Int>()
+  for name in names + ["*"] {
+    bits = rng.between(0, (width - 1) / 2)
+    for _ in 0..rng.below(3) {
+      lines.push("tolerate {name} {bits}")
+      given[name] = bits
+    }
+  }
+
+  rng.shuffle(edit lines)
+  for state in problem_from(lines.map(line => any_layout(line, edit rng)).join("")).states {
+    expected = if given.has(state.name) { given.get(state.name) } else { given.get("*") }
+    expect state.tolerance.map(bits => Int(bits)) == expected
+  }
+}
+
 test "a file from Windows reads the same" {
   expect problem_from("\u{feff}" + sample.replace("\n", "\r\n")) == problem_from(sample)
 }
@@ -203,7 +224,7 @@ fn mistake_in(text: Str) -> Text {
 }
 
 table Faulty | line: Str         | message: Str {
-  keyword    | "State C"         | "expected width, state, apart, clear or guard, but found State"
+  keyword    | "State C"         | "expected width, state, apart, clear, guard or tolerate, but found State"
   two_widths | "width 8"         | "the width is given twice"
   twice      | "state A"         | "A is listed twice"
   name       | "state 2B"        | "a name has to be a C identifier, and 2B isn't"
@@ -248,6 +269,30 @@ test "a faulty guard is reported with its line" {
   faulty = each(FaultyGuard.all)
   expect mistake_in("width 8\n{faulty.line}\nstate A\nstate B\nstate C\nclear A -> B -> C")
     == "line 2: {faulty.message}"
+}
+
+table FaultyTolerance | line: Str                         | message: Str {
+  no_name             | "tolerate"                        | "expected `tolerate NAME BITS`"
+  no_bits             | "tolerate B"                      | "expected `tolerate NAME BITS`"
+  extra               | "tolerate B 1 bit"                | "expected `tolerate NAME BITS`"
+  unknown             | "tolerate C 1"                    | "no state is named C"
+  negative            | "tolerate B -1"                   | "expected a number of bits from 0 to 3, but found -1"
+  huge                | "tolerate B 18446744073709551617" | "expected a number of bits from 0 to 3, but found 18446744073709551617"
+  other_for_name      | "tolerate A 2"                    | "A is already said to tolerate 1 bit"
+  other_for_all       | "tolerate * 1"                    | "* is already said to tolerate 0 bits"
+}
+
+test "a faulty tolerance is reported with its line" {
+  faulty = each(FaultyTolerance.all)
+  expect mistake_in("tolerate A 1\ntolerate * 0\n{faulty.line}\nstate A\nstate B\nwidth 8")
+    == "line 3: {faulty.message}"
+}
+
+test "a tolerance is less than half of the width" {
+  (width, most) = each((1, 0), (2, 0), (3, 1), (15, 7), (16, 7), (64, 31))
+  expect mistake_in("width {width}\nstate A\ntolerate A {most}") == "none"
+  expect mistake_in("width {width}\nstate A\ntolerate * {most + 1}")
+    == "line 3: expected a number of bits from 0 to {most}, but found {most + 1}"
 }
 
 test "a stray CR can't hide a requirement in a comment" {
