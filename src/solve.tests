@@ -146,6 +146,22 @@ test "every everyday problem is decided in good time, whether or not it has a so
   expect 400 <= solved <= 1600
 }
 
+test "every everyday problem whose firmware corrects a bit is decided in good time" {
+  set_time_limit(120s)
+  var solved = 0
+  for seed in 0..500 {
+    asked = plain.with_tolerances(plain.everyday_problem(seed), _ => 1)
+    outcome = solve_briefly(asked)
+    expect (seed, outcome is :undecided) == (seed, false)
+    if outcome is :solved(found) {
+      expect plain.is_met(asked, found.values)
+      solved += 1
+    }
+  }
+
+  expect 100 <= solved <= 400
+}
+
 test "every life cycle with guards is decided in good time" {
   set_time_limit(120s)
   var solved = 0

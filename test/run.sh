@@ -55,6 +55,12 @@ expect_exit 0 "$PROGRAM" in
 test ! -s err
 expect_text out 'Weakest guards (10 of 998)'
 
+# The same number of states, with the room that firmware needs to correct a bit of each.
+{ uniform 32 1000 7; echo 'tolerate * 1'; } > in
+expect_exit 0 "$PROGRAM" in
+test ! -s err
+test "$(grep -c '^  within 1 bit of ' out)" -eq 1000
+
 # This is far more states than any firmware has. Their constants have to be the same on every run,
 # and stay as they are once they've shipped.
 uniform 32 1000 8 > in
