@@ -14,6 +14,9 @@ import ./word { Width }
 const raises_per_halving = 20
 const max_weight = 1000
 
+// A state that's stuck in its keepout jumps out about once in this many times.
+const stalls_per_jump = 8
+
 pub type Repairer {
   values: List<u64>,
   weights: List<List<u16>>,
@@ -148,9 +151,21 @@ simd fn Repairer.visit(edit self, asked: Demands, state: Int, edit fuel: Int) ->
     @values[state] ^= u64(1) << bit
   } else {
     @raise_weights(asked, state, edit fuel)
+    if not keepout.allows(value, asked.width) and @rng.below(stalls_per_jump) == 0 {
+      @jump_out(keepout, state, asked.width)
+    }
   }
 
   false
+}
+
+// Takes a state out of its keepout on either side. Single flips only lead to the nearer one.
+fn Repairer.jump_out(edit self, keepout: Keepout, state: Int, width: Width) {
+  edit value = @values[state]
+  target = blank.values(width)[@rng.below(2)]
+  while value != target and not keepout.allows(value, width) {
+    value ^= (value ^ target) & (u64(1) << @rng.below(width))
+  }
 }
 
 // Only the number of ones matters to a keepout, and it may be left in either direction.

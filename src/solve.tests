@@ -109,6 +109,25 @@ test "every planted problem with tolerances is solved in good time" {
   }
 }
 
+test "a chain that only fits if one of its ends is blank is solved in good time" {
+  // S0 to S10 takes 14 bits, and only the counts from 6 to 18 are clear of both keepouts.
+  asked = parse.problem_from(
+    """
+      width 24
+      clear S0 -> S3 -> S10
+      clear S0 -> S5
+      clear S1 -> S4
+      clear S2 -> S6
+      clear S2 -> S7
+      apart * * 3
+      tolerate * 3
+      """
+      + List.filled_by(11, state => "\nstate S{state}").join("")
+  )
+  expect solve_briefly(asked) is :solved(found)
+    and (found.values[0] == 0xff_ffff or found.values[10] == 0)
+}
+
 test "states that are no part of a conflict don't hide it" {
   // S6 needs 9 ones and S4 needs 7 more, but S0 already has all 16.
   asked = parse.problem_from("""
