@@ -231,7 +231,7 @@ fn Widener.reach(
   slices: Int,
   should_stop: fn() -> Bool,
 ) -> Bool {
-  start = inverted(goal, guess, @margins.size) else copy guess
+  start = inverted(goal, @keepouts, guess) else copy guess
   @values = attempt(goal, @keepouts, start, slices, should_stop) else return false
   @goal = goal
   true
@@ -239,7 +239,8 @@ fn Widener.reach(
 
 // Inverts the same bits of every real state, so that all are far enough from the blank values. That
 // keeps their distances, even in a code that's too tight for any one of them to move.
-fn inverted(goal: Problem, values: [u64], real_count: Size) -> List<u64>? {
+fn inverted(goal: Problem, keepouts: [Keepout], values: [u64]) -> List<u64>? {
+  real_count = keepouts.size
   if not goal.transitions.is_empty() { return none }
   if goal.states[..real_count].any(state => state.shipped is not none) { return none }
   var masks = Candidates { width: goal.width }, fuel = solve.slice
@@ -251,8 +252,23 @@ fn inverted(goal: Problem, values: [u64], real_count: Size) -> List<u64>? {
     }
   }
 
-  :found(mask) = masks.scan(0, edit fuel) else return none
-  values[..real_count].map(value => value ^ mask) + values[real_count..]
+  var start: u64 = 0
+  while masks.scan(start, edit fuel) is :found(mask) {
+    moved = values[..real_count].map(value => value ^ mask) + values[real_count..]
+    if are_kept_out(keepouts, moved, goal.width) { return moved }
+    if fuel <= 0 or mask == word.low_bits(goal.width) { break }
+    start = mask + 1
+  }
+
+  none
+}
+
+fn are_kept_out(keepouts: [Keepout], values: [u64], width: word.Width) -> Bool {
+  for state, keepout in keepouts {
+    if not keepout.allows(values[state], width) { return false }
+  }
+
+  true
 }
 
 fn attempt(
@@ -262,12 +278,10 @@ fn attempt(
   slices: Int,
   should_stop: fn() -> Bool,
 ) -> List<u64>? {
-  var is_kept_out = true
-  for state, keepout in keepouts {
-    if not keepout.allows(values[state], goal.width) { is_kept_out = false }
+  if are_kept_out(keepouts, values, goal.width) and Assignment.of(goal, values) is not none {
+    return copy values
   }
 
-  if is_kept_out and Assignment.of(goal, values) is not none { return copy values }
   var needed = Demands.of(goal) catch _ { return none }
   needed.replace_keepouts(keepouts)
   if bounds.find_obstacle(needed) is not none { return none }

@@ -158,6 +158,13 @@ test "a code that's too tight to change is moved away from blank memory as a who
   )
 }
 
+test "a tight code is moved past the places that its keepouts close" {
+  // It's the same code, and none of its words may be 7 bits from blank memory.
+  asked = plain.with_tolerances(plain.uniform_problem(16, 32, 7), _ => 1)
+  values = widen(first_solution(asked), () => false).best.values
+  expect values.all(value => 6 <= plain.flips(value, 0) <= 10)
+}
+
 fn solve_briefly(asked: Problem) -> Assignment? {
   var slices = 0
   outcome = solve.solve(asked, () => {
