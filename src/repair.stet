@@ -99,7 +99,8 @@ simd fn Repairer.visit(edit self, asked: Demands, state: Int, edit fuel: Int) ->
   weights = @weights[state]
   fuel -= 8 + @values.size
   keepout = asked.keepouts[state]
-  var is_sound = keepout.allows(value, asked.width)
+  is_kept_out = keepout.allows(value, asked.width)
+  var is_sound = is_kept_out
   for other, theirs in @values {
     if is_broken(value, theirs, gaps[other], ranks[other]) {
       is_sound = false
@@ -151,16 +152,18 @@ simd fn Repairer.visit(edit self, asked: Demands, state: Int, edit fuel: Int) ->
     @values[state] ^= u64(1) << bit
   } else {
     @raise_weights(asked, state, edit fuel)
-    if not keepout.allows(value, asked.width) and @rng.below(stalls_per_jump) == 0 {
-      @jump_out(keepout, state, asked.width)
-    }
+    if not is_kept_out { @stall_in(keepout, state, asked.width) }
   }
 
   false
 }
 
-// Takes a state out of its keepout on either side. Single flips only lead to the nearer one.
-fn Repairer.jump_out(edit self, keepout: Keepout, state: Int, width: Width) {
+// The keepout gets heavier. Single flips only lead to its nearer side, so now and then the state
+// jumps to either one.
+fn Repairer.stall_in(edit self, keepout: Keepout, state: Int, width: Width) {
+  @weights[state][state] += 1
+  if @weights[state][state] >= max_weight { halve(edit @weights) }
+  if @rng.below(stalls_per_jump) != 0 { return }
   edit value = @values[state]
   target = blank.values(width)[@rng.below(2)]
   while value != target and not keepout.allows(value, width) {
@@ -268,7 +271,7 @@ inline fn Repairer.best_flip(edit self, gains: [i32; 64], width: Width) -> (i32,
   (best, tied.trailing_zeros())
 }
 
-fn Repairer.raise_weights(edit self, asked: Demands, state: Int, edit fuel: Int) {
+inline fn Repairer.raise_weights(edit self, asked: Demands, state: Int, edit fuel: Int) {
   var is_too_heavy = false
   for other, theirs in @values {
     if is_broken(@values[state], theirs, asked.gaps[state][other], asked.ranks[state][other]) {
@@ -276,11 +279,6 @@ fn Repairer.raise_weights(edit self, asked: Demands, state: Int, edit fuel: Int)
       @weights[other][state] += 1
       is_too_heavy = is_too_heavy or @weights[state][other] >= max_weight
     }
-  }
-
-  if not asked.keepouts[state].allows(@values[state], asked.width) {
-    @weights[state][state] += 1
-    is_too_heavy = is_too_heavy or @weights[state][state] >= max_weight
   }
 
   each_tight_guard(asked, @values, state, edit fuel, guard => {

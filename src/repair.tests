@@ -76,8 +76,8 @@ test "it takes a state out of its keepout, on the side that the other demands le
 test "a keepout that can't be left never outgrows its weight" {
   asked = parse.problem_from("width 8\nstate A = 1")
   needed = Demands.of(plain.with_tolerances(asked, _ => 1))
-  var repairer = Repairer(needed, [1]), fuel = 0
+  var repairer = Repairer(needed, [1])
   repairer.weights[0][0] = max_weight - 1
-  repairer.raise_weights(needed, 0, edit fuel)
+  repairer.stall_in(needed.keepouts[0], 0, needed.width)
   expect repairer.weights[0][0] == max_weight / 2
 }
