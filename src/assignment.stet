@@ -18,29 +18,46 @@ pub spec fn is_solution(problem: Problem, values: [u64]) -> Bool {
     and (every a in 0..values.size {
       every b in 0..a { word.distance(values[a], values[b]) >= problem.gap(a, b) }
     })
-    and every state in 0..values.size {
-      problem.corrected(state) == 0 or is_safe_to_correct(problem, values, state)
-    }
+    and are_safe_to_correct(problem, values)
 }
 
-// Correcting the state's flips keeps rules 5, 9, 6 and 7 of NOTES.md, in that order.
+pub spec fn are_safe_to_correct(problem: Problem, values: [u64]) -> Bool {
+  require values.size == problem.size()
+
+  every state in 0..values.size {
+    problem.corrected(state) == 0 or is_safe_to_correct(problem, values, state)
+  }
+}
+
 pub spec fn is_safe_to_correct(problem: Problem, values: [u64], state: Int) -> Bool {
   require 0 <= state < values.size, values.size == problem.size()
 
-  flips = problem.corrected(state)
   (every other in 0..values.size {
-    bits = word.distance(values[state], values[other])
-    other == state
-      or (bits > flips + problem.corrected(other) and bits - flips >= problem.gap(state, other))
+    other == state or spares_state(problem, values, state, other)
   })
-    and (every step in problem.guarded {
-      bits = word.clearance(values[state], values[step.from], values[step.to])
-      step.bits[state] == 0 or bits - flips >= step.bits[state]
-    })
-    and every value in blank.values(problem.width) {
-      (bits, margin) = (word.distance(values[state], value), blank.margin(problem, state))
-      values.has(value) or (bits > flips and (bits < margin or bits - flips >= margin))
-    }
+    and (every step in problem.guarded { spares_guard(problem, values, state, step) })
+    and spares_blank(problem, values, state, 0)
+    and spares_blank(problem, values, state, word.low_bits(problem.width))
+}
+
+// No word is corrected to both states, and the other still needs its gap in flips (rule 5).
+pub spec fn spares_state(problem: Problem, values: [u64], state: Int, other: Int) -> Bool {
+  nearest = word.distance(values[state], values[other]) - problem.corrected(state)
+  nearest > problem.corrected(other) and nearest >= problem.gap(state, other)
+}
+
+// What a transition can leave still needs the guard's flips (rule 9).
+pub spec fn spares_guard(problem: Problem, values: [u64], state: Int, step: GuardedStep) -> Bool {
+  bits = word.clearance(values[state], values[step.from], values[step.to])
+  step.bits[state] == 0 or bits - problem.corrected(state) >= step.bits[state]
+}
+
+// A blank value that no state holds isn't corrected (rule 6), and still needs the margin in flips,
+// unless the constant itself is nearer (rule 7).
+pub spec fn spares_blank(problem: Problem, values: [u64], state: Int, value: u64) -> Bool {
+  (bits, margin) = (word.distance(values[state], value), blank.margin(problem, state))
+  nearest = bits - problem.corrected(state)
+  values.has(value) or (nearest > 0 and (nearest >= margin or bits < margin))
 }
 
 pub spec fn is_impossible(problem: Problem) -> Bool {
@@ -71,11 +88,19 @@ pub fn Assignment.of(problem: Problem, values: [u64]) -> Assignment? {
     }
   }
 
+  if not all_have_room(problem, values) { return none }
+  Assignment { problem, values: copy values }
+}
+
+fn all_have_room(problem: Problem, values: [u64]) -> Bool {
+  proved require values.size == problem.size()
+  claim result == are_safe_to_correct(problem, values)
+
   for state in 0..values.size {
-    if problem.corrected(state) > 0 and not has_room(problem, values, state) { return none }
+    if problem.corrected(state) > 0 and not has_room(problem, values, state) { return false }
   }
 
-  Assignment { problem, values: copy values }
+  true
 }
 
 fn has_room(problem: Problem, values: [u64], state: Int) -> Bool {
@@ -85,6 +110,8 @@ fn has_room(problem: Problem, values: [u64], state: Int) -> Bool {
 
   value = values[state]
   for other, theirs in values {
+    invariant every done in 0..other { done == state or spares_state(problem, values, state, done) }
+
     if other == state { continue }
     bits = word.distance(value, theirs)
     if bits <= problem.corrected(state) + problem.corrected(other) { return false }
@@ -96,6 +123,8 @@ fn has_room(problem: Problem, values: [u64], state: Int) -> Bool {
     if step.bits[state] > 0 and bits - problem.corrected(state) < step.bits[state] { return false }
   }
 
+  proof word.no_distance_means_equal(value, 0)
+  proof word.no_distance_means_equal(value, word.low_bits(problem.width))
   keepout = blank.keepout(problem, state)
   blank.values(problem.width)
     .all(start => values.has(start) or keepout.allows_distance(word.distance(value, start)))

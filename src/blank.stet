@@ -34,6 +34,8 @@ pub data Keepout { flips: Flips = 0, margin: Gap = 1 }
 
 pub fn keepout(asked: Problem, state: Int) -> Keepout {
   require 0 <= state < asked.size()
+  claim result.flips == asked.corrected(state)
+  claim result.flips == 0 or result.margin == margin(asked, state)
 
   flips = asked.corrected(state)
   if flips == 0 { return Keepout {} }

@@ -6,6 +6,8 @@
 // An interrupted transition can leave either of its ends, so a guard is also a gap to each of them.
 //
 // The flips that firmware corrects are added to the gaps and guards here.
+part proofs/room
+
 import ./assignment { is_impossible, is_solution }
 import ./blank { Keepout }
 import ./obstacle { Obstacle }
@@ -93,7 +95,7 @@ pub fn Demands.of(problem: Problem) -> Demands {
   }
 
   for state in 0..size {
-    invariant demands.size() == size and demands.follow_from(problem)
+    invariant demands.stand_for(problem)
 
     if problem.corrected(state) > 0 { demands.make_room(problem, state) }
   }
@@ -144,21 +146,53 @@ pub fn Demands.replace_keepouts(edit self, keepouts: [Keepout]) {
 
 // Leaves room for the flips that firmware corrects in this state.
 fn Demands.make_room(edit self, problem: Problem, state: Int) {
+  proved require 0 <= state < problem.size(), problem.corrected(state) > 0
+  proved require @stand_for(problem)
+  claim if succeeds { @stand_for(problem) } else { is_impossible(problem) }
+
   for other in 0..@size() {
+    invariant @stand_for(problem)
+
     if other == state { continue }
     bits = problem.gap_with_tolerances(state, other)
+    prove every values: List<u64> {
+      if is_solution(problem, values) {
+        bits <= word.distance(values[state], values[other]) <= problem.width
+      }
+    } by {
+      pair_has_room(problem, values, state, other)
+    }
+
     if bits > problem.width { fail Obstacle.wide_pair(state, other, bits) }
     @separate(state, other, u8(bits))
   }
 
   for at, step in problem.guarded {
+    invariant @stand_for(problem)
+
     if step.bits[state] == 0 { continue }
     bits = Int(step.bits[state]) + problem.corrected(state)
+    prove every values: List<u64> {
+      if is_solution(problem, values) {
+        bits <= word.clearance(values[state], values[step.from], values[step.to]) <= problem.width
+      }
+    } by {
+      guard_has_room(problem, values, step, state)
+    }
+
     if bits > problem.width { fail Obstacle.wide_guard(state, step.from, step.to, bits) }
     @guarded[at].bits[state] = Bits(bits)
   }
 
-  @keepouts[state] = blank.keepout(problem, state)
+  keepout = blank.keepout(problem, state)
+  prove every values: List<u64> {
+    if is_solution(problem, values) { keepout.allows(values[state], problem.width) }
+  } by {
+    blank_has_room(problem, values, state, 0)
+    blank_has_room(problem, values, state, word.low_bits(problem.width))
+  }
+
+  @keepouts[state] = keepout
 }
 
 fn Demands.put_above(edit self, from: Int, to: Int) {

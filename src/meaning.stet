@@ -6,6 +6,7 @@ part of parse
 spec fn says_just(lines: [Line], asked: Problem) -> Bool {
   gives_width(lines, asked.width)
     and lists_states(lines, asked.states)
+    and gives_tolerances(lines, asked.width, asked.states)
     and gives_gaps(lines, asked)
     and gives_transitions(lines, asked)
     and gives_guards(lines, asked.states, asked.transitions, asked.guarded)
@@ -60,6 +61,38 @@ spec fn written_value(text: [u8]) -> Int {
   if plain.starts_with("0x") { return value_of_digits(plain[2..], 16) }
   if plain.starts_with("0b") { return value_of_digits(plain[2..], 2) }
   value_of_digits(plain, 10)
+}
+
+// A state has the number of every line that names it, or else of every line for `*`, or else none.
+spec fn gives_tolerances(lines: [Line], width: Int, states: [State]) -> Bool {
+  (every line in lines {
+    line.keyword != "tolerate" or line.is_tolerance(width, states)
+  })
+    and every state in states {
+      has_own_line = any line in lines { line.tolerance_for(state.name) is not none }
+      is_given_as(lines, if has_own_line { state.name } else { "*" }, state.tolerance)
+    }
+}
+
+spec fn Line.is_tolerance(self, width: Int, states: [State]) -> Bool {
+  @operands is [name, bits]
+    and (name == "*" or is_listed(name, states))
+    and 2 * value_of_digits(bits, 10) < width
+}
+
+spec fn is_given_as(lines: [Line], name: Str, flips: Flips?) -> Bool {
+  (flips is not none) == (any line in lines { line.tolerance_for(name) is not none })
+    and every line in lines {
+      if line.tolerance_for(name) is some(bits) { flips is some(given) and given == bits }
+    }
+}
+
+spec fn Line.tolerance_for(self, name: Str) -> Int? {
+  if @keyword == "tolerate" and @operands is [named, bits] and named == name {
+    value_of_digits(bits, 10)
+  } else {
+    none
+  }
 }
 
 spec fn gives_gaps(lines: [Line], asked: Problem) -> Bool {

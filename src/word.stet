@@ -72,6 +72,8 @@ pub proof fn no_shortcut(from: u64, middle: u64, to: u64) {
   claim distance(from, to) <= distance(middle, from) + distance(middle, to)
 }
 
+pub proof fn no_distance_means_equal(a: u64, b: u64) { claim (distance(a, b) == 0) == (a == b) }
+
 pub proof fn distance_is_within_width(a: u64, b: u64, width: Width) {
   require fits(a, width), fits(b, width)
   claim distance(a, b) <= width

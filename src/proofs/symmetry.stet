@@ -184,6 +184,22 @@ proof fn swapping_bits_keeps_solution(asked: Demands, values: [u64], high: Int, 
   } by {
     swapping_keeps_clearance(values[state], values[step.from], values[step.to], high, low)
   }
+
+  prove every state, value in after { asked.keepouts[state].allows(value, asked.width) } by {
+    swapping_keeps_blank_distances(values[state], asked.width, high, low)
+  }
+}
+
+proof fn swapping_keeps_blank_distances(value: u64, width: word.Width, high: Int, low: Int) {
+  require 0 <= low < high < width
+
+  spec all = word.low_bits(width)
+  claim word.distance(swapped(value, high, low), 0) == word.distance(value, 0)
+  claim word.distance(swapped(value, high, low), all) == word.distance(value, all)
+
+  prove swapped(all, high, low) == all
+  swapping_keeps_pair(value, 0, high, low)
+  swapping_keeps_pair(value, all, high, low)
 }
 
 proof fn swapping_keeps_clearance(value: u64, from: u64, to: u64, high: Int, low: Int) {
