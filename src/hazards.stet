@@ -1,6 +1,7 @@
 // Ways to be read as the wrong state that the distances between states don't cover.
 import ./assignment { Assignment }
 import ./blank
+import ./problem { Transition }
 import ./reading
 import ./word
 
@@ -44,12 +45,43 @@ fn blank_memory(found: Assignment, value: u64) -> List<Hazard> {
 
 // If the power fails during a transition, any subset of its bits may have been cleared.
 fn interrupted_writes(found: Assignment) -> List<Hazard> {
+  // Each one's value can be left, and is read as its state.
+  claim every hazard in result { is_misreading(found, hazard) }
+
+  // Whatever can be left and is read as a third state has a hazard for that state.
+  claim every step in found.problem.transitions {
+    every state in 0..found.values.size { is_reported(found, step, state, result) }
+  }
+
   tolerances = List.filled_by(found.values.size, state => reading.tolerance(found, state))
   var hazards = List<Hazard>()
-  for step in found.problem.distinct_transitions() {
+  steps = found.problem.distinct_transitions()
+  for at, step in steps {
+    invariant every hazard in hazards { is_misreading(found, hazard) }
+    invariant every done in steps[..at] {
+      every state in 0..found.values.size { is_reported(found, done, state, hazards) }
+    }
+
+    spec before = hazards
     for state, value in found.values {
+      invariant every hazard in hazards { is_misreading(found, hazard) }
+      invariant every hazard in before { hazards.has(hazard) }
+      invariant every done in 0..state { is_reported(found, step, done, hazards) }
+
       if state == step.from or state == step.to { continue }
       nearest = (value & found.values[step.from]) | found.values[step.to]
+      prove word.can_leave(found.values[step.from], found.values[step.to], nearest) by {
+        word.clearance_is_to_nearest(value, found.values[step.from], found.values[step.to], nearest)
+      }
+
+      prove every left: u64 {
+        if word.can_leave(found.values[step.from], found.values[step.to], left) {
+          word.distance(left, value) >= word.distance(nearest, value)
+        }
+      } by {
+        word.clearance_is_to_nearest(value, found.values[step.from], found.values[step.to], left)
+      }
+
       if word.distance(nearest, value) <= tolerances[state] {
         hazards.push(:interrupted_write(step.from, step.to, nearest, state))
       }
@@ -57,4 +89,31 @@ fn interrupted_writes(found: Assignment) -> List<Hazard> {
   }
 
   hazards
+}
+
+spec fn is_misreading(found: Assignment, hazard: Hazard) -> Bool {
+  hazard is :interrupted_write(from, to, value, state)
+    and 0 <= from < found.values.size
+    and 0 <= to < found.values.size
+    and 0 <= state < found.values.size
+    and word.can_leave(found.values[from], found.values[to], value)
+    and word.distance(value, found.values[state]) <= reading.tolerance(found, state)
+}
+
+spec fn is_reported(found: Assignment, step: Transition, state: Int, hazards: [Hazard]) -> Bool {
+  require step.from < found.values.size, step.to < found.values.size, 0 <= state < found.values.size
+
+  state == step.from
+    or state == step.to
+    or (any hazard in hazards {
+      hazard is :interrupted_write(from, to, _, seen)
+        and from == step.from
+        and to == step.to
+        and seen == state
+    })
+    or every left: u64 {
+      if word.can_leave(found.values[step.from], found.values[step.to], left) {
+        word.distance(left, found.values[state]) > reading.tolerance(found, state)
+      }
+    }
 }
