@@ -123,6 +123,7 @@ fn has_room(problem: Problem, values: [u64], state: Int) -> Bool {
     if step.bits[state] > 0 and bits - problem.corrected(state) < step.bits[state] { return false }
   }
 
+  // A keepout allows a distance of 0 from either blank value, and then this state holds it.
   proof word.no_distance_means_equal(value, 0)
   proof word.no_distance_means_equal(value, word.low_bits(problem.width))
   keepout = blank.keepout(problem, state)

@@ -100,11 +100,7 @@ pub fn Demands.of(problem: Problem) -> Demands {
     if problem.corrected(state) > 0 { demands.make_room(problem, state) }
   }
 
-  for step in problem.transitions {
-    invariant demands.size() == size and demands.follow_from(problem)
-
-    demands.put_above(step.from, step.to)
-  }
+  for step in problem.transitions { demands.put_above(step.from, step.to) }
 
   // The first pass finds every ordered pair, so that the second can add in those pairs' own gaps.
   // A guard is looked at before its gaps are, so that it gets the blame if it can't be kept.
@@ -168,8 +164,6 @@ fn Demands.make_room(edit self, problem: Problem, state: Int) {
   }
 
   for at, step in problem.guarded {
-    invariant @stand_for(problem)
-
     if step.bits[state] == 0 { continue }
     bits = Int(step.bits[state]) + problem.corrected(state)
     prove every values: List<u64> {
@@ -188,6 +182,7 @@ fn Demands.make_room(edit self, problem: Problem, state: Int) {
   prove every values: List<u64> {
     if is_solution(problem, values) { keepout.allows(values[state], problem.width) }
   } by {
+    // A keepout is about both blank values.
     blank_has_room(problem, values, state, 0)
     blank_has_room(problem, values, state, word.low_bits(problem.width))
   }

@@ -57,7 +57,6 @@ fn interrupted_writes(found: Assignment) -> List<Hazard> {
   var hazards = List<Hazard>()
   steps = found.problem.distinct_transitions()
   for at, step in steps {
-    invariant every hazard in hazards { is_misreading(found, hazard) }
     invariant every done in steps[..at] {
       every state in 0..found.values.size { is_reported(found, done, state, hazards) }
     }
@@ -78,8 +77,6 @@ fn interrupted_writes(found: Assignment) -> List<Hazard> {
         if word.can_leave(found.values[step.from], found.values[step.to], left) {
           word.distance(left, value) >= word.distance(nearest, value)
         }
-      } by {
-        word.clearance_is_to_nearest(value, found.values[step.from], found.values[step.to], left)
       }
 
       if word.distance(nearest, value) <= tolerances[state] {

@@ -17,6 +17,7 @@ proof fn pair_has_room(problem: Problem, values: [u64], a: Int, b: Int) {
   require problem.corrected(a) > 0
   claim problem.gap_with_tolerances(a, b) <= word.distance(values[a], values[b]) <= problem.width
 
+  // The gap has to hold whichever of the two is corrected.
   prove assignment.spares_state(problem, values, a, b)
   prove problem.corrected(b) == 0 or assignment.spares_state(problem, values, b, a)
 
@@ -31,7 +32,6 @@ proof fn guard_has_room(problem: Problem, values: [u64], step: GuardedStep, stat
   claim step.bits[state] + problem.corrected(state) <= bits <= problem.width
 
   prove assignment.spares_guard(problem, values, state, step)
-  word.ends_are_no_nearer(values[state], values[step.from], values[step.to])
   word.distance_is_within_width(values[step.from], values[state], problem.width)
 }
 

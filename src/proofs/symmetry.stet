@@ -197,7 +197,6 @@ proof fn swapping_keeps_blank_distances(value: u64, width: word.Width, high: Int
   claim word.distance(swapped(value, high, low), 0) == word.distance(value, 0)
   claim word.distance(swapped(value, high, low), all) == word.distance(value, all)
 
-  prove swapped(all, high, low) == all
   swapping_keeps_pair(value, 0, high, low)
   swapping_keeps_pair(value, all, high, low)
 }
