@@ -42,8 +42,8 @@
 - Widening adds its bits on top of what a `tolerate` line takes.
 - Where states compete for room to reach their margins, they gain a bit each in turn, largest margin
   first. A gap to blank memory is then widened as if the margin had been required.
-- Cautions about all zeros come first, then all ones, each in the states' order, and then interrupted
-  transitions.
+- Cautions about all zeros come first, then all ones, each in the states' order, and then
+  interrupted transitions.
 - Two states with no `apart` line only have to differ, and count as 1 bit required.
 - Lines may come in any order. Names are C identifiers, and their case matters.
 - A line ends in LF or CR LF. A comment that has text after a lone CR is bad input, since an editor

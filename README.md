@@ -37,6 +37,7 @@ It reads a file, or standard input. This is examples/update.txt:
 | `clear A -> B -> C` | Each step has to work by only clearing bits. |
 | `guard STATE BITS during A -> B` | Every value that this step can leave, if it's interrupted, is at least this many bits from the state. `*` is every state. |
 | `guard STATE BITS` | The same for every step of every `clear` line. |
+| `tolerate STATE BITS` | The firmware reads any word within this many bits of the state's constant as that state. `*` is every state that no such line names. |
 
 ## Output
 
@@ -72,8 +73,8 @@ It reads a file, or standard input. This is examples/update.txt:
 - **Weakest pairs** have the fewest bits to spare. `--pairs` says how many to list (10 by default).
 - **Weakest guards** follow if there are any guards, and `--pairs` limits them separately.
 - **Damaged values** are corrected only as far as your separations still hold afterward. Above, it
-  takes at least 12 flips to make UNVERIFIED into anything that's read as APPROVED. If shipped
-  firmware already corrects N bits of a state, add N to that state's gaps before you add new states.
+  takes at least 12 flips to make UNVERIFIED into anything that's read as APPROVED. If your
+  firmware's numbers are already fixed, give them in `tolerate` lines (see below).
 - **Cautions** are listed if a blank value had to be chosen for a state, if a state is within its
   margin of a blank value that no state holds, or if an interrupted transition could be read as the
   wrong state.
@@ -90,6 +91,24 @@ so when it does. Otherwise the same input always gives the same constants.
 | 2 | The input or an option is wrong. |
 | 3 | The time ran out. An assignment may still exist. |
 | 4 | The output couldn't be written. |
+
+## Firmware that's already written
+
+Without a `tolerate` line, a state's tolerance follows from the constants, and may move when you add
+a state. With one, its row in "Damaged values" gives your number, and `--read` and the cautions go
+by it too. BITS runs from 0 to less than half the width. A line may be repeated, but not with
+another number.
+
+The line is a requirement, for shipped states too. Constants are chosen so that correcting those
+bits is safe, and if that can't be done, no assignment exists. A state that tolerates N bits has to
+be:
+- N bits farther from each other state than `apart` asks, and so far that no word is read as both.
+- N bits farther from an interrupted transition than its guard asks.
+- More than N bits from a blank value that no state holds, and N bits beyond its margin from it. A
+  constant that's within its margin to begin with gets its usual caution instead of that last rule.
+
+The "required" numbers stay those of your `apart` and `guard` lines. A state that no line covers
+gets its usual tolerance, or less if that would overlap one that you gave.
 
 ## Power cuts
 
@@ -121,7 +140,7 @@ required between it and another state, or 1 if it's alone.
 - Chosen states are then brought as near as they can be to their margins from each blank value that
   no state holds, and those gaps are widened along with the others.
 - A state's tolerance is at most its distance from such a value minus its margin, and never below 0.
-  That goes for shipped states too.
+  That goes for shipped states too, but not for a number that a `tolerate` line gives.
 
 The first two are preferences. A short search may give up on them, and they never cause exit code 1
 or 3. To require a distance from blank memory, ship it as a state, as the example does.
@@ -137,31 +156,38 @@ quarter with guards, and 1,000 states 8 bits apart in 32 take under a second.
 
 ## What's proved and what's tested
 
-**Checked on every run.** The searches only propose values, and a check comes before any report. It's
-proved that nothing is reported without that check, and that it accepts exactly the values that fit
-the word, meet every distance and guard, never set a bit in a clear-only transition and leave
-shipped values unchanged. It follows that no two states share a value.
+**Checked on every run.** The searches only propose values, and a check comes before any report.
+It's proved that nothing is reported without that check, and that it accepts exactly the values that
+fit the word, meet every distance and guard, leave the room for each `tolerate` line, never set a
+bit in a clear-only transition and leave shipped values unchanged. It follows that no two states
+share a value.
 
 **Proved.** These hold for every width and any number of states.
 - *The problem is the one that you wrote.* If a file is accepted, the problem has its width, its
   states and shipped values, its transitions, and for each pair the largest distance of any `apart`
   line that covers it. For each transition and state, it has the largest guard that covers them,
-  where `*` skips just the states on a path between the ends. It has nothing else. A line with a
+  where `*` skips just the states on a path between the ends. Each state has the number of the
+  `tolerate` lines that name it, or else of those for `*`. It has nothing else. A line with a
   misspelled keyword or name, or a missing word, is never accepted. src/meaning.stet says what each
   line means.
 - *"No assignment exists" is true.* Exit code 1 and its reason are only given if no values at all
-  would pass the check above. That covers the chains of transitions, what guards imply, the counting
-  bounds, the values that the scan skips and the backtracking's three symmetry rules (src/proofs/).
-  An undecided search exits with 3.
+  would pass the check above. That covers the chains of transitions, what guards and tolerances
+  imply, the counting bounds, the values that the scan skips and the backtracking's three symmetry
+  rules (src/proofs/). An undecided search exits with 3.
 - *Damaged values are safe to read.* No value is within the tolerance of two states. A value that's
   read as one state is at least the required number of flips from every other state.
+- *There's one decoder.* A state with a `tolerate` line has just that tolerance. The rows of
+  "Damaged values", the state that `--read` finds and the hazards from interrupted transitions all
+  go by the same tolerances. Writing the `--read` lines and the cautions from those is only tested.
 - *A power cut doesn't pass for a guarded state.* Anything that's read as a state is at least its
   guard's number of flips from every value that the guarded transition can leave. Without a guard,
-  an interrupted transition can still be read as a state. The caution for that is only tested.
+  an interrupted transition can still be read as a third state, and it's then always among the
+  hazards from which the cautions are written.
 - *Blank memory doesn't pass for a state.* It's only read as a state whose constant it is. If no
-  state holds a blank value, anything that's read as a state is at least that state's margin from it,
-  or else is the constant itself. A constant that's nearer is always among the hazards from which
-  the cautions are written. Writing them is only tested.
+  state holds a blank value, anything that's read as a state is at least that state's margin from
+  it, unless the constant itself is nearer. Such a constant has to match exactly, unless a
+  `tolerate` line says otherwise, and is always among the hazards from which the cautions are
+  written. Writing them is only tested.
 - *An answer is never dropped.* Once the requirements are met, the program writes a report and exits
   with 0, or with 4 if the write fails, unless it crashes. Lost `--help` exits with 4 too.
 - *The rows of the report are the right ones.* Each row of "Constants" has its state's name and
@@ -172,10 +198,11 @@ shipped values unchanged. It follows that no two states share a value.
 **Only tested.**
 - That a solvable problem gets solved, and an impossible one is found out. The proofs would allow a
   search that never decides, or one whose answer fails the check, which stops the program with exit
-  code 101. The searches are compared with a plain one on thousands of problems of up to 5 bits and
+  code 101. The searches are compared with a plain one on thousands of problems of up to 6 bits and
   5 states, with the known sizes of the largest codes, and with planted solutions of up to 64 bits
   and 40 states. Each of 1,000 planted problems and 2,000 everyday ones has to be decided in about a
-  tenth of the default time, and so do 500 planted problems and 300 life cycles with guards.
+  tenth of the default time, and so do 500 planted problems and 300 life cycles with guards, and 500
+  planted and 500 everyday problems with tolerances.
 - That the reason which follows "no assignment exists" names the right states and numbers.
 - That a valid file is accepted, in any order and layout, that the states and transitions keep
   their order, and that a malformed or out-of-range number, or a malformed name, is refused with the
@@ -184,8 +211,8 @@ shipped values unchanged. It follows that no two states share a value.
   values" table as firmware would, and check it against the printed constants and the required
   separations and guards.
 - That blank values are avoided, that margins are reached, and how much widening gains. On problems
-  of up to 5 bits, a plain search has to find no better choice of blank values to avoid, and no gap
+  of up to 6 bits, a plain search has to find no better choice of blank values to avoid, and no gap
   or guard that could gain a bit unless another lost one.
 - That the same input gives the same constants, and that widening never crashes.
 - The weakest pairs and guards, the wording and order of the cautions, those about a chosen blank
-  value or an interrupted transition, the `# shipped` marks, and the lines that `--read` prints.
+  value, the `# shipped` marks, and the lines that `--read` prints.
