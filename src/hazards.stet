@@ -14,6 +14,11 @@ pub fn in_assignment(found: Assignment) -> List<Hazard> {
   // No state is within its margin of a blank value that nothing holds, without a hazard to say so.
   claim every value in blank.values(found.problem.width) { warns_of(found, value, result) }
 
+  // Nor can an interrupted transition be read as a third state without one.
+  claim every step in found.problem.transitions {
+    every state in 0..found.values.size { is_reported(found, step, state, result) }
+  }
+
   [zeros, ones] = blank.values(found.problem.width)
   blank_memory(found, zeros) + blank_memory(found, ones) + interrupted_writes(found)
 }
