@@ -162,38 +162,35 @@ fit the word, meet every distance and guard, leave the room for each `tolerate` 
 bit in a clear-only transition and leave shipped values unchanged. It follows that no two states
 share a value.
 
-**Proved.** These hold for every width and any number of states.
-- *The problem is the one that you wrote.* If a file is accepted, the problem has its width, its
-  states and shipped values, its transitions, and for each pair the largest distance of any `apart`
-  line that covers it. For each transition and state, it has the largest guard that covers them,
-  where `*` skips just the states on a path between the ends. Each state has the number of the
-  `tolerate` lines that name it, or else of those for `*`. It has nothing else. A line with a
-  misspelled keyword or name, or a missing word, is never accepted. src/meaning.stet says what each
-  line means.
-- *"No assignment exists" is true.* Exit code 1 and its reason are only given if no values at all
-  would pass the check above. That covers the chains of transitions, what guards and tolerances
-  imply, the counting bounds, the values that the scan skips and the backtracking's three symmetry
-  rules (src/proofs/). An undecided search exits with 3.
+**Proved.** These hold for every width and any number of states. The proofs cover what the program
+works out, and the last one covers the text of two tables' rows. Turning the rest into the printed
+report, including the cautions and the `--read` lines, is only tested.
+- *The problem is the one that you wrote.* If a file is accepted, the program works on just its
+  width, states, shipped values, transitions, distances, guards and tolerances. Where lines overlap,
+  the largest distance or guard counts, and a state's own `tolerate` line outranks `*`. A guard's
+  `*` skips just a transition's ends and the states on a path between them. A line with a misspelled
+  keyword, an unknown name or a missing word is never accepted. src/meaning.stet says what each line
+  means.
+- *"No assignment exists" is true.* That message and exit code 1 are only given if no values at all
+  would pass the check above. A search that runs out of time exits with 3.
 - *Damaged values are safe to read.* No value is within the tolerance of two states. A value that's
   read as one state is at least the required number of flips from every other state.
-- *There's one decoder.* A state with a `tolerate` line has just that tolerance. The rows of
-  "Damaged values", the state that `--read` finds and the hazards from interrupted transitions all
-  go by the same tolerances. Writing the `--read` lines and the cautions from those is only tested.
+- *There's one decoder.* A state with a `tolerate` line has just that tolerance. "Damaged values",
+  `--read` and the check for interrupted transitions all go by the same tolerances.
 - *A power cut doesn't pass for a guarded state.* Anything that's read as a state is at least its
   guard's number of flips from every value that the guarded transition can leave. Without a guard,
-  an interrupted transition can still be read as a third state, and it's then always among the
-  hazards from which the cautions are written.
-- *Blank memory doesn't pass for a state.* It's only read as a state whose constant it is. If no
-  state holds a blank value, anything that's read as a state is at least that state's margin from
-  it, unless the constant itself is nearer. Such a constant has to match exactly, unless a
-  `tolerate` line says otherwise, and is always among the hazards from which the cautions are
-  written. Writing them is only tested.
-- *An answer is never dropped.* Once the requirements are met, the program writes a report and exits
-  with 0, or with 4 if the write fails, unless it crashes. Lost `--help` exits with 4 too.
-- *The rows of the report are the right ones.* Each row of "Constants" has its state's name and
-  value. Each row of "Damaged values" has its state's name, value and tolerance, says "exactly" just
-  when that's 0, and the last row rejects everything else. This proof stops at the text of each
-  row's cells. Nothing but the report, or `--help`, goes to standard output.
+  an interrupted transition can be read as a third state. Every such case is found, for a caution.
+- *Undamaged blank memory is only read as a state whose constant it is.*
+- *Damaged blank memory takes a state's margin in flips to be read as that state,* unless some state
+  holds that blank value, or the constant itself is nearer than its margin. Every constant that's
+  too near is found, for a caution, and has to match exactly unless it has a `tolerate` line. With
+  one, it takes fewer flips than the caution's number, and may take just one.
+- *Widening never costs an answer, unless it crashes or hangs.* Once the requirements are met, the
+  program writes a report and exits with 0, or with 4 if the write fails. Lost `--help` exits with 4
+  too, and nothing else goes to standard output.
+- *The rows of "Constants" and "Damaged values" are right.* Each has its state's name and value. A
+  row of "Damaged values" also has its state's tolerance, or "exactly" for 0, and the last row
+  rejects everything else.
 
 **Only tested.**
 - That a solvable problem gets solved, and an impossible one is found out. The proofs would allow a
@@ -213,6 +210,7 @@ share a value.
 - That blank values are avoided, that margins are reached, and how much widening gains. On problems
   of up to 6 bits, a plain search has to find no better choice of blank values to avoid, and no gap
   or guard that could gain a bit unless another lost one.
-- That the same input gives the same constants, and that widening never crashes.
+- That the same input gives the same constants, that widening never crashes or hangs, and that the
+  searches stop when the time is up.
 - The weakest pairs and guards, the wording and order of the cautions, those about a chosen blank
   value, the `# shipped` marks, and the lines that `--read` prints.
