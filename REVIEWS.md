@@ -45,3 +45,50 @@ stands for a new line.
 5. **A tolerance can leave a tight problem undecided.** In 32 bits, all ones and ten more states
    with `apart * * 15` and `tolerate * 2` exit with 3. So do 128 states in 64 bits with
    `apart * * 17` and `tolerate * 15`, although the Reed-Muller code meets that.
+
+## 2027-01-09, second review, at cd63bc8
+No bug was found. The first review was mostly about `tolerate`, so this one looked at transitions,
+guards, the reasons for impossible problems, and how the command is run.
+
+### What was tried
+- 12,000 generated life cycles of 8 to 64 bits and up to 30 states, most with no `tolerate` line.
+  Every line of each report matched a separate model, including the order of the weakest pairs and
+  guards, the cautions, and `--read` in 6,600 of them. About 1,400 reasons for "no assignment
+  exists" were checked for their states and numbers.
+- A separate annealing search on 4,000 of those. It solved none of the 67 that were undecided after
+  1 s. Where there was no `tolerate` line, it got rid of the cautions about blank memory just once,
+  in a case of the first review's gap 3.
+- 2,822 problems built from a known answer, with merging transitions, stages of up to 16
+  alternatives, shipped states in mid-chain and tight guards. All were solved within 2 s. On about
+  500, moving the `width`, `apart` and `guard` lines and raising `--time` changed nothing.
+- Stars and trees of transitions with up to 3,000 states, and chains that use all 64 bits, with and
+  without `guard *`.
+- Closed and non-blocking streams, a full standard error, input that stalls for two minutes, a slow
+  reader, signals during the search, broken UTF-8 in comments, and keywords as names.
+
+### For the owner to decide
+README.md or NOTES.md allows each of these, but they could hurt a user. The worst is first, and `/`
+stands for a new line.
+
+1. **Adding an unrelated state lets one flip of wiped memory approve an image, with no caution.**
+   `width 16 / state UNVERIFIED / state APPROVED / apart UNVERIFIED APPROVED 8 /
+   clear UNVERIFIED -> APPROVED` keeps APPROVED 4 flips from 0x0000, and cautions about that. Add
+   `state IDLE` after APPROVED, and it chooses APPROVED = 0x5004 and says to read anything within 2
+   bits as that. So `--read 0x0004` is read as APPROVED, and the cautions are gone. IDLE has no
+   `apart` line, which makes every margin 1. Should a margin leave out pairs that no line covers?
+2. **A guard that covers nothing is accepted in silence.** `width 16 / state ERASED = 0xFFFF /
+   state UNVERIFIED = 0x0FF0 / state APPROVED = 0x3FF3 / guard APPROVED 4` exits with 0, and doesn't
+   mention the guard. Yet a cut while writing UNVERIFIED can leave exactly APPROVED. With the
+   forgotten `clear ERASED -> UNVERIFIED`, it exits with 1. Should such a line get a caution?
+3. **A tolerance can make erased flash the constant for APPROVED.** `width 8 / state UNVERIFIED /
+   state APPROVED / apart * * 4 / tolerate * 2` chooses 0x00 and 0xFF, with cautions. The safer 0x1F
+   and 0xE3 give "no assignment exists", since 0x1F is 5 bits from 0x00 "and needs 6". This is
+   another side of the second open question in NOTES.md.
+4. **Spare bits aren't spent on power cuts that have no guard.** `width 32 /
+   state ERASED = 0xFFFFFFFF / state A / state B / state C / apart * * 2 / apart B * 11 /
+   clear ERASED -> A / clear ERASED -> B / clear ERASED -> C` cautions that an interrupted
+   ERASED -> A can be read as C. With `guard * 1` there's no caution, the weakest pair is as strong,
+   and no tolerance is smaller. The report doesn't suggest a guard.
+5. **A comment can hide a requirement.** If `state B = 0x0FF1 # shipped` ends in U+2028, and
+   `apart A B 8` follows, then some editors show two lines, but the second is dropped. With
+   `width 16` and `state A = 0x0FF0`, that exits with 0. A lone CR there is refused for this reason.
