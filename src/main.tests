@@ -1067,6 +1067,39 @@ test "a state that's within its margin of blank memory keeps its given tolerance
   })
 }
 
+test "a caution leaves out the flips that firmware corrects" with scenarios {
+  input = """
+    width 16
+    state UNVERIFIED = 0xF7F5
+    state APPROVED = 0x5004
+    apart * * 8
+    tolerate * 2
+    tolerate UNVERIFIED 0
+    """
+  expected = """
+    Constants
+      state UNVERIFIED = 0xF7F5  # shipped
+      state APPROVED   = 0x5004  # shipped
+
+    Weakest pairs (1 of 1)
+      UNVERIFIED  APPROVED  10 bits apart  8 required  2 to spare
+
+    Damaged values
+      exactly           0xF7F5  read as UNVERIFIED
+      within 2 bits of  0x5004  read as APPROVED
+      anything else             reject
+
+    Cautions
+      blank memory holds 0x0000, which is only 1 bit from being read as APPROVED
+      blank memory holds 0xFFFF, which is only 3 bits from UNVERIFIED
+
+    Values that you asked about
+      0x0004  read as APPROVED, with 2 bits flipped
+
+    """
+  expect_report("--read 0x0004", input, expected)
+}
+
 test "running out of time has its own message and exit code" with scenarios {
   with_tool(() => {
     expect run_command("--time 0s", input: input_for(plain.uniform_problem(10, 40, 4))) == refusal(
