@@ -19,6 +19,9 @@ pub fn in_assignment(found: Assignment) -> List<Hazard> {
     every state in 0..found.values.size { is_reported(found, step, state, result) }
   }
 
+  // A hazard's number is the flips that it takes for blank memory to be read as its state.
+  claim every hazard in result { is_exact(found, hazard) }
+
   [zeros, ones] = blank.values(found.problem.width)
   blank_memory(found, zeros) + blank_memory(found, ones) + interrupted_writes(found)
 }
@@ -30,9 +33,22 @@ spec fn warns_of(found: Assignment, value: u64, hazards: [Hazard]) -> Bool {
   }
 }
 
+spec fn is_exact(found: Assignment, hazard: Hazard) -> Bool {
+  if hazard is :near_blank(value, flips, state) {
+    0 <= state < found.values.size and flips == flips_to_be_read(found, value, state)
+  }
+}
+
+spec fn flips_to_be_read(found: Assignment, start: u64, state: Int) -> Int {
+  require 0 <= state < found.values.size
+
+  word.distance(found.values[state], start) - reading.tolerance(found, state)
+}
+
 // A user who ships all zeros or all ones as a state means it to be read that way.
 fn blank_memory(found: Assignment, value: u64) -> List<Hazard> {
   claim warns_of(found, value, result)
+  claim every hazard in result { is_exact(found, hazard) }
 
   if found.values.find(value) is some(state) {
     if found.problem.states[state].shipped is not none { return [] }

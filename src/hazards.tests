@@ -1,3 +1,4 @@
+import random
 import ./parse
 import ./plain
 
@@ -20,6 +21,34 @@ test "a state within its margin of a blank value is a hazard, unless a state hol
     == [:near_blank(0, 2, 1), :near_blank(0, 1, 2), :near_blank(0xff, 1, 0)]
   expect hazards_for(lines, [0xfe, 0x07, 0x00]) == [:blank_memory(0, 2), :near_blank(0xff, 1, 0)]
   expect hazards_for("state A = 0\nstate B\nstate C\napart B C 3", [0, 0x01, 0x0e]).is_empty()
+}
+
+// Damages blank memory in every way, and returns the fewest flips that are read as the state.
+fn fewest_flips(found: Assignment, start: u64, state: Int) -> Int? {
+  List
+    .filled_by(1 << found.problem.width, value => u64(value))
+    .filter(value => reading.state_of(found, value) == state)
+    .map(value => plain.flips(value, start))
+    .min()
+}
+
+test "blank memory needs a state's margin in flips, or a hazard has the exact number" (seed: u64) {
+  asked = plain.each_small_problem(seed)
+  var rng = random.new(~seed)
+  for _ in 0..50 {
+    values = asked.states.map(state => state.shipped else u64(rng.below(1 << asked.width)))
+    found = Assignment.of(asked, values) else continue
+    var expected = List<Hazard>()
+    for start in plain.blanks(asked).filter(value => not values.has(value)) {
+      for state in 0..values.size {
+        if fewest_flips(found, start, state) is some(flips) and flips < plain.margin(asked, state) {
+          expected.push(:near_blank(start, flips, state))
+        }
+      }
+    }
+
+    expect in_assignment(found).filter(hazard => hazard is :near_blank(_, _, _)) == expected
+  }
 }
 
 test "a transition that skips a state can stop on it" {
