@@ -21,8 +21,8 @@
 6. If I read values as I'm told to, blank memory (all zeros or all ones) is read as a state only if
    it's exactly that state's constant.
 7. If no state holds a blank value, it takes at least a state's margin in flips for that value to be
-   read as that state, unless a caution says that the constant itself is nearer. A state's margin is
-   the smallest gap required between it and another state, or 1 if it's alone.
+   read as that state, or else a caution gives the exact number. A state's margin is the smallest
+   gap required between it and another state, or 1 if it's alone.
 8. Avoiding blank memory and widening never cost me a requirement or an answer, and unless the clock
    cuts a search short, the same input gives the same constants.
 9. If I read values as I'm told to, then wherever a guarded transition is cut, it takes at least the

@@ -75,9 +75,9 @@ It reads a file, or standard input. This is examples/update.txt:
 - **Damaged values** are corrected only as far as your separations still hold afterward. Above, it
   takes at least 12 flips to make UNVERIFIED into anything that's read as APPROVED. If your
   firmware's numbers are already fixed, give them in `tolerate` lines (see below).
-- **Cautions** are listed if a blank value had to be chosen for a state, if a state is within its
-  margin of a blank value that no state holds, or if an interrupted transition could be read as the
-  wrong state.
+- **Cautions** are listed if a blank value had to be chosen for a state, if a blank value that no
+  state holds needs fewer flips than a state's margin to be read as it, or if an interrupted
+  transition could be read as the wrong state.
 - **Values that you asked about** are read as firmware would. For one that's rejected, it lists the
   transitions that could have left it, guarded or not.
 
@@ -106,6 +106,9 @@ be:
 - N bits farther from an interrupted transition than its guard asks.
 - More than N bits from a blank value that no state holds, and N bits beyond its margin from it. A
   constant that's within its margin to begin with gets its usual caution instead of that last rule.
+
+A caution about blank memory leaves out the bits that the line corrects, and then says "only 1 bit
+from being read as APPROVED" in place of "only 3 bits from APPROVED".
 
 The "required" numbers stay those of your `apart` and `guard` lines. A state that no line covers
 gets its usual tolerance, or less if that would overlap one that you gave.
@@ -181,10 +184,10 @@ report, including the cautions and the `--read` lines, is only tested.
   guard's number of flips from every value that the guarded transition can leave. Without a guard,
   an interrupted transition can be read as a third state. Every such case is found, for a caution.
 - *Undamaged blank memory is only read as a state whose constant it is.*
-- *Damaged blank memory takes a state's margin in flips to be read as that state,* unless some state
-  holds that blank value, or the constant itself is nearer than its margin. Every constant that's
-  too near is found, for a caution, and has to match exactly unless it has a `tolerate` line. With
-  one, it takes fewer flips than the caution's number, and may take just one.
+- *Damaged blank memory takes a state's margin in flips to be read as that state, or it's found for
+  a caution,* unless some state holds that blank value. The caution's number is the distance to the
+  constant less its tolerance, and no fewer flips will do. A constant that's within its margin has
+  to match exactly unless it has a `tolerate` line.
 - *Widening never costs an answer, unless it crashes or hangs.* Once the requirements are met, the
   program writes a report and exits with 0, or with 4 if the write fails. Lost `--help` exits with 4
   too, and nothing else goes to standard output.

@@ -7,11 +7,11 @@ import ./word
 
 pub type Hazard =
   | blank_memory(value: u64, read_as: Int)
-  | near_blank(value: u64, bits: Int, state: Int)
+  | near_blank(value: u64, flips: Int, state: Int)
   | interrupted_write(from: Int, to: Int, value: u64, read_as: Int)
 
 pub fn in_assignment(found: Assignment) -> List<Hazard> {
-  // No state is within its margin of a blank value that nothing holds, without a hazard to say so.
+  // A blank value that nothing holds needs a state's margin in flips, or a hazard says so.
   claim every value in blank.values(found.problem.width) { warns_of(found, value, result) }
 
   // Nor can an interrupted transition be read as a third state without one.
@@ -27,9 +27,11 @@ pub fn in_assignment(found: Assignment) -> List<Hazard> {
 }
 
 spec fn warns_of(found: Assignment, value: u64, hazards: [Hazard]) -> Bool {
-  found.values.has(value) or every state, constant in found.values {
-    bits = word.distance(constant, value)
-    bits >= blank.margin(found.problem, state) or hazards.has(:near_blank(value, bits, state))
+  found.values.has(value) or every state in 0..found.values.size {
+    flips = flips_to_be_read(found, value, state)
+    flips >= blank.margin(found.problem, state) or any hazard in hazards {
+      hazard is :near_blank(start, _, seen) and start == value and seen == state
+    }
   }
 }
 
@@ -45,8 +47,19 @@ spec fn flips_to_be_read(found: Assignment, start: u64, state: Int) -> Int {
   word.distance(found.values[state], start) - reading.tolerance(found, state)
 }
 
+// The claims above use `flips_to_be_read`, so this says that the decoder can't do it in fewer.
+pub proof fn no_fewer_flips_will_do(found: Assignment, start: u64, state: Int, damaged: u64) {
+  require 0 <= state < found.values.size
+  claim if reading.state_of(found, damaged) == state {
+    word.distance(damaged, start) >= flips_to_be_read(found, start, state)
+  }
+
+  word.no_shortcut(found.values[state], damaged, start)
+}
+
 // A user who ships all zeros or all ones as a state means it to be read that way.
 fn blank_memory(found: Assignment, value: u64) -> List<Hazard> {
+  proved require blank.values(found.problem.width).has(value)
   claim warns_of(found, value, result)
   claim every hazard in result { is_exact(found, hazard) }
 
@@ -57,8 +70,11 @@ fn blank_memory(found: Assignment, value: u64) -> List<Hazard> {
 
   var hazards = List<Hazard>()
   for state, constant in found.values {
-    bits = word.distance(constant, value)
-    if bits < blank.margin(found.problem, state) { hazards.push(:near_blank(value, bits, state)) }
+    invariant every hazard in hazards { is_exact(found, hazard) }
+
+    // A tolerance that isn't given never reaches into the margin.
+    flips = word.distance(constant, value) - found.problem.corrected(state)
+    if flips < blank.margin(found.problem, state) { hazards.push(:near_blank(value, flips, state)) }
   }
 
   hazards

@@ -130,8 +130,15 @@ fn expect_safe_table(asked: Problem, output: Str) {
     for blank in plain.blanks(asked).filter(value => not values.has(value)) {
       (bits, margin) = (plain.flips(rule.value, blank), plain.margin(asked, seen))
       hex = blank.hex(asked.width.ceil_div(4)).upper_ascii()
-      caution = "holds 0x{hex}, which is only {bits.with_noun("bit")} from {rule.name}\n"
-      expect output.contains(caution) == (bits < margin)
+      flips = bits - rule.flips
+      goal = if given is some(count) and count > 0 {
+        "being read as {rule.name}"
+      } else {
+        rule.name
+      }
+
+      caution = "holds 0x{hex}, which is only {flips.with_noun("bit")} from {goal}\n"
+      expect output.contains(caution) == (flips < margin)
       most = if given is not none and bits < margin { bits - 1 } else { max(bits - margin, 0) }
       expect rule.flips <= most
       if bits - rule.flips <= margin { could_be_wider = false }
@@ -1057,7 +1064,7 @@ test "a state that's within its margin of blank memory keeps its given tolerance
   with_tool(() => {
     expect run_command("--read 0 --read 1", input: input).stdout.ends_with("""
       Cautions
-        blank memory holds 0x0000, which is only 2 bits from IDLE
+        blank memory holds 0x0000, which is only 1 bit from being read as IDLE
 
       Values that you asked about
         0x0000  reject

@@ -115,8 +115,10 @@ fn cautions(found: Assignment) -> Text {
   for hazard in hazards.in_assignment(found) {
     (cause, value, danger, state) = match hazard {
       :blank_memory(value, state) => ("blank memory holds", value, "read as", state)
-      :near_blank(value, bits, state) =>
-        ("blank memory holds", value, "only {word.bits_text(bits)} from", state)
+      :near_blank(value, flips, state) => {
+        goal = if asked.corrected(state) > 0 { " being read as" } else { "" }
+        ("blank memory holds", value, "only {word.bits_text(flips)} from{goal}", state)
+      }
       :interrupted_write(from, to, value, state) =>
         ("an interrupted {asked.transition_name(from, to)} can leave", value, "read as", state)
     }
