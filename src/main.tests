@@ -1107,6 +1107,58 @@ test "a caution leaves out the flips that firmware corrects" with scenarios {
   expect_report("--read 0x0004", input, expected)
 }
 
+test "a constant that's corrected into its margin gets a caution, and isn't refused"
+    with scenarios {
+  input = """
+    width 16
+    state A = 0x000F
+    state B = 0xFF00
+    apart * * 4
+    tolerate A 1
+    """
+  expected = """
+    Constants
+      state A = 0x000F  # shipped
+      state B = 0xFF00  # shipped
+
+    Weakest pairs (1 of 1)
+      A  B  12 bits apart  4 required  8 to spare
+
+    Damaged values
+      within 1 bit of   0x000F  read as A
+      within 4 bits of  0xFF00  read as B
+      anything else             reject
+
+    Cautions
+      blank memory holds 0x0000, which is only 3 bits from being read as A
+
+    Values that you asked about
+      0x0007  read as A, with 1 bit flipped
+      0x0003  reject
+
+    """
+  expect_report("--read 0x0007 --read 0x0003", input, expected)
+}
+
+test "blank values aren't chosen just because margins can't be reached" with scenarios {
+  input = "width 8\nstate A\nstate B\napart * * 4\ntolerate * 2"
+  asked = parse.problem_from(input)
+  with_tool(() => {
+    ran = run_command("", input: input)
+    expect printed_values(asked, ran.stdout).map(value => plain.flips(value, 0)) == [4, 4]
+    expect_safe_table(asked, ran.stdout)
+  })
+}
+
+test "a constant only needs to be one bit more than its tolerance from blank memory"
+    with scenarios {
+  expect_refusal(
+    "width 16\nstate A = 0x0001\nstate B = 0xFF00\napart * * 4\ntolerate A 1",
+    1,
+    "no assignment exists: A shipped 1 bit from the 0x0000 of blank memory, and needs 2 (allowing for the `tolerate` lines)",
+  )
+}
+
 test "running out of time has its own message and exit code" with scenarios {
   with_tool(() => {
     expect run_command("--time 0s", input: input_for(plain.uniform_problem(10, 40, 4))) == refusal(
