@@ -143,3 +143,14 @@ pub proof fn states_never_share_a_value(assignment: Assignment, a: Size, b: Size
   require b < a < assignment.values.size
   claim assignment.values[a] != assignment.values[b]
 }
+
+// Lowering an `apart` number never turns a report into "no assignment exists".
+pub proof fn lower_gaps_lose_no_solution(asked: Problem, easier: Problem, values: [u64]) {
+  require easier.width == asked.width, easier.states == asked.states
+  require easier.transitions == asked.transitions, easier.guarded == asked.guarded
+  require every a in 0..asked.size() {
+    every b in 0..asked.size() { a == b or easier.gap(a, b) <= asked.gap(a, b) }
+  }
+
+  claim if is_solution(asked, values) { is_solution(easier, values) }
+}
