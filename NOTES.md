@@ -1,13 +1,7 @@
 # Notes
 
 ## Open questions
-- What should happen when a `tolerate` line can't be safe? The ticket doesn't say, and rules 5, 6, 7
-  and 9 outrank it. A smaller number wouldn't describe the firmware, so the line is a requirement:
-  constants are chosen to leave it room, and if none can, no assignment exists (exit code 1). That
-  holds even if every value has shipped. Would a report with a caution be more use there?
-- Rule 7 lets off a constant that's itself within its margin of blank memory, since it gets a
-  caution. So with a margin of 4 and `tolerate A 1`, A may be 3 or 5 bits from blank memory, but not
-  4. Should 4 get a caution too, or should 3 be refused?
+None.
 
 ## Rules that must always hold
 1. The constants that I'm given fit my word, are all different, are at least as far apart as I
@@ -30,6 +24,8 @@
 10. "Damaged values", the cautions and `--read` always agree about how a word is read, and a state
     that a `tolerate` line covers is read by that line's number.
 11. An input with no `tolerate` line gets the answer that it got before there were any, as quickly.
+12. A margin is never a requirement, and lowering an `apart` number never turns a report into "no
+    assignment exists".
 
 ## Other rules
 - A word has 1 to 64 bits.

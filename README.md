@@ -104,11 +104,11 @@ bits is safe, and if that can't be done, no assignment exists. A state that tole
 be:
 - N bits farther from each other state than `apart` asks, and so far that no word is read as both.
 - N bits farther from an interrupted transition than its guard asks.
-- More than N bits from a blank value that no state holds, and N bits beyond its margin from it. A
-  constant that's within its margin to begin with gets its usual caution instead of that last rule.
+- More than N bits from a blank value that no state holds.
 
-A caution about blank memory leaves out the bits that the line corrects, and then says "only 1 bit
-from being read as APPROVED" in place of "only 3 bits from APPROVED".
+Its margin is never a requirement. A chosen state aims for N bits beyond its margin from such a
+value, and any state that's nearer gets a caution. That leaves out the N bits, and so says "only 1
+bit from being read as APPROVED" in place of "only 3 bits from APPROVED".
 
 The "required" numbers stay those of your `apart` and `guard` lines. A state that no line covers
 gets its usual tolerance, or less if that would overlap one that you gave.
@@ -176,6 +176,8 @@ report, including the cautions and the `--read` lines, is only tested.
   means.
 - *"No assignment exists" is true.* That message and exit code 1 are only given if no values at all
   would pass the check above. A search that runs out of time exits with 3.
+- *Lowering an `apart` number never turns a report into "no assignment exists",* since the same
+  values still pass the check.
 - *Damaged values are safe to read.* No value is within the tolerance of two states. A value that's
   read as one state is at least the required number of flips from every other state.
 - *There's one decoder.* A state with a `tolerate` line has just that tolerance. "Damaged values",
@@ -202,7 +204,7 @@ report, including the cautions and the `--read` lines, is only tested.
   5 states, with the known sizes of the largest codes, and with planted solutions of up to 64 bits
   and 40 states. Each of 1,000 planted problems and 2,000 everyday ones has to be decided in about a
   tenth of the default time, and so do 500 planted problems and 300 life cycles with guards, and 500
-  planted and 500 everyday problems with tolerances.
+  planted and 500 everyday problems with tolerances, apart from one that gets a quarter of it.
 - That the reason which follows "no assignment exists" names the right states and numbers.
 - That a valid file is accepted, in any order and layout, that the states and transitions keep
   their order, and that a malformed or out-of-range number, or a malformed name, is refused with the

@@ -52,12 +52,9 @@ pub spec fn spares_guard(problem: Problem, values: [u64], state: Int, step: Guar
   step.bits[state] == 0 or bits - problem.corrected(state) >= step.bits[state]
 }
 
-// A blank value that no state holds isn't corrected (rule 6), and still needs the margin in flips,
-// unless the constant itself is nearer (rule 7).
+// A blank value that no state holds isn't corrected (rule 6).
 pub spec fn spares_blank(problem: Problem, values: [u64], state: Int, value: u64) -> Bool {
-  (bits, margin) = (word.distance(values[state], value), blank.margin(problem, state))
-  nearest = bits - problem.corrected(state)
-  values.has(value) or (nearest > 0 and (nearest >= margin or bits < margin))
+  values.has(value) or word.distance(values[state], value) > problem.corrected(state)
 }
 
 pub spec fn is_impossible(problem: Problem) -> Bool {

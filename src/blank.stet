@@ -10,7 +10,7 @@ pub fn values(width: Width) -> [u64; 2] {
 }
 
 // Returns how far a state should be from blank memory. That's the smallest gap that's required
-// between it and another state, or 1 if it's alone.
+// between it and another state, or 1 if it's alone. It's never a requirement.
 pub fn margin(asked: Problem, state: Int) -> Gap {
   require 0 <= state < asked.size()
   claim every other in 0..asked.size() { other == state or result <= asked.gap(state, other) }
@@ -30,23 +30,17 @@ pub fn margin(asked: Problem, state: Int) -> Gap {
 }
 
 // The distances from blank memory that are closed to a state, since firmware corrects its flips.
-pub data Keepout { flips: Flips = 0, margin: Gap = 1 }
+pub data Keepout { flips: Flips = 0 }
 
 pub fn keepout(asked: Problem, state: Int) -> Keepout {
   require 0 <= state < asked.size()
   claim result.flips == asked.corrected(state)
-  claim result.flips == 0 or result.margin == margin(asked, state)
 
-  flips = asked.corrected(state)
-  if flips == 0 { return Keepout {} }
-  Keepout { flips: Flips(flips), margin: margin(asked, state) }
+  Keepout { flips: Flips(asked.corrected(state)) }
 }
 
-// Blank memory is never corrected to a state, and a correction never eats into its margin, unless
-// the constant is within that already and so gets a caution.
-pub fn Keepout.allows_distance(self, bits: Int) -> Bool {
-  bits == 0 or (bits > @flips and (bits < @margin or bits - @flips >= @margin))
-}
+// Blank memory is never corrected to a state, though it may be the state's constant.
+pub fn Keepout.allows_distance(self, bits: Int) -> Bool { bits == 0 or bits > @flips }
 
 pub fn Keepout.allows(self, value: u64, width: Width) -> Bool {
   @flips == 0
@@ -54,11 +48,11 @@ pub fn Keepout.allows(self, value: u64, width: Width) -> Bool {
       and @allows_distance(word.distance(value, word.low_bits(width))))
 }
 
-test "a keepout closes the distances that are corrected, and those just beyond the margin" {
+test "a keepout closes just the distances that are corrected" {
   expect List
       .filled_by(17, bits => bits)
-      .filter(bits => not Keepout { flips: 2, margin: 5 }.allows_distance(bits))
-    == [1, 2, 5, 6]
+      .filter(bits => not Keepout { flips: 2 }.allows_distance(bits))
+    == [1, 2]
 }
 
 expect values(1) == [0, 1] and values(12) == [0, 0xfff] and values(64) == [0, u64.max_value()]

@@ -50,7 +50,7 @@ fn shipped_near_blank(asked: Demands) -> Obstacle? {
     for value in blank.values(asked.width) {
       bits = word.distance(constant, value)
       if not keepout.allows_distance(bits) {
-        return :shipped_near_blank(state, value, bits, Int(keepout.margin) + keepout.flips)
+        return :shipped_near_blank(state, value, bits, keepout.flips + 1)
       }
     }
   }

@@ -63,9 +63,9 @@ fn obstacle_to_correcting(value: Str) -> Obstacle? {
   find_obstacle(Demands.of(plain.with_tolerances(asked, state => 1 - state)))
 }
 
-test "a shipped state that would be corrected too near to blank memory is named" {
-  expect obstacle_to_correcting("0x0001") == :shipped_near_blank(0, 0, 1, 5)
-  expect obstacle_to_correcting("0x000F") == :shipped_near_blank(0, 0, 4, 5)
-  expect obstacle_to_correcting("0x0FFF") == :shipped_near_blank(0, 0xffff, 4, 5)
-  expect obstacle_to_correcting(each("0x0000", "0x0007", "0x001F", "0xFFFF")) is none
+test "a shipped state that blank memory would be corrected to is named" {
+  expect obstacle_to_correcting("0x0001") == :shipped_near_blank(0, 0, 1, 2)
+  expect obstacle_to_correcting("0x7FFF") == :shipped_near_blank(0, 0xffff, 1, 2)
+  value = each("0x0000", "0x0003", "0x0007", "0x000F", "0x001F", "0x0FFF", "0xFFFF")
+  expect obstacle_to_correcting(value) is none
 }

@@ -133,13 +133,6 @@ pub fn Demands.longest_chain(self, state: Int, rank: Rank) -> Int {
   longest
 }
 
-// Gives the first states these keepouts in place of their own.
-pub fn Demands.replace_keepouts(edit self, keepouts: [Keepout]) {
-  require keepouts.size <= @size()
-
-  for state, keepout in keepouts { @keepouts[state] = keepout }
-}
-
 // Leaves room for the flips that firmware corrects in this state.
 fn Demands.make_room(edit self, problem: Problem, state: Int) {
   proved require 0 <= state < problem.size(), problem.corrected(state) > 0

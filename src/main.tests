@@ -139,7 +139,7 @@ fn expect_safe_table(asked: Problem, output: Str) {
 
       caution = "holds 0x{hex}, which is only {flips.with_noun("bit")} from {goal}\n"
       expect output.contains(caution) == (flips < margin)
-      most = if given is not none and bits < margin { bits - 1 } else { max(bits - margin, 0) }
+      most = if given is not none { bits - 1 } else { max(bits - margin, 0) }
       expect rule.flips <= most
       if bits - rule.flips <= margin { could_be_wider = false }
     }
@@ -1043,8 +1043,7 @@ table Unsafe | lines: Str                             | reason: Str {
   overlap    | "tolerate * 4"                         | "ERASED and UNVERIFIED shipped 8 bits apart, and need 9"
   gap        | "tolerate ERASED 5"                    | "ERASED and UNVERIFIED shipped 8 bits apart, and need 9"
   guard      | "clear ERASED -> UNVERIFIED\nguard APPROVED 3\ntolerate APPROVED 2" | "APPROVED and both ends of ERASED -> UNVERIFIED have shipped, and an interruption can leave a value 4 bits from it, where the guard needs 5"
-  blank      | "state IDLE = 0x0001\ntolerate IDLE 1" | "IDLE shipped 1 bit from the 0x0000 of blank memory, and needs 5"
-  margin     | "state IDLE = 0x0033\ntolerate IDLE 1" | "IDLE shipped 4 bits from the 0x0000 of blank memory, and needs 5"
+  blank      | "state IDLE = 0x0001\ntolerate IDLE 1" | "IDLE shipped 1 bit from the 0x0000 of blank memory, and needs 2"
   wide_pair  | "state IDLE\napart IDLE ERASED 15\ntolerate IDLE 2" | "IDLE and ERASED have to be 17 bits apart, and the word has 16"
   wide_guard | "state IDLE\nclear ERASED -> APPROVED\nguard IDLE 16\ntolerate IDLE 1" | "IDLE has to be 17 bits from an interrupted ERASED -> APPROVED, and the word has 16"
 }
@@ -1138,6 +1137,21 @@ test "a constant that's corrected into its margin gets a caution, and isn't refu
 
     """
   expect_report("--read 0x0007 --read 0x0003", input, expected)
+}
+
+test "a constant's caution counts down to blank memory, with no refusal on the way" with scenarios {
+  (value, caution) =
+    each(("0x0003", "1 bit"), ("0x0013", "2 bits"), ("0x0033", "3 bits"), ("0x0433", ""))
+  with_tool(() => {
+    ran = run_command("", input: "{three_shipped}\nstate IDLE = {value}\ntolerate IDLE 1")
+    expect ran.exit_code == 0
+    expect ran.stdout.cut_text("\nCautions\n").1
+      == if caution.is_empty() {
+        none
+      } else {
+        "  blank memory holds 0x0000, which is only {caution} from being read as IDLE\n"
+      }
+  })
 }
 
 test "blank values aren't chosen just because margins can't be reached" with scenarios {

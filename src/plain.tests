@@ -213,7 +213,7 @@ fn last_value_suits(asked: Problem, values: [u64]) -> Bool {
   )
 }
 
-// Tries every word that the firmware corrects to a state against rules 5, 6, 7 and 9.
+// Tries every word that the firmware corrects to a state against rules 5, 6 and 9.
 pub fn is_every_word_safe(asked: Problem, values: [u64]) -> Bool {
   for seen, constant in values {
     most = asked.states[seen].tolerance else continue
@@ -225,12 +225,7 @@ pub fn is_every_word_safe(asked: Problem, values: [u64]) -> Bool {
         if flips(value, other) < asked.gap(stored, seen) { return false }
       }
 
-      for blank in blanks(asked) {
-        if value == blank and value != constant { return false }
-        is_let_off = values.has(blank) or flips(constant, blank) < margin(asked, seen)
-        if not is_let_off and flips(value, blank) < margin(asked, seen) { return false }
-      }
-
+      if blanks(asked).has(value) and value != constant { return false }
       for step in asked.guarded {
         if clearance(value, values[step.from], values[step.to]) < step.bits[seen] { return false }
       }
@@ -253,8 +248,7 @@ fn are_tolerances_safe(asked: Problem, values: [u64]) -> Bool {
     }
 
     for blank in blanks(asked).filter(value => not values.has(value)) {
-      bits = flips(constant, blank)
-      if bits <= most or bits - most < margin(asked, seen) <= bits { return false }
+      if flips(constant, blank) <= most { return false }
     }
 
     for step in asked.guarded {

@@ -3,7 +3,8 @@
 // Correcting a value gives up some protection: if anything within 3 bits of APPROVED is read as
 // APPROVED, every other state is 3 flips closer to being taken for it. So a state only tolerates as
 // many flips as it has to spare beyond its required gaps, its guards and its margin from blank
-// memory. If the firmware's own number is given, the values have already left room for it.
+// memory. If the firmware's own number is given, the values have already left room for it, though
+// it may reach into the margin.
 import ./assignment { Assignment }
 import ./blank
 import ./word
@@ -97,7 +98,7 @@ pub fn state_of(found: Assignment, value: u64) -> Int? {
   }
 
   // Had the value started as blank memory that no state holds, it would have taken the state's
-  // margin in flips, unless the constant itself is nearer.
+  // margin in flips, unless the constant, less any given tolerance, is nearer.
   claim if result is some(state) {
     every start in blank.values(found.problem.width) { is_clear_of(found, state, value, start) }
   }
@@ -136,14 +137,14 @@ pub fn state_of(found: Assignment, value: u64) -> Int? {
   none
 }
 
-// A constant that's within its margin is only corrected to if the firmware is said to do that.
+// A word that's within the margin is only corrected if the firmware is said to do that.
 spec fn is_clear_of(found: Assignment, state: Int, value: u64, start: u64) -> Bool {
   require 0 <= state < found.values.size
 
   margin = blank.margin(found.problem, state)
   found.values.has(start)
     or word.distance(value, start) >= margin
-    or (word.distance(found.values[state], start) < margin
+    or (word.distance(found.values[state], start) - found.problem.corrected(state) < margin
       and (value == found.values[state] or found.problem.corrected(state) > 0))
 }
 
@@ -159,7 +160,7 @@ proof fn stays_clear_of(found: Assignment, state: Int, value: u64, start: u64) {
   prove flips == 0
     or found.values.has(start)
     or bits - flips >= blank.margin(found.problem, state)
-    or (found.problem.corrected(state) > 0 and flips < bits < blank.margin(found.problem, state))
+    or (found.problem.corrected(state) > 0 and flips < bits)
   prove every other, held in found.values {
     other == state or word.distance(found.values[state], held) > flips
   }

@@ -32,8 +32,9 @@ test "blank memory is rejected, and it takes a state's margin to damage it into 
     for damage in 0..1 << asked.width {
       value = start ^ u64(damage)
       if state_of(found, value) is some(seen) and value != found.values[seen] {
-        is_cautioned = plain.flips(found.values[seen], start) < plain.margin(asked, seen)
-        if is_cautioned and asked.states[seen].tolerance is not none { continue }
+        given = asked.states[seen].tolerance else 0
+        is_cautioned = plain.flips(found.values[seen], start) - given < plain.margin(asked, seen)
+        if is_cautioned and given > 0 { continue }
         expect plain.flips(0, u64(damage)) >= plain.margin(asked, seen)
       }
     }

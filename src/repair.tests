@@ -66,11 +66,14 @@ test "it moves a transition's ends away from a guarded state that has shipped" {
 }
 
 test "it takes a state out of its keepout, on the side that the other demands leave open" {
-  // B has at most 14 ones, and its keepout closes 1 to 5 of them, and 13 to 17.
-  asked = parse.problem_from("width 64\nstate A = 0xFFFFFFFF\nstate B\napart A B 13\nclear A -> B")
+  // B's keepout closes 1 to 5 ones, and its gap sets the most that it can have.
+  (gap, most) = each((13, 14), (22, 5))
+  asked =
+    parse.problem_from("width 64\nstate A = 0xFFFFFFFF\nstate B\napart A B {gap}\nclear A -> B")
   needed = Demands.of(plain.with_tolerances(asked, state => 5 * state))
   var repairer = Repairer(needed, [0, word.low_bits(each(0..33))])
-  expect repairer.advance(needed, 100_000) is some([_, value]) and value.count_ones() is 0 | 6..=12
+  expect repairer.advance(needed, 100_000) is some([_, value])
+    and (value == 0 or 6 <= value.count_ones() <= most)
 }
 
 test "a keepout that can't be left never outgrows its weight" {

@@ -11,7 +11,7 @@
 // machine.
 import ./assignment { Assignment }
 import ./backtrack { Backtracker }
-import ./blank { Keepout }
+import ./blank
 import ./bounds
 import ./candidates { Candidates, Limit }
 import ./demands { Demands }
@@ -49,9 +49,9 @@ data Tier {
 type Separation = pair(a: Int, b: Int) | guard(step: Int, state: Int)
 
 // The values always meet the goal, which starts as what was asked and only gets harder. Blank
-// values come after the real states. The margins and keepouts stay those of what was asked, though
-// the goal's gaps would give others.
-data Widener { margins: List<Gap>, keepouts: List<Keepout>, goal: Problem, values: List<u64> }
+// values come after the real states. The margins stay those of what was asked, though the goal's
+// gaps would give others.
+data Widener { margins: List<Gap>, goal: Problem, values: List<u64> }
 
 type Stopped {}
 
@@ -60,8 +60,7 @@ pub fn widen(start: Assignment, should_stop: fn() -> Bool) -> Widened {
 
   asked = start.problem
   margins = List.filled_by(asked.size(), state => blank.margin(asked, state))
-  keepouts = List.filled_by(asked.size(), state => blank.keepout(asked, state))
-  var widener = Widener { margins, keepouts, goal: asked, values: start.values }
+  var widener = Widener { margins, goal: asked, values: start.values }
   var was_stopped = false
   {
     for value in blank.values(asked.width) { widener.avoid(value, should_stop) }
@@ -231,16 +230,15 @@ fn Widener.reach(
   slices: Int,
   should_stop: fn() -> Bool,
 ) -> Bool {
-  start = inverted(goal, @keepouts, guess) else copy guess
-  @values = attempt(goal, @keepouts, start, slices, should_stop) else return false
+  start = inverted(goal, @margins.size, guess) else copy guess
+  @values = attempt(goal, start, slices, should_stop) else return false
   @goal = goal
   true
 }
 
 // Inverts the same bits of every real state, so that all are far enough from the blank values. That
 // keeps their distances, even in a code that's too tight for any one of them to move.
-fn inverted(goal: Problem, keepouts: [Keepout], values: [u64]) -> List<u64>? {
-  real_count = keepouts.size
+fn inverted(goal: Problem, real_count: Int, values: [u64]) -> List<u64>? {
   if not goal.transitions.is_empty() { return none }
   if goal.states[..real_count].any(state => state.shipped is not none) { return none }
   var masks = Candidates { width: goal.width }, fuel = solve.slice
@@ -255,7 +253,7 @@ fn inverted(goal: Problem, keepouts: [Keepout], values: [u64]) -> List<u64>? {
   var start: u64 = 0
   while masks.scan(start, edit fuel) is :found(mask) {
     moved = values[..real_count].map(value => value ^ mask) + values[real_count..]
-    if are_kept_out(keepouts, moved, goal.width) { return moved }
+    if are_kept_out(goal, moved) { return moved }
     if fuel <= 0 or mask == word.low_bits(goal.width) { break }
     start = mask + 1
   }
@@ -263,27 +261,17 @@ fn inverted(goal: Problem, keepouts: [Keepout], values: [u64]) -> List<u64>? {
   none
 }
 
-fn are_kept_out(keepouts: [Keepout], values: [u64], width: word.Width) -> Bool {
-  for state, keepout in keepouts {
-    if not keepout.allows(values[state], width) { return false }
+fn are_kept_out(goal: Problem, values: [u64]) -> Bool {
+  for state, value in values {
+    if not blank.keepout(goal, state).allows(value, goal.width) { return false }
   }
 
   true
 }
 
-fn attempt(
-  goal: Problem,
-  keepouts: [Keepout],
-  values: [u64],
-  slices: Int,
-  should_stop: fn() -> Bool,
-) -> List<u64>? {
-  if are_kept_out(keepouts, values, goal.width) and Assignment.of(goal, values) is not none {
-    return copy values
-  }
-
-  var needed = Demands.of(goal) catch _ { return none }
-  needed.replace_keepouts(keepouts)
+fn attempt(goal: Problem, values: [u64], slices: Int, should_stop: fn() -> Bool) -> List<u64>? {
+  if Assignment.of(goal, values) is not none { return copy values }
+  needed = Demands.of(goal) catch _ { return none }
   if bounds.find_obstacle(needed) is not none { return none }
   var repairer = Repairer(needed, values), backtracker = Backtracker(needed)
   for _ in 0..slices {

@@ -115,6 +115,11 @@ test "a small problem avoids both blank values, or else all zeros, or else all o
   )
 }
 
+// A chosen state aims to keep its margin from blank memory after it's corrected.
+fn aim(asked: Problem, state: Int) -> Int {
+  plain.margin(asked, state) + (asked.states[state].tolerance else 0)
+}
+
 test "in a small problem, a state is only within its margin if it has to be" (seed: u64) {
   asked = plain.each_small_problem(seed)
   start = plain.solve(asked) else return
@@ -123,11 +128,11 @@ test "in a small problem, a state is only within its margin if it has to be" (se
   for near, constant in values {
     for value in blanks {
       if asked.states[near].shipped is not none { continue }
-      if plain.flips(constant, value) >= plain.margin(asked, near) { continue }
+      if plain.flips(constant, value) >= aim(asked, near) { continue }
 
       // It couldn't be a bit farther unless another state gave up some of its own margin.
       farther = plain.away_from(asked, blanks, (from, state) => {
-        kept = min(plain.flips(values[state], from), plain.margin(asked, state))
+        kept = min(plain.flips(values[state], from), aim(asked, state))
         kept + Int(state == near and from == value)
       })
 
@@ -158,8 +163,8 @@ test "a code that's too tight to change is moved away from blank memory as a who
   )
 }
 
-test "a tight code is moved past the places that its keepouts close" {
-  // It's the same code, and none of its words may be 7 bits from blank memory.
+test "a tight code is moved as far from blank memory when firmware corrects it" {
+  // It's the same code, since a bit of each gap goes to the tolerance.
   asked = plain.with_tolerances(plain.uniform_problem(16, 32, 7), _ => 1)
   values = widen(first_solution(asked), () => false).best.values
   expect values.all(value => 6 <= plain.flips(value, 0) <= 10)
@@ -216,11 +221,11 @@ test "widening takes a state across its keepout, and on to the middle" {
   expect widen(start, () => false).best.values.map(value => plain.flips(value, 0)) == [16, 16]
 }
 
-test "a state that can't get across its keepout stops just short of it" {
+test "a state that can't keep its margin once it's corrected gets as far as it can" {
   // B has at most 7 ones, and would need 8 to keep its margin of 6 once it's corrected.
   asked = parse.problem_from("width 32\nstate A = 0x7FFF\nstate B\napart A B 6\nclear A -> B")
   found = first_solution(plain.with_tolerances(asked, state => 2 * state))
-  expect widen(found, () => false).best.values[1].count_ones() == 5
+  expect widen(found, () => false).best.values[1].count_ones() == 7
 }
 
 test "widening never undoes the room for a tolerance, in a word of any width" (seed: u64) {
