@@ -452,6 +452,99 @@ test "a state that's alone has a margin of 1" with scenarios {
   expect_report("--read 0x0 --read 0x1", input, expected)
 }
 
+test "a state that no `apart` line covers leaves the others their margins" with scenarios {
+  input = """
+    width 16
+    state UNVERIFIED = 0xFBFC
+    state APPROVED = 0x5004
+    state IDLE = 0x2C3B
+    apart UNVERIFIED APPROVED 8
+    clear UNVERIFIED -> APPROVED
+    """
+  expected = """
+    Constants
+      state UNVERIFIED = 0xFBFC  # shipped
+      state APPROVED   = 0x5004  # shipped
+      state IDLE       = 0x2C3B  # shipped
+
+    Weakest pairs (3 of 3)
+      UNVERIFIED  APPROVED  10 bits apart  8 required  2 to spare
+      UNVERIFIED  IDLE      11 bits apart  1 required  10 to spare
+      APPROVED    IDLE      11 bits apart  1 required  10 to spare
+
+    Damaged values
+      exactly           0xFBFC  read as UNVERIFIED
+      exactly           0x5004  read as APPROVED
+      within 5 bits of  0x2C3B  read as IDLE
+      anything else             reject
+
+    Cautions
+      blank memory holds 0x0000, which is only 3 bits from APPROVED
+      blank memory holds 0xFFFF, which is only 3 bits from UNVERIFIED
+
+    Values that you asked about
+      0x0004  reject
+
+    """
+  expect_report("--read 0x0004", input, expected)
+}
+
+test "a margin is the smallest gap that a line gives, even if that's 1" with scenarios {
+  input = """
+    width 16
+    state A = 0x001F
+    state B = 0x1F00
+    state C = 0xE0E0
+    state D = 0x6663
+    apart A B 4
+    apart B C 1
+    apart C D 5
+    """
+  expected = """
+    Constants
+      state A = 0x001F  # shipped
+      state B = 0x1F00  # shipped
+      state C = 0xE0E0  # shipped
+      state D = 0x6663  # shipped
+
+    Weakest pairs (2 of 6)
+      C  D  6 bits apart   5 required  1 to spare
+      A  B  10 bits apart  4 required  6 to spare
+
+    Damaged values
+      within 1 bit of   0x001F  read as A
+      within 4 bits of  0x1F00  read as B
+      within 1 bit of   0xE0E0  read as C
+      within 1 bit of   0x6663  read as D
+      anything else             reject
+
+    Values that you asked about
+      0x000F  read as A, with 1 bit flipped
+      0x0007  reject
+      0x0100  read as B, with 4 bits flipped
+
+    """
+  expect_report("--pairs 2 --read 0x000F --read 0x0007 --read 0x0100", input, expected)
+}
+
+test "an unrelated state doesn't let fewer flips of wiped memory approve an image" with scenarios {
+  idle = each("", "state IDLE")
+  input = """
+    width 16
+    state UNVERIFIED
+    state APPROVED
+    {idle}
+    apart UNVERIFIED APPROVED 8
+    clear UNVERIFIED -> APPROVED
+    """
+  with_tool(() => {
+    output = run_command("--read 0x0004", input: input).stdout
+    expect printed_rules(output)[1].flips == 0
+    expect output.contains("  blank memory holds 0x0000, which is only 4 bits from APPROVED\n")
+    expect output.ends_with("  0x0004  reject\n")
+  })
+}
+
 test "a blank value that had to be chosen is pointed out" with scenarios {
   input = """
     width 4
