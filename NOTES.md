@@ -16,14 +16,15 @@ None.
    it's exactly that state's constant.
 7. If no state holds a blank value, it takes at least a state's margin in flips for that value to be
    read as that state, or else a caution gives the exact number. A state's margin is the smallest
-   gap required between it and another state, or 1 if it's alone.
+   gap required between it and another state, leaving out pairs that no `apart` line covers, or 1 if
+   none is left.
 8. Avoiding blank memory and widening never cost me a requirement or an answer, and unless the clock
    cuts a search short, the same input gives the same constants.
 9. If I read values as I'm told to, then wherever a guarded transition is cut, it takes at least the
    guard's number of flips for the word to be read as the guarded state.
 10. "Damaged values", the cautions and `--read` always agree about how a word is read, and a state
     that a `tolerate` line covers is read by that line's number.
-11. An input with no `tolerate` line gets the answer that it got before there were any, as quickly.
+11. Adding a state that no `apart` line covers changes no margin.
 12. A margin is never a requirement, and lowering an `apart` number never turns a report into "no
     assignment exists".
 
@@ -40,7 +41,8 @@ None.
   first. A gap to blank memory is then widened as if the margin had been required.
 - Cautions about all zeros come first, then all ones, each in the states' order, and then
   interrupted transitions.
-- Two states with no `apart` line only have to differ, and count as 1 bit required.
+- Two states with no `apart` line only have to differ, and show as 1 bit required. Unlike
+  `apart A B 1`, that doesn't count toward their margins.
 - Lines may come in any order. Names are C identifiers, and their case matters.
 - A line ends in LF or CR LF. A comment that has text after a lone CR is bad input, since an editor
   may show that text as a requirement on a line of its own. U+2028, U+0085 and a form feed don't end

@@ -136,7 +136,8 @@ keeps all of those values away from a state. examples/power-cut.txt has `guard *
 ## Blank memory
 
 Wiped or erased memory holds all zeros or all ones. A state's *margin* is the smallest gap that's
-required between it and another state, or 1 if it's alone.
+required between it and another state, leaving out pairs that no `apart` line covers, or 1 if none
+is left.
 
 - Neither blank value is chosen if the requirements can be met without. If only one can be avoided,
   it's all zeros where possible.
@@ -190,6 +191,8 @@ report, including the cautions and the `--read` lines, is only tested.
   a caution,* unless some state holds that blank value. The caution's number is the distance to the
   constant less its tolerance, and no fewer flips will do. A constant that's within its margin has
   to match exactly unless it has a `tolerate` line.
+- *A margin depends only on the pairs that `apart` lines cover.* It's the smallest of the state's
+  gaps among those, or else 1, so adding a state that no line covers doesn't change it.
 - *Widening never costs an answer, unless it crashes or hangs.* Once the requirements are met, the
   program writes a report and exits with 0, or with 4 if the write fails. Lost `--help` exits with 4
   too, and nothing else goes to standard output.

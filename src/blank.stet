@@ -9,25 +9,36 @@ pub fn values(width: Width) -> [u64; 2] {
   [0, word.low_bits(width)]
 }
 
-// Returns how far a state should be from blank memory. That's the smallest gap that's required
-// between it and another state, or 1 if it's alone. It's never a requirement.
+// Returns how far a state should be from blank memory, which is never a requirement. That's the
+// smallest gap that's listed between it and another state, or 1 if there's none.
 pub fn margin(asked: Problem, state: Int) -> Gap {
   require 0 <= state < asked.size()
-  claim every other in 0..asked.size() { other == state or result <= asked.gap(state, other) }
-  claim if asked.size() == 1 {
-    result == 1
+  claim every other in 0..asked.size() {
+    not is_listed(asked, state, other) or result <= asked.listed_gap(state, other)
+  }
+
+  claim if any other in 0..asked.size() { is_listed(asked, state, other) } {
+    any other in 0..asked.size() { other != state and result == asked.listed_gap(state, other) }
   } else {
-    any other in 0..asked.size() { other != state and result == asked.gap(state, other) }
+    result == 1
   }
 
-  if asked.size() == 1 { return 1 }
-  var least = asked.gap(state, if state == 0 { 1 } else { 0 })
+  var least: Gap? = none
   for other in 0..asked.size() {
-    if other != state { least = min(least, asked.gap(state, other)) }
+    invariant every done in 0..other {
+      not is_listed(asked, state, done)
+        or (least is some(gap) and gap <= asked.listed_gap(state, done))
+    }
+
+    if other == state or asked.listed_gap(state, other) == 0 { continue }
+    gap = asked.gap(state, other)
+    least = min(least else gap, gap)
   }
 
-  least
+  least else 1
 }
+
+spec fn is_listed(asked: Problem, a: Int, b: Int) -> Bool { a != b and asked.listed_gap(a, b) > 0 }
 
 // The distances from blank memory that are closed to a state, since firmware corrects its flips.
 pub data Keepout { flips: Flips = 0 }

@@ -27,6 +27,7 @@ fn input_for(asked: Problem) -> Text {
     text.add(if state.shipped is some(value) { " = {value}\n" } else { "\n" })
     if state.tolerance is some(bits) { text.add("tolerate {state.name} {bits}\n") }
     for other in 0..at {
+      if asked.listed_gap(at, other) == 0 { continue }
       text.add("apart {state.name} {asked.name(other)} {asked.gap(at, other)}\n")
     }
   }
@@ -222,6 +223,7 @@ const uneven = """
   state C = 0xF9
   state D = 0x06
   apart A C 4
+  apart B C 1
   """
 
 test "each state has its own tolerance, and one with no bit to spare has to match" with scenarios {
@@ -603,6 +605,7 @@ test "a state that can't reach its margin still avoids blank memory" with scenar
 
     Cautions
       blank memory holds 0x00, which is only 1 bit from DONE
+      blank memory holds 0xFF, which is only 3 bits from OPEN
 
     Values that you asked about
       0x00  reject
@@ -801,6 +804,11 @@ test "a guard decides which state gets which value" with scenarios {
       exactly        0x06  read as APPROVED
       exactly        0x12  read as SPARE
       anything else        reject
+
+    Cautions
+      blank memory holds 0x00, which is only 2 bits from OLD
+      blank memory holds 0x1F, which is only 1 bit from OPEN
+      blank memory holds 0x1F, which is only 3 bits from OLD
 
     """
   expect_report("--pairs 2", input, expected)

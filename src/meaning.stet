@@ -95,10 +95,12 @@ spec fn Line.tolerance_for(self, name: Str) -> Int? {
   }
 }
 
+// Two states that no line covers only have to differ.
 spec fn gives_gaps(lines: [Line], asked: Problem) -> Bool {
   every a in 0..asked.size() {
     every b in 0..asked.size() {
-      a == b or asked.gap(a, b) == largest_gap(lines, asked.name(a), asked.name(b))
+      bits = largest_gap(lines, asked.name(a), asked.name(b))
+      a == b or (asked.listed_gap(a, b) == bits and asked.gap(a, b) == max(bits, 1))
     }
   }
 }
@@ -106,18 +108,18 @@ spec fn gives_gaps(lines: [Line], asked: Problem) -> Bool {
 spec fn largest_gap(lines: [Line], a: Str, b: Str) -> Int {
   claim every line in lines { result >= line.gap_between(a, b) }
 
-  last = lines.last() else return 1
+  last = lines.last() else return 0
   max(largest_gap(lines[..lines.size - 1], a, b), last.gap_between(a, b))
 }
 
-// A line that doesn't cover two states only leaves them having to differ.
+// Returns 0 if the line doesn't cover these two states.
 spec fn Line.gap_between(self, a: Str, b: Str) -> Int {
   if @keyword == "apart"
       and @operands is [left, right, bits]
       and ((covers(left, a) and covers(right, b)) or (covers(left, b) and covers(right, a))) {
     value_of_digits(bits, 10)
   } else {
-    1
+    0
   }
 }
 

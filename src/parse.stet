@@ -201,8 +201,8 @@ fn read_separation(line: Line, positions: Map<Text, Size>, edit asked: Problem) 
     every a in 0..asked.size() {
       every b in 0..asked.size() {
         a == b
-          or asked.gap(a, b)
-            == max(before.gap(a, b), line.gap_between(asked.name(a), asked.name(b)))
+          or asked.listed_gap(a, b)
+            == max(before.listed_gap(a, b), line.gap_between(asked.name(a), asked.name(b)))
       }
     }
   }
@@ -240,7 +240,9 @@ spec fn has_raised(
       every b in 0..after.size() {
         is_covered = (left.0 <= a < left.1 and right.0 <= b < right.1)
           or (left.0 <= b < left.1 and right.0 <= a < right.1)
-        a == b or after.gap(a, b) == max(before.gap(a, b), if is_covered { gap } else { 1 })
+        a == b
+          or after.listed_gap(a, b)
+            == max(before.listed_gap(a, b), if is_covered { gap } else { 0 })
       }
     }
 }
@@ -259,7 +261,7 @@ fn read_transitions(line: Line, positions: Map<Text, Size>, edit asked: Problem)
   claim asked.guarded == before.guarded
   claim if succeeds { line.is_understood(asked.states) }
   claim every a in 0..asked.size() {
-    every b in 0..asked.size() { a == b or asked.gap(a, b) == before.gap(a, b) }
+    every b in 0..asked.size() { a == b or asked.listed_gap(a, b) == before.listed_gap(a, b) }
   }
 
   claim if succeeds {

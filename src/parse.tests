@@ -99,6 +99,7 @@ test "a file gives just what its lines ask for, in any order and layout" (seed: 
     expect first.shipped == shipped.get(first.name)
     for b, second in parsed.states {
       if a != b {
+        expect parsed.listed_gap(a, b) == (gaps.get((first.name, second.name)) else 0)
         expect parsed.gap(a, b) == (gaps.get((first.name, second.name)) else 1)
       }
     }

@@ -84,13 +84,20 @@ pub fn with_tolerances(asked: Problem, given: fn(Int) -> Int?) -> Problem {
     tolerance: given(state).map(bits => Flips(bits)),
   }))
 
+  copy_requirements(asked, edit made, () => true)
+  made
+}
+
+// `keeps_gap` is asked about each pair that has a listed gap.
+fn copy_requirements(asked: Problem, edit made: Problem, keeps_gap: fn() -> Bool) {
   for a in 0..asked.size() {
-    for b in 0..a { made.separate(a, b, asked.gap(a, b)) }
+    for b in 0..a {
+      if asked.listed_gap(a, b) > 0 and keeps_gap() { made.separate(a, b, asked.gap(a, b)) }
+    }
   }
 
   for step in asked.transitions { made.add_transition(step.from, step.to) }
   for step in asked.guarded { made.add_guards(step) }
-  made
 }
 
 // Makes a small problem in which firmware corrects some states. It has few of them, in a word
@@ -121,9 +128,17 @@ pub fn tolerant_problem(seed: i128) -> Problem {
   })
 }
 
+// The same, where no `apart` line covers some of the pairs.
+fn sparse_problem(seed: i128) -> Problem {
+  asked = tolerant_problem(seed)
+  var rng = random.new(seed + 1), made = Problem(asked.width, asked.states)
+  copy_requirements(asked, edit made, () => rng.chance(0.5))
+  made
+}
+
 // Runs a test once on each kind of small problem.
 pub fn each_small_problem(seed: i128) -> Problem {
-  each(small_problem(seed), guarded_problem(seed), tolerant_problem(seed))
+  each(small_problem(seed), guarded_problem(seed), tolerant_problem(seed), sparse_problem(seed))
 }
 
 pub fn flips(a: u64, b: u64) -> Int {
@@ -164,7 +179,7 @@ pub fn blanks(asked: Problem) -> List<u64> { [0, u64.max_value() >> (64 - asked.
 
 pub fn margin(asked: Problem, state: Int) -> Int {
   others = List.filled_by(asked.size(), other => other).filter(other => other != state)
-  others.map(other => Int(asked.gap(state, other))).min() else 1
+  others.map(other => Int(asked.listed_gap(state, other))).filter(gap => gap > 0).min() else 1
 }
 
 // Returns the problem with these values shipped as more states, which come first. `gap` is given

@@ -38,7 +38,7 @@ pub type Problem {
   pub readonly states: List<State>,
   pub readonly transitions: List<Transition>,
   pub readonly guarded: List<GuardedStep> = [],
-  gaps: List<List<Gap>>,  // Each state has a row, with its gap to every earlier state.
+  gaps: List<List<Bits>>,  // Each state has a row, with its listed gap to every earlier state.
 }
   claim @gaps.size == @states.size and every state, row in @gaps { row.size == state }
   claim every step in @transitions { step.from < @states.size and step.to < @states.size }
@@ -50,10 +50,10 @@ pub fn Problem.new(width: Width, take states: List<State>) -> Problem {
   claim result.width == width and result.states == old states and result.transitions.is_empty()
   claim result.guarded.is_empty()
   claim every a in 0..result.size() {
-    every b in 0..result.size() { a == b or result.gap(a, b) == 1 }
+    every b in 0..result.size() { a == b or result.listed_gap(a, b) == 0 }
   }
 
-  gaps = List.filled_by(states.size, state => List.filled(state, Gap(1)))
+  gaps = List.filled_by(states.size, state => List.filled(state, Bits(0)))
   Problem { width, states, transitions: [], gaps }
 }
 
@@ -86,10 +86,18 @@ pub fn Problem.transition_name(self, from: Int, to: Int) -> Text {
   "{@name(from)} -> {@name(to)}"
 }
 
-pub fn Problem.gap(self, a: Int, b: Int) -> Gap {
+// Returns the largest gap that was asked for between two states, or 0 if none was.
+pub fn Problem.listed_gap(self, a: Int, b: Int) -> Bits {
   require 0 <= a < @size(), 0 <= b < @size(), a != b
 
   @gaps[max(a, b)][min(a, b)]
+}
+
+// Two states have to differ even if no gap is listed.
+pub fn Problem.gap(self, a: Int, b: Int) -> Gap {
+  require 0 <= a < @size(), 0 <= b < @size(), a != b
+
+  Gap(max(@listed_gap(a, b), 1))
 }
 
 // Returns how far apart two states have to be, for their gap to hold after either is corrected, and
@@ -114,16 +122,17 @@ pub fn Problem.separate(edit self, a: Int, b: Int, gap: Gap) {
   claim every x in 0..@size() {
     every y in 0..@size() {
       is_named = (x == a and y == b) or (x == b and y == a)
-      x == y or @gap(x, y) == max((old self).gap(x, y), if is_named { gap } else { 1 })
+      x == y
+        or @listed_gap(x, y) == max((old self).listed_gap(x, y), if is_named { gap } else { 0 })
     }
   }
 
-  @gaps[max(a, b)][min(a, b)] = max(@gap(a, b), gap)
+  @gaps[max(a, b)][min(a, b)] = max(@listed_gap(a, b), gap)
 }
 
 // At first the new state only has to differ from the others.
 pub fn Problem.add_state(edit self, take state: State) {
-  @gaps.push(List.filled(@states.size, Gap(1)))
+  @gaps.push(List.filled(@states.size, Bits(0)))
   for edit step in @guarded { step.bits.push(0) }
   @states.push(state)
 }

@@ -34,6 +34,8 @@ pub fn tolerance(found: Assignment, state: Int) -> Int {
   if found.problem.states[state].tolerance is some(flips) { return flips }
   var most = (found.problem.width - 1) / 2
   for other, value in found.values {
+    invariant most >= 0
+
     if other == state { continue }
     bits = word.distance(found.values[state], value)
     most = min(most, min((bits - 1) / 2, bits - found.problem.gap(state, other)))

@@ -24,7 +24,7 @@ test "six states in 32 bits reach the best possible distance" {
 
 test "the last spare bit goes to the most dangerous pairs" {
   // Three distances in 8 bits add up to at most 16. The gaps ask for 11, and one round makes it 14.
-  values = widest("width 8\nstate A\nstate B\nstate OK\napart OK * 5")
+  values = widest("width 8\nstate A\nstate B\nstate OK\napart OK * 5\napart A B 1")
   expect (plain.flips(values[2], values[0]), plain.flips(values[2], values[1])) == (7, 7)
 }
 
