@@ -865,6 +865,75 @@ test "states on the way aren't guarded by `*`, and keep their cautions" with sce
   expect_report("--pairs 3 --read 0xFA --read 0x82", input, expected)
 }
 
+test "a guard whose `clear` line was forgotten gets a caution" with scenarios {
+  input = """
+    width 16
+    state ERASED = 0xFFFF
+    state UNVERIFIED = 0x0FF0
+    state APPROVED = 0x3FF3
+    guard APPROVED 4
+    """
+  expected = """
+    Constants
+      state ERASED     = 0xFFFF  # shipped
+      state UNVERIFIED = 0x0FF0  # shipped
+      state APPROVED   = 0x3FF3  # shipped
+
+    Damaged values
+      within 1 bit of  0xFFFF  read as ERASED
+      within 1 bit of  0x0FF0  read as UNVERIFIED
+      within 1 bit of  0x3FF3  read as APPROVED
+      anything else            reject
+
+    Cautions
+      the guard on line 5 covers nothing
+
+    """
+  expect_report("--pairs 0", input, expected)
+}
+
+test "a guard that's outranked covers something, and one that skips every state doesn't"
+    with scenarios {
+  input = """
+    # Åsa’s board … rev 2
+    width 8
+    guard C 2
+    state A = 0xFE
+    state B = 0xF2
+    state C = 0x02
+
+    clear A -> B -> C
+    clear A -> C
+    guard * 1 during A -> C
+    guard * 1
+    guard C 1
+    """
+  expected = """
+    Constants
+      state A = 0xFE  # shipped
+      state B = 0xF2  # shipped
+      state C = 0x02  # shipped
+
+    Weakest pairs (1 of 3)
+      A  B  2 bits apart  1 required  1 to spare
+
+    Weakest guards (1 of 2)
+      B -> C  A  2 bits apart  1 required  1 to spare
+
+    Damaged values
+      exactly        0xFE  read as A
+      exactly        0xF2  read as B
+      exactly        0x02  read as C
+      anything else        reject
+
+    Cautions
+      an interrupted A -> C can leave 0xF2, which is read as B
+      the guard on line 10 covers nothing
+
+    """
+  expect_report("--pairs 1", input, expected)
+}
+
 table Impossible | lines: Str                                  | reason: Str {
   cycle          | "clear A -> B -> A"                         | "A and B would each have to be cleared to the other"
   chain          | "clear A -> B -> C\napart * * 3"            | "going from A to C has to clear 6 bits, and the word has 5"
