@@ -1,4 +1,5 @@
 // These tests run the real main on a simulated machine.
+import random
 import server/scenarios { CommandResult, run_command, start_command }
 import ./plain
 import ./problem { Problem }
@@ -932,6 +933,47 @@ test "a guard that's outranked covers something, and one that skips every state 
 
     """
   expect_report("--pairs 1", input, expected)
+}
+
+test "each guard line either guards something by itself, or gets a caution" (seed: u64)
+    with scenarios {
+  var rng = random.new(seed), steps = List<(Int, Int)>()
+  size = rng.between(2, 4)
+  var others = List.filled_by(size, state => "state S{state}") + ["width 32", "", "# guard * 1"]
+  for to in 1..size {
+    for from in 0..to {
+      if rng.chance(0.5) { continue }
+      steps.push((from, to))
+      others.push("clear S{from} -> S{to}")
+    }
+  }
+
+  var lines = copy others
+  for _ in 0..rng.between(1, 5) {
+    state = rng.below(size)
+    (name, bits) = (if rng.chance(0.5) { "*" } else { "S{state}" }, rng.between(1, 2))
+    during = rng.choice(
+      steps.filter(((from, to)) => name == "*" or (state != from and state != to))
+    ).map(((from, to)) => " during S{from} -> S{to}")
+    lines.push("guard {name} {bits}{if rng.chance(0.5) { during else "" } else { "" }}")
+  }
+
+  rng.shuffle(edit lines)
+  var expected = List<Text>()
+  for at, line in lines {
+    if line.starts_with("guard")
+        and parse.problem_from((others + [line]).join("\n")).guarded.is_empty() {
+      expected.push("  the guard on line {at + 1} covers nothing")
+    }
+  }
+
+  with_tool(() => {
+    ran = run_command("--time 0s", input: lines.join("\n"))
+    if ran.stderr.contains("is on the way") { return }
+    expect ran.exit_code == 0
+    expect ran.stdout.lines().last_items(expected.size).join("\n") == expected.join("\n")
+    expect ran.stdout.count("covers nothing") == expected.size
+  })
 }
 
 table Impossible | lines: Str                                  | reason: Str {
