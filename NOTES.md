@@ -39,8 +39,8 @@ None.
 - Widening adds its bits on top of what a `tolerate` line takes.
 - Where states compete for room to reach their margins, they gain a bit each in turn, largest margin
   first. A gap to blank memory is then widened as if the margin had been required.
-- Cautions about all zeros come first, then all ones, each in the states' order, and then
-  interrupted transitions.
+- Cautions about all zeros come first, then all ones, each in the states' order, then
+  interrupted transitions, and last the guards that cover nothing, in line order.
 - Two states with no `apart` line only have to differ, and show as 1 bit required. Unlike
   `apart A B 1`, that doesn't count toward their margins.
 - Lines may come in any order. Names are C identifiers, and their case matters.

@@ -76,8 +76,8 @@ It reads a file, or standard input. This is examples/update.txt:
   takes at least 12 flips to make UNVERIFIED into anything that's read as APPROVED. If your
   firmware's numbers are already fixed, give them in `tolerate` lines (see below).
 - **Cautions** are listed if a blank value had to be chosen for a state, if a blank value that no
-  state holds needs fewer flips than a state's margin to be read as it, or if an interrupted
-  transition could be read as the wrong state.
+  state holds needs fewer flips than a state's margin to be read as it, if an interrupted
+  transition could be read as the wrong state, or if a guard covers nothing.
 - **Values that you asked about** are read as firmware would. For one that's rejected, it lists the
   transitions that could have left it, guarded or not.
 
@@ -127,7 +127,10 @@ keeps all of those values away from a state. examples/power-cut.txt has `guard *
 - Guards are requirements, for shipped states too, and spare bits widen them as they do pairs. They
   don't change a pair's required gap or a state's margin.
 - If several lines cover a state and a transition, the largest number counts. A transition is never
-  guarded against its own two ends, and a line may cover nothing.
+  guarded against its own two ends.
+- Transitions that no `clear` line lists are never guarded. A guard line that covers no state during
+  any transition gets a caution, as in "the guard on line 5 covers nothing". One that's outranked by
+  a larger number still covers something.
 - With A -> M -> B and also A -> B, that last write can always leave exactly M. So `*` skips a state
   on any path from A to B, and its caution stays. If a line names it, no assignment exists.
 - A state's tolerance is at most the bits that each of its guards has to spare.
@@ -175,6 +178,7 @@ report, including the cautions and the `--read` lines, is only tested.
   `*` skips just a transition's ends and the states on a path between them. A line with a misspelled
   keyword, an unknown name or a missing word is never accepted. src/meaning.stet says what each line
   means.
+- *Just the guard lines that cover nothing are found,* for a caution.
 - *"No assignment exists" is true.* That message and exit code 1 are only given if no values at all
   would pass the check above. A search that runs out of time exits with 3.
 - *Lowering an `apart` number never turns a report into "no assignment exists",* since the same

@@ -4,23 +4,37 @@ part of parse
 // A state of none is `*`, and a step of none is every transition.
 data GuardLine { state: Size?, bits: Bits, step: Transition? }
 
-// Returns each transition that has any guard, in the order that they were first listed.
-fn read_guards(lines: [Line], positions: Map<Text, Size>, asked: Problem) -> List<GuardedStep> {
+// Each transition that has any guard, in the order that they were first listed, and the numbers of
+// the lines that cover nothing.
+data Guards { guarded: List<GuardedStep> = [], idle_lines: List<Int> = [] }
+
+fn read_guards(lines: [Line], positions: Map<Text, Size>, asked: Problem) -> Guards {
   proved require is_index(positions, asked.states)
-  claim if succeeds { gives_guards(lines, asked.states, asked.transitions, result) }
   claim if succeeds {
-    every row in result { row.is_for(asked.size()) }
+    gives_guards(lines, asked.states, asked.transitions, result.guarded)
   }
 
-  var guards = List<GuardLine>()
+  claim if succeeds {
+    lists_idle_guards(lines, asked.states, asked.transitions, result.idle_lines)
+  }
+
+  claim if succeeds {
+    every row in result.guarded { row.is_for(asked.size()) }
+  }
+
+  if not lines.any(line => line.keyword == "guard") { return Guards {} }
+  leads_to = paths.table_for(asked)
+  var guards = List<GuardLine>(), idle_lines = List<Int>()
   for at, line in lines {
     invariant are_read(guards, lines[..at], asked)
+    invariant lists_idle_guards(lines[..at], asked.states, asked.transitions, idle_lines)
 
-    if line.keyword == "guard" { guards.push(read_guard(line, positions, asked)) }
+    if line.keyword != "guard" { continue }
+    guard = read_guard(line, positions, asked)
+    if guard.is_idle(asked, leads_to) { idle_lines.push(line.number) }
+    guards.push(guard)
   }
 
-  if guards.is_empty() { return [] }
-  leads_to = paths.table_for(asked)
   var guarded = List<GuardedStep>()
   steps = asked.distinct_transitions()
   for at, step in steps {
@@ -32,7 +46,7 @@ fn read_guards(lines: [Line], positions: Map<Text, Size>, asked: Problem) -> Lis
     }
   }
 
-  guarded
+  Guards { guarded, idle_lines }
 }
 
 fn read_guard(line: Line, positions: Map<Text, Size>, asked: Problem) -> GuardLine {
@@ -87,13 +101,43 @@ fn bits_during(
       continue
     }
 
-    // `*` skips a state on the way, since the transition can always leave its exact value.
     for state in 0..leads_to.size {
-      if state == step.from or state == step.to { continue }
-      is_on_the_way = leads_to[step.from][state] and leads_to[state][step.to]
-      if not is_on_the_way { bits[state] = max(bits[state], guard.bits) }
+      if star_covers(step, state, leads_to) { bits[state] = max(bits[state], guard.bits) }
     }
   }
 
   bits
+}
+
+// `*` skips a state on the way, since the transition can always leave its exact value.
+inline fn star_covers(step: Transition, state: Int, leads_to: [List<Bool>]) -> Bool {
+  state != step.from
+    and state != step.to
+    and not (leads_to[step.from][state] and leads_to[state][step.to])
+}
+
+// Says whether it covers no state during any transition.
+fn GuardLine.is_idle(self, asked: Problem, leads_to: [List<Bool>]) -> Bool {
+  proved require paths.is_table_for(asked, leads_to), @bits > 0
+  proved require if @state is some(state) { state < asked.size() }
+  claim result == every step in asked.transitions {
+    every state in 0..asked.size() { @asks(asked.transitions, step, state) == 0 }
+  }
+
+  for step in asked.transitions {
+    if @step is some(only) and only != step { continue }
+    if @state is some(state) {
+      if state == step.from or state == step.to { continue }
+      prove @asks(asked.transitions, step, state) > 0
+      return false
+    }
+
+    for state in 0..leads_to.size {
+      if not star_covers(step, state, leads_to) { continue }
+      prove @asks(asked.transitions, step, state) > 0
+      return false
+    }
+  }
+
+  true
 }

@@ -10,6 +10,7 @@ spec fn says_just(lines: [Line], asked: Problem) -> Bool {
     and gives_gaps(lines, asked)
     and gives_transitions(lines, asked)
     and gives_guards(lines, asked.states, asked.transitions, asked.guarded)
+    and lists_idle_guards(lines, asked.states, asked.transitions, asked.idle_guards)
     and every line in lines { line.is_understood(asked.states) }
 }
 
@@ -167,6 +168,27 @@ spec fn gives_guards(
           every line in lines { line.guard_on(states, steps, step, state) == 0 }
         }
     }
+}
+
+// These are the numbers of just the guard lines that cover no state during any transition.
+spec fn lists_idle_guards(
+  lines: [Line],
+  states: [State],
+  steps: [Transition],
+  numbers: [Int],
+) -> Bool {
+  (every line in lines {
+    not line.is_idle_guard(states, steps) or numbers.has(line.number)
+  })
+    and every number in numbers {
+      any line in lines { line.number == number and line.is_idle_guard(states, steps) }
+    }
+}
+
+spec fn Line.is_idle_guard(self, states: [State], steps: [Transition]) -> Bool {
+  @keyword == "guard" and every step in steps {
+    every state in 0..states.size { @guard_on(states, steps, step, state) == 0 }
+  }
 }
 
 spec fn Line.is_guard(self, states: [State], steps: [Transition]) -> Bool {

@@ -52,7 +52,9 @@ pub fn problem_from(text: Str) -> Problem {
   }
 
   // What a guard covers depends on all of the transitions.
-  for step in read_guards(lines, positions, asked) { asked.add_guards(step) }
+  guards = read_guards(lines, positions, asked)
+  for step in guards.guarded { asked.add_guards(step) }
+  asked.idle_guards = guards.idle_lines
   asked
 }
 

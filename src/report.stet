@@ -126,6 +126,7 @@ fn cautions(found: Assignment) -> Text {
     rows.push(["{cause} {hex(found, value)}, which is {danger} {asked.name(state)}"])
   }
 
+  for line in asked.idle_guards { rows.push(["the guard on line {line} covers nothing"]) }
   section("Cautions", rows)
 }
 
