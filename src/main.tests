@@ -1413,6 +1413,14 @@ test "bad input exits with 2" with scenarios {
   })
 }
 
+test "a requirement that follows U+2028 in a comment isn't ignored" with scenarios {
+  expect_refusal(
+    "width 16\nstate A = 0x0FF0\nstate B = 0x0FF1 # shipped\u{2028}apart A B 8\n",
+    2,
+    "line 3: a comment ends in U+2028, and not LF or CR LF",
+  )
+}
+
 test "lost output exits with 4" with scenarios {
   with_tool(() => {
     process = start_command("shipped.txt")
