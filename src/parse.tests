@@ -308,6 +308,42 @@ test "U+2028, U+0085 and a form feed don't end a comment" {
     == problem_from("width 8\nstate A")
 }
 
+// Unicode says that a new line has to begin after each of these, as it does after LF.
+const other_breaks: List<Text> = ["\r", "\u{b}", "\u{c}", "\u{85}", "\u{2028}", "\u{2029}"]
+
+test "a comment is refused just if an editor would show text on a line after it" (seed: u64) {
+  var rng = random.new(seed), comment = "", shown = ""
+  for _ in 0..rng.below(6) {
+    pieces: List<Text> = if rng.chance(0.4) {
+      other_breaks
+    } else {
+      [" ", "\t", "#", "Å…", "state B"]
+    }
+
+    piece = pieces[rng.below(pieces.size)]
+    comment.add(piece)
+    shown.add(if other_breaks.has(piece) { "\n" } else { piece })
+  }
+
+  text = "width 8\n{each("", "state C ")}#{comment}{each("\n", "\r\n")}state A"
+  if (shown.cut('\n').1 else "").is_blank() {
+    expect problem_from(text) == problem_from(text.replace("#{comment}", ""))
+  } else {
+    expect mistake_in(text).starts_with("line 2: a comment ends in ")
+  }
+}
+
+test "every other character may be in a comment" {
+  var comment = ""
+  for code in 0..0x11_0000 {
+    if Char.of(u32(code)) is some(c) and c != '\n' and not other_breaks.has("{c}") {
+      comment.push_char(c)
+    }
+  }
+
+  expect problem_from("width 8\nstate A # {comment} state B") == problem_from("width 8\nstate A")
+}
+
 expect mistake_in("state A") == "a line such as `width 32` is missing"
 expect mistake_in("width 8") == "no state is listed"
 expect mistake_in("width 65") == "line 1: expected a number of bits from 1 to 64, but found 65"
