@@ -44,9 +44,9 @@ None.
 - Two states with no `apart` line only have to differ, and show as 1 bit required. Unlike
   `apart A B 1`, that doesn't count toward their margins.
 - Lines may come in any order. Names are C identifiers, and their case matters.
-- A line ends in LF or CR LF. A comment that has text after a lone CR is bad input, since an editor
-  may show that text as a requirement on a line of its own. U+2028, U+0085 and a form feed don't end
-  a comment.
+- A line ends in LF or CR LF. A comment that has text after a lone CR, U+2028, U+2029, U+0085, a
+  vertical tab or a form feed is bad input, since an editor may show that text as a requirement on a
+  line of its own. Spaces, tabs and more of those breaks don't count as text.
 - Underscores may group a value's digits. A decimal with a leading zero is refused, since C would
   read it as octal.
 - A distance of 0 or more than the width, a shipped value that doesn't fit, and a state that's apart

@@ -214,8 +214,8 @@ report, including the cautions and the `--read` lines, is only tested.
   planted and 500 everyday problems with tolerances, apart from one that gets a quarter of it.
 - That the reason which follows "no assignment exists" names the right states and numbers.
 - That a valid file is accepted, in any order and layout, that the states and transitions keep
-  their order, and that a malformed or out-of-range number, or a malformed name, is refused with the
-  right message.
+  their order, and that a malformed or out-of-range number, a malformed name, or text after a line
+  break inside a comment is refused with the right message.
 - Laying the rows out as tables and joining those into the report. Tests read the printed "Damaged
   values" table as firmware would, and check it against the printed constants and the required
   separations and guards.

@@ -128,8 +128,8 @@ fn split_lines(text: Str) -> List<Line> {
     (content, comment) = whole.cut('#')
 
     // An editor shows what follows as a line of its own, so skipping it could lose a requirement.
-    if comment is some(rest) and rest.trim_end().has('\r') {
-      fail Mistake { line: index + 1, message: "a comment ends in CR alone, and not LF or CR LF" }
+    if comment is some(rest) and break_before_text(rest) is some(name) {
+      fail Mistake { line: index + 1, message: "a comment ends in {name}, and not LF or CR LF" }
     }
 
     words = content.words().list()
@@ -145,6 +145,31 @@ fn split_lines(text: Str) -> List<Line> {
   }
 
   lines
+}
+
+// Returns the name of a comment's first line break, if there's any text after it.
+fn break_before_text(comment: Str) -> Str? {
+  var first: Str? = none
+  for c in comment.chars {
+    if break_name(c) is some(name) {
+      first = first else name
+    } else if first is not none and c is not ' ' | '\t' {
+      return first
+    }
+  }
+
+  none
+}
+
+// Apart from LF, these are the characters at which an editor may start a new line.
+table break_name(c: Char) -> Str? {
+  '\r'       => "CR alone"
+  '\u{b}'    => "a vertical tab"
+  '\u{c}'    => "a form feed"
+  '\u{85}'   => "U+0085"
+  '\u{2028}' => "U+2028"
+  '\u{2029}' => "U+2029"
+  else       => none
 }
 
 fn read_width(lines: [Line]) -> Width {

@@ -302,10 +302,17 @@ test "a stray CR can't hide a requirement in a comment" {
   expect mistake_in("width 8 # converted twice\r\r\nstate A # last\r") == "none"
 }
 
-test "U+2028, U+0085 and a form feed don't end a comment" {
-  separator = each("\u{2028}", "\u{85}", "\u{c}")
-  expect problem_from("width 8\nstate A # old{separator}state B")
-    == problem_from("width 8\nstate A")
+test "nor can any other line break" {
+  (separator, name) = each(
+    ("\u{2028}", "U+2028"),
+    ("\u{2029}", "U+2029"),
+    ("\u{85}", "U+0085"),
+    ("\u{b}", "a vertical tab"),
+    ("\u{c}", "a form feed"),
+  )
+  expect mistake_in("width 8\nstate A # old{separator}state B")
+    == "line 2: a comment ends in {name}, and not LF or CR LF"
+  expect mistake_in("width 8 # first{separator} \r\nstate A # last{separator}") == "none"
 }
 
 // Unicode says that a new line has to begin after each of these, as it does after LF.
