@@ -24,6 +24,7 @@ fn read_guards(lines: [Line], positions: Map<Text, Size>, asked: Problem) -> Gua
 
   if not lines.any(line => line.keyword == "guard") { return Guards {} }
   leads_to = paths.table_for(asked)
+  steps = asked.distinct_transitions()
   var guards = List<GuardLine>(), idle_lines = List<Int>()
   for at, line in lines {
     invariant are_read(guards, lines[..at], asked)
@@ -31,12 +32,11 @@ fn read_guards(lines: [Line], positions: Map<Text, Size>, asked: Problem) -> Gua
 
     if line.keyword != "guard" { continue }
     guard = read_guard(line, positions, asked)
-    if guard.is_idle(asked, leads_to) { idle_lines.push(line.number) }
+    if guard.is_idle(asked, steps, leads_to) { idle_lines.push(line.number) }
     guards.push(guard)
   }
 
   var guarded = List<GuardedStep>()
-  steps = asked.distinct_transitions()
   for at, step in steps {
     invariant every done in steps[..at] { is_settled(guards, asked, done, guarded) }
 
@@ -116,15 +116,16 @@ inline fn star_covers(step: Transition, state: Int, leads_to: [List<Bool>]) -> B
     and not (leads_to[step.from][state] and leads_to[state][step.to])
 }
 
-// Says whether it covers no state during any transition.
-fn GuardLine.is_idle(self, asked: Problem, leads_to: [List<Bool>]) -> Bool {
+// Says whether it covers no state during any of these transitions.
+fn GuardLine.is_idle(self, asked: Problem, steps: [Transition], leads_to: [List<Bool>]) -> Bool {
   proved require paths.is_table_for(asked, leads_to), @bits > 0
   proved require if @state is some(state) { state < asked.size() }
-  claim result == every step in asked.transitions {
+  proved require every step in steps { asked.transitions.has(step) }
+  claim result == every step in steps {
     every state in 0..asked.size() { @asks(asked.transitions, step, state) == 0 }
   }
 
-  for step in asked.transitions {
+  for step in steps {
     if @step is some(only) and only != step { continue }
     if @state is some(state) {
       if state == step.from or state == step.to { continue }
