@@ -1,7 +1,10 @@
 # Notes
 
 ## Open questions
-None.
+- Should margins apply to a blank value that a state holds, if no `apart` line covers that state?
+  Today they don't, as rule 7 says. So with `apart UNVERIFIED APPROVED 8`, adding `state IDLE = 0`
+  changes no margin, yet APPROVED may then be chosen 1 bit from wiped memory. "Weakest pairs" shows
+  that, but there's no caution.
 
 ## Rules that must always hold
 1. The constants that I'm given fit my word, are all different, are at least as far apart as I
