@@ -39,8 +39,10 @@ fn read_guards(lines: [Line], positions: Map<Text, Size>, asked: Problem) -> Gua
   var guarded = List<GuardedStep>()
   for at, step in steps {
     invariant every done in steps[..at] { is_settled(guards, asked, done, guarded) }
+    invariant every row in guarded { is_row_for(lines, asked, row) }
 
     bits = bits_during(asked, step, guards, leads_to)
+    proof largest_of_lines(guards, lines, asked, step, bits)
     if bits.any(count => count > 0) {
       guarded.push(GuardedStep { from: step.from, to: step.to, bits })
     }

@@ -52,3 +52,22 @@ spec fn is_settled(
   (any row in guarded { row.from == step.from and row.to == step.to })
     or every state in 0..asked.size() { largest_of(guards, asked.transitions, step, state) == 0 }
 }
+
+spec fn is_row_for(lines: [Line], asked: Problem, row: GuardedStep) -> Bool {
+  step = Transition { from: row.from, to: row.to }
+  asked.transitions.has(step)
+    and are_largest_guards(lines, asked.states, asked.transitions, step, row.bits)
+}
+
+// The largest of the guards that were read is the largest of their lines.
+proof fn largest_of_lines(
+  guards: [GuardLine],
+  lines: [Line],
+  asked: Problem,
+  step: Transition,
+  row: [Bits],
+) {
+  require are_read(guards, lines, asked), asked.transitions.has(step), row.size == asked.size()
+  require every state, bits in row { bits == largest_of(guards, asked.transitions, step, state) }
+  claim are_largest_guards(lines, asked.states, asked.transitions, step, row)
+}
