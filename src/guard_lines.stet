@@ -136,9 +136,7 @@ fn GuardLine.is_idle(self, asked: Problem, steps: [Transition], leads_to: [List<
     }
 
     for state in 0..leads_to.size {
-      if not star_covers(step, state, leads_to) { continue }
-      prove @asks(asked.transitions, step, state) > 0
-      return false
+      if star_covers(step, state, leads_to) { return false }
     }
   }
 

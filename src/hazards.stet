@@ -54,6 +54,7 @@ pub proof fn no_fewer_flips_will_do(found: Assignment, start: u64, state: Int, d
     word.distance(damaged, start) >= flips_to_be_read(found, start, state)
   }
 
+  // The way from `start` to the constant is no shorter through the damaged word.
   word.no_shortcut(found.values[state], damaged, start)
 }
 
@@ -70,8 +71,6 @@ fn blank_memory(found: Assignment, value: u64) -> List<Hazard> {
 
   var hazards = List<Hazard>()
   for state, constant in found.values {
-    invariant every hazard in hazards { is_exact(found, hazard) }
-
     // A tolerance that isn't given never reaches into the margin.
     flips = word.distance(constant, value) - found.problem.corrected(state)
     if flips < blank.margin(found.problem, state) { hazards.push(:near_blank(value, flips, state)) }

@@ -30,9 +30,7 @@ proof fn one_more_bit(wanted: Candidates, value: u64, bit: Int, before: u64, set
     if begins_like(other, value, bit) and wanted.admits(other) { set & ~other == 0 }
   } by {
     prove begins_like(other, value, bit + 1)
-    prove before & ~other == 0
     prove word.has_bit(other, bit) == (value & (word.low_bits(bit) + 1) != 0)
-    prove not word.has_bit(other, bit) or wanted.followers[bit] & ~other == 0
     prove not word.has_bit(other, bit) or (word.low_bits(bit) + 1) & ~other == 0
   }
 }
