@@ -548,6 +548,135 @@ test "an unrelated state doesn't let fewer flips of wiped memory approve an imag
   })
 }
 
+test "a state that's zero leaves the others their margins from wiped memory" with scenarios {
+  input = """
+    width 32
+    state UNVERIFIED = 0xEECDCC85
+    state APPROVED = 0x40404000
+    state IDLE = 0
+    apart UNVERIFIED APPROVED 12
+    clear UNVERIFIED -> APPROVED
+    """
+  expected = """
+    Constants
+      state UNVERIFIED = 0xEECDCC85  # shipped
+      state APPROVED   = 0x40404000  # shipped
+      state IDLE       = 0x00000000  # shipped
+
+    Weakest pairs (3 of 3)
+      APPROVED    IDLE      3 bits apart   1 required   2 to spare
+      UNVERIFIED  APPROVED  15 bits apart  12 required  3 to spare
+      UNVERIFIED  IDLE      18 bits apart  1 required   17 to spare
+
+    Damaged values
+      within 2 bits of  0xEECDCC85  read as UNVERIFIED
+      exactly           0x40404000  read as APPROVED
+      within 1 bit of   0x00000000  read as IDLE
+      anything else                 reject
+
+    Cautions
+      blank memory holds 0x00000000, which is only 3 bits from APPROVED
+
+    Values that you asked about
+      0x00404000  reject
+      0x00000001  read as IDLE, with 1 bit flipped
+
+    """
+  expect_report("--read 0x00404000 --read 0x00000001", input, expected)
+}
+
+test "a tolerance stops at the margin from erased memory that a state holds" with scenarios {
+  input = """
+    width 16
+    state ERASED = 0xFFFF
+    state APPROVED = 0x7FE0
+    state UNVERIFIED = 0x803F
+    apart APPROVED UNVERIFIED 5
+    """
+  expected = """
+    Constants
+      state ERASED     = 0xFFFF  # shipped
+      state APPROVED   = 0x7FE0  # shipped
+      state UNVERIFIED = 0x803F  # shipped
+
+    Damaged values
+      within 2 bits of  0xFFFF  read as ERASED
+      within 1 bit of   0x7FE0  read as APPROVED
+      within 2 bits of  0x803F  read as UNVERIFIED
+      anything else             reject
+
+    Values that you asked about
+      0x7FE1  read as APPROVED, with 1 bit flipped
+      0x7FE3  reject
+
+    """
+  expect_report("--pairs 0 --read 0x7FE1 --read 0x7FE3", input, expected)
+}
+
+test "a given tolerance that reaches into the margin from a held blank value gets a caution"
+    with scenarios {
+  input = """
+    width 16
+    state IDLE = 0
+    state UNVERIFIED = 0xFF00
+    state APPROVED = 0x0007
+    apart UNVERIFIED APPROVED 6
+    tolerate APPROVED 2
+    """
+  expected = """
+    Constants
+      state IDLE       = 0x0000  # shipped
+      state UNVERIFIED = 0xFF00  # shipped
+      state APPROVED   = 0x0007  # shipped
+
+    Weakest pairs (1 of 3)
+      IDLE  APPROVED  3 bits apart  1 required  2 to spare
+
+    Damaged values
+      exactly           0x0000  read as IDLE
+      within 2 bits of  0xFF00  read as UNVERIFIED
+      within 2 bits of  0x0007  read as APPROVED
+      anything else             reject
+
+    Cautions
+      blank memory holds 0x0000, which is only 1 bit from being read as APPROVED
+
+    Values that you asked about
+      0x0001  read as APPROVED, with 2 bits flipped
+
+    """
+  expect_report("--pairs 1 --read 0x0001", input, expected)
+}
+
+test "an `apart` line to the state that's zero only stands in for its own pair's margin"
+    with scenarios {
+  input = """
+    width 16
+    state IDLE = 0
+    state UNVERIFIED = 0xF800
+    state APPROVED = 0x001F
+    apart UNVERIFIED APPROVED 6
+    apart IDLE APPROVED 2
+    """
+  expected = """
+    Constants
+      state IDLE       = 0x0000  # shipped
+      state UNVERIFIED = 0xF800  # shipped
+      state APPROVED   = 0x001F  # shipped
+
+    Damaged values
+      within 2 bits of  0x0000  read as IDLE
+      exactly           0xF800  read as UNVERIFIED
+      within 2 bits of  0x001F  read as APPROVED
+      anything else             reject
+
+    Cautions
+      blank memory holds 0x0000, which is only 5 bits from UNVERIFIED
+
+    """
+  expect_report("--pairs 0", input, expected)
+}
+
 test "a blank value that had to be chosen is pointed out" with scenarios {
   input = """
     width 4
@@ -644,6 +773,7 @@ test "if only one blank value can be avoided, it's all zeros" with scenarios {
 
     Cautions
       blank memory holds 0x0, which is only 1 bit from APPROVED
+      blank memory holds 0xF, which is only 1 bit from OLD
       blank memory holds 0xF, which is read as UNVERIFIED
 
     """
