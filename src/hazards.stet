@@ -11,7 +11,8 @@ pub type Hazard =
   | interrupted_write(from: Int, to: Int, value: u64, read_as: Int)
 
 pub fn in_assignment(found: Assignment) -> List<Hazard> {
-  // A blank value that nothing holds needs a state's margin in flips, or a hazard says so.
+  // Blank memory needs a state's margin in flips, unless it's that state's constant or a hazard
+  // says so.
   claim every value in blank.values(found.problem.width) { warns_of(found, value, result) }
 
   // Nor can an interrupted transition be read as a third state without one.
@@ -27,11 +28,12 @@ pub fn in_assignment(found: Assignment) -> List<Hazard> {
 }
 
 spec fn warns_of(found: Assignment, value: u64, hazards: [Hazard]) -> Bool {
-  found.values.has(value) or every state in 0..found.values.size {
-    flips = flips_to_be_read(found, value, state)
-    flips >= blank.margin(found.problem, state) or any hazard in hazards {
-      hazard is :near_blank(start, _, seen) and start == value and seen == state
-    }
+  every state in 0..found.values.size {
+    found.values[state] == value
+      or flips_to_be_read(found, value, state) >= blank.margin(found.problem, state)
+      or any hazard in hazards {
+        hazard is :near_blank(start, _, seen) and start == value and seen == state
+      }
   }
 }
 

@@ -15,12 +15,15 @@ test "a blank value is a hazard unless it was shipped as that state" {
   expect hazards_for("state A\nstate B", [0x0f, 0xf0]).is_empty()
 }
 
-test "a state within its margin of a blank value is a hazard, unless a state holds that value" {
+test "a state within its margin of a blank value is a hazard, whether or not another holds it" {
   lines = "state A = 0xFE\nstate B\nstate C\napart * * 3"
   expect hazards_for(lines, [0xfe, 0x30, 0x01])
     == [:near_blank(0, 2, 1), :near_blank(0, 1, 2), :near_blank(0xff, 1, 0)]
   expect hazards_for(lines, [0xfe, 0x07, 0x00]) == [:blank_memory(0, 2), :near_blank(0xff, 1, 0)]
-  expect hazards_for("state A = 0\nstate B\nstate C\napart B C 3", [0, 0x01, 0x0e]).is_empty()
+  expect hazards_for("state A = 0\nstate B\nstate C\napart B C 3", [0, 0x01, 0x0e])
+    == [:near_blank(0, 1, 1)]
+  expect hazards_for("state A\nstate B\nstate C\napart A C 3", [0x01, 0, 0x06])
+    == [:near_blank(0, 1, 0), :blank_memory(0, 1), :near_blank(0, 2, 2)]
 }
 
 // Damages blank memory in every way, and returns the fewest flips that are read as the state.
@@ -39,15 +42,19 @@ test "blank memory needs a state's margin in flips, or a hazard has the exact nu
     values = asked.states.map(state => state.shipped else u64(rng.below(1 << asked.width)))
     found = Assignment.of(asked, values) else continue
     var expected = List<Hazard>()
-    for start in plain.blanks(asked).filter(value => not values.has(value)) {
-      for state in 0..values.size {
-        if fewest_flips(found, start, state) is some(flips) and flips < plain.margin(asked, state) {
+    for start in plain.blanks(asked) {
+      for state, value in values {
+        if value == start {
+          if asked.states[state].shipped is none { expected.push(:blank_memory(start, state)) }
+        } else if fewest_flips(found, start, state) is some(flips)
+            and flips < plain.margin(asked, state) {
           expected.push(:near_blank(start, flips, state))
         }
       }
     }
 
-    expect in_assignment(found).filter(hazard => hazard is :near_blank(_, _, _)) == expected
+    expect in_assignment(found).filter(hazard => hazard is not :interrupted_write(_, _, _, _))
+      == expected
   }
 }
 

@@ -129,7 +129,7 @@ fn expect_safe_table(asked: Problem, output: Str) {
       }
     }
 
-    for blank in plain.blanks(asked).filter(value => not values.has(value)) {
+    for blank in plain.blanks(asked).filter(value => value != rule.value) {
       (bits, margin) = (plain.flips(rule.value, blank), plain.margin(asked, seen))
       hex = blank.hex(asked.width.ceil_div(4)).upper_ascii()
       flips = bits - rule.flips
@@ -164,6 +164,20 @@ test "firmware that follows the printed table keeps every required separation" (
     ran = run_command("--time 0s", input: input_for(asked))
     if ran.exit_code == 3 { return }
     expect ran.exit_code == 0 and plain.is_met(asked, printed_values(asked, ran.stdout))
+    expect_safe_table(asked, ran.stdout)
+  })
+}
+
+test "the printed table keeps the margins from blank values that unrelated states hold" (seed: u64)
+    with scenarios {
+  var rng = random.new(seed)
+  others = plain.uniform_problem(rng.between(12, 64), rng.between(2, 4), rng.between(2, 6))
+  held = plain.blanks(others).filter(_ => rng.chance(0.7))
+  asked = plain.away_from(others, held, (_, _) => 0)
+  with_tool(() => {
+    // With no time to widen them, the constants stay wherever the search first put them.
+    ran = run_command("--time 0s", input: input_for(asked))
+    expect ran.exit_code == 0
     expect_safe_table(asked, ran.stdout)
   })
 }
@@ -397,7 +411,7 @@ test "shipped states keep their margins from blank memory when they're read" wit
   expect_report("--read 0x0 --read 0xFFFFFFFF --read 0x61DF5819 --read 0x61DF5811", input, expected)
 }
 
-test "a blank value that a state holds doesn't limit the others' tolerances" with scenarios {
+test "an `apart` line to a state that holds a blank value already keeps the margin" with scenarios {
   input = """
     width 16
     state ERASED = 0xFFFF

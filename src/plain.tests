@@ -136,9 +136,32 @@ fn sparse_problem(seed: i128) -> Problem {
   made
 }
 
+// The same, with one or both blank values shipped as more states, which few `apart` lines cover.
+fn idle_problem(seed: i128) -> Problem {
+  asked = tolerant_problem(seed)
+  var rng = random.new(seed + 1), held = blanks(asked)
+  rng.shuffle(edit held)
+  held.truncate(rng.between(1, 2))
+  made = away_from(asked, held, (_, _) => if rng.chance(0.2) { rng.between(1, 3) } else { 0 })
+  has_tolerances = rng.chance(0.5)
+  with_tolerances(made, state => {
+    if state < held.size {
+      return if rng.chance(0.3) { 1 } else { none }
+    }
+
+    if has_tolerances { made.states[state].tolerance.map(bits => Int(bits)) } else { none }
+  })
+}
+
 // Runs a test once on each kind of small problem.
 pub fn each_small_problem(seed: i128) -> Problem {
-  each(small_problem(seed), guarded_problem(seed), tolerant_problem(seed), sparse_problem(seed))
+  each(
+    small_problem(seed),
+    guarded_problem(seed),
+    tolerant_problem(seed),
+    sparse_problem(seed),
+    idle_problem(seed),
+  )
 }
 
 pub fn flips(a: u64, b: u64) -> Int {
@@ -183,7 +206,7 @@ pub fn margin(asked: Problem, state: Int) -> Int {
 }
 
 // Returns the problem with these values shipped as more states, which come first. `gap` is given
-// one of the values and a chosen state, and says how far apart they have to be.
+// one of the values and a chosen state, and says how far apart they have to be, or 0 for no line.
 pub fn away_from(asked: Problem, avoided: [u64], gap: fn(u64, Int) -> Int) -> Problem {
   added = avoided.size
   var made = Problem(
@@ -193,7 +216,10 @@ pub fn away_from(asked: Problem, avoided: [u64], gap: fn(u64, Int) -> Int) -> Pr
   for a, state in asked.states {
     for b in 0..a { made.separate(added + a, added + b, asked.gap(a, b)) }
     if state.shipped is not none { continue }
-    for at, value in avoided { made.separate(added + a, at, Gap(gap(value, a))) }
+    for at, value in avoided {
+      bits = gap(value, a)
+      if bits > 0 { made.separate(added + a, at, Gap(bits)) }
+    }
   }
 
   for step in asked.transitions { made.add_transition(added + step.from, added + step.to) }

@@ -68,7 +68,7 @@ spec fn leaves_room(found: Assignment, state: Int, flips: Int, other: Int) -> Bo
 
 spec fn keeps_margin(found: Assignment, state: Int, flips: Int) -> Bool {
   every value in blank.values(found.problem.width) {
-    found.values.has(value)
+    found.values[state] == value
       or word.distance(found.values[state], value) - flips >= blank.margin(found.problem, state)
   }
 }
@@ -99,8 +99,8 @@ pub fn state_of(found: Assignment, value: u64) -> Int? {
     found.values[state] == value
   }
 
-  // Had the value started as blank memory that no state holds, it would have taken the state's
-  // margin in flips, unless the constant, less any given tolerance, is nearer.
+  // Had the value started as blank memory that isn't the state's own constant, it would have taken
+  // the state's margin in flips, unless the constant, less any given tolerance, is nearer.
   claim if result is some(state) {
     every start in blank.values(found.problem.width) { is_clear_of(found, state, value, start) }
   }
@@ -144,7 +144,7 @@ spec fn is_clear_of(found: Assignment, state: Int, value: u64, start: u64) -> Bo
   require 0 <= state < found.values.size
 
   margin = blank.margin(found.problem, state)
-  found.values.has(start)
+  found.values[state] == start
     or word.distance(value, start) >= margin
     or (word.distance(found.values[state], start) - found.problem.corrected(state) < margin
       and (value == found.values[state] or found.problem.corrected(state) > 0))
@@ -160,7 +160,7 @@ proof fn stays_clear_of(found: Assignment, state: Int, value: u64, start: u64) {
   bits = word.distance(found.values[state], start)
   prove flips > 0 or value == found.values[state]
   prove flips == 0
-    or found.values.has(start)
+    or found.values[state] == start
     or bits - flips >= blank.margin(found.problem, state)
     or (found.problem.corrected(state) > 0 and flips < bits)
   prove every other, held in found.values {

@@ -20,7 +20,7 @@ test "a value halfway between two states is read as neither" {
 }
 
 test "blank memory is rejected, and it takes a state's margin to damage it into one" (seed: u64) {
-  asked = each(plain.small_problem(seed), plain.tolerant_problem(seed))
+  asked = plain.each_small_problem(seed)
   values = plain.solve(asked) else return
 
   // The plain search always starts from zero, so this also tries the inverse of its answer.
@@ -28,10 +28,10 @@ test "blank memory is rejected, and it takes a state's margin to damage it into 
   found = Assignment.of(asked, values.map(value => value ^ inverted)) else return
   for start in plain.blanks(asked) {
     expect state_of(found, start) == found.values.find(start)
-    if found.values.has(start) { continue }
     for damage in 0..1 << asked.width {
       value = start ^ u64(damage)
       if state_of(found, value) is some(seen) and value != found.values[seen] {
+        if found.values[seen] == start { continue }
         given = asked.states[seen].tolerance else 0
         is_cautioned = plain.flips(found.values[seen], start) - given < plain.margin(asked, seen)
         if is_cautioned and given > 0 { continue }
