@@ -1,10 +1,7 @@
 # Notes
 
 ## Open questions
-- Should margins apply to a blank value that a state holds, if no `apart` line covers that state?
-  Today they don't, as rule 7 says. So with `apart UNVERIFIED APPROVED 8`, adding `state IDLE = 0`
-  changes no margin, yet APPROVED may then be chosen 1 bit from wiped memory. "Weakest pairs" shows
-  that, but there's no caution.
+None.
 
 ## Rules that must always hold
 1. The constants that I'm given fit my word, are all different, are at least as far apart as I
@@ -17,10 +14,9 @@
    mistaken for another after fewer flips than I required between them.
 6. If I read values as I'm told to, blank memory (all zeros or all ones) is read as a state only if
    it's exactly that state's constant.
-7. If no state holds a blank value, it takes at least a state's margin in flips for that value to be
-   read as that state, or else a caution gives the exact number. A state's margin is the smallest
-   gap required between it and another state, leaving out pairs that no `apart` line covers, or 1 if
-   none is left.
+7. Blank memory needs a state's margin in flips to be read as it, unless it's that state's own
+   constant or a caution gives the exact number. A state's margin is the smallest gap required
+   between it and another state, leaving out pairs that no `apart` line covers, or 1 if none is left.
 8. Avoiding blank memory and widening never cost me a requirement or an answer, and unless the clock
    cuts a search short, the same input gives the same constants.
 9. If I read values as I'm told to, then wherever a guarded transition is cut, it takes at least the
@@ -42,8 +38,9 @@
 - Widening adds its bits on top of what a `tolerate` line takes.
 - Where states compete for room to reach their margins, they gain a bit each in turn, largest margin
   first. A gap to blank memory is then widened as if the margin had been required.
-- Cautions about all zeros come first, then all ones, each in the states' order, then
-  interrupted transitions, and last the guards that cover nothing, in line order.
+- Cautions about all zeros come first, then all ones, each in the states' order, including the one
+  for a state that had to be given that value. Then come interrupted transitions, and last the
+  guards that cover nothing, in line order.
 - Two states with no `apart` line only have to differ, and show as 1 bit required. Unlike
   `apart A B 1`, that doesn't count toward their margins.
 - Lines may come in any order. Names are C identifiers, and their case matters.

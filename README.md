@@ -75,8 +75,8 @@ It reads a file, or standard input. This is examples/update.txt:
 - **Damaged values** are corrected only as far as your separations still hold afterward. Above, it
   takes at least 12 flips to make UNVERIFIED into anything that's read as APPROVED. If your
   firmware's numbers are already fixed, give them in `tolerate` lines (see below).
-- **Cautions** are listed if a blank value had to be chosen for a state, if a blank value that no
-  state holds needs fewer flips than a state's margin to be read as it, if an interrupted
+- **Cautions** are listed if a blank value had to be chosen for a state, if a blank value needs
+  fewer flips than a state's margin to be read as it and isn't its constant, if an interrupted
   transition could be read as the wrong state, or if a guard covers nothing.
 - **Values that you asked about** are read as firmware would. For one that's rejected, it lists the
   transitions that could have left it, guarded or not.
@@ -140,14 +140,15 @@ keeps all of those values away from a state. examples/power-cut.txt has `guard *
 
 Wiped or erased memory holds all zeros or all ones. A state's *margin* is the smallest gap that's
 required between it and another state, leaving out pairs that no `apart` line covers, or 1 if none
-is left.
+is left. It applies to each blank value that isn't the state's own constant, whether or not another
+state holds that value.
 
 - Neither blank value is chosen if the requirements can be met without. If only one can be avoided,
   it's all zeros where possible.
 - Chosen states are then brought as near as they can be to their margins from each blank value that
   no state holds, and those gaps are widened along with the others.
-- A state's tolerance is at most its distance from such a value minus its margin, and never below 0.
-  That goes for shipped states too, but not for a number that a `tolerate` line gives.
+- A state's tolerance is at most its distance from a blank value minus its margin, and never
+  below 0. That goes for shipped states too, but not for a number that a `tolerate` line gives.
 
 The first two are preferences. A short search may give up on them, and they never cause exit code 1
 or 3. To require a distance from blank memory, ship it as a state, as the example does.
@@ -192,9 +193,9 @@ report, including the cautions and the `--read` lines, is only tested.
   an interrupted transition can be read as a third state. Every such case is found, for a caution.
 - *Undamaged blank memory is only read as a state whose constant it is.*
 - *Damaged blank memory takes a state's margin in flips to be read as that state, or it's found for
-  a caution,* unless some state holds that blank value. The caution's number is the distance to the
-  constant less its tolerance, and no fewer flips will do. A constant that's within its margin has
-  to match exactly unless it has a `tolerate` line.
+  a caution,* unless that blank value is the state's own constant. The caution's number is the
+  distance to the constant less its tolerance, and no fewer flips will do. A constant that's within
+  its margin has to match exactly unless it has a `tolerate` line.
 - *A margin depends only on the pairs that `apart` lines cover.* It's the smallest of the state's
   gaps among those, or else 1, so adding a state that no line covers doesn't change it.
 - *Widening never costs an answer, unless it crashes or hangs.* Once the requirements are met, the

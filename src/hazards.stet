@@ -1,7 +1,7 @@
 // Ways to be read as the wrong state that the distances between states don't cover.
 import ./assignment { Assignment }
 import ./blank
-import ./problem { Transition }
+import ./problem { Gap, Transition }
 import ./reading
 import ./word
 
@@ -24,7 +24,10 @@ pub fn in_assignment(found: Assignment) -> List<Hazard> {
   claim every hazard in result { is_exact(found, hazard) }
 
   [zeros, ones] = blank.values(found.problem.width)
-  blank_memory(found, zeros) + blank_memory(found, ones) + interrupted_writes(found)
+  margins = List.filled_by(found.values.size, state => blank.margin(found.problem, state))
+  blank_memory(found, zeros, margins)
+    + blank_memory(found, ones, margins)
+    + interrupted_writes(found)
 }
 
 spec fn warns_of(found: Assignment, value: u64, hazards: [Hazard]) -> Bool {
@@ -61,21 +64,22 @@ pub proof fn no_fewer_flips_will_do(found: Assignment, start: u64, state: Int, d
 }
 
 // A user who ships all zeros or all ones as a state means it to be read that way.
-fn blank_memory(found: Assignment, value: u64) -> List<Hazard> {
-  proved require blank.values(found.problem.width).has(value)
+fn blank_memory(found: Assignment, value: u64, margins: [Gap]) -> List<Hazard> {
+  proved require blank.values(found.problem.width).has(value), margins.size == found.values.size
+  proved require every state, margin in margins { margin == blank.margin(found.problem, state) }
   claim warns_of(found, value, result)
   claim every hazard in result { is_exact(found, hazard) }
 
-  if found.values.find(value) is some(state) {
-    if found.problem.states[state].shipped is not none { return [] }
-    return [:blank_memory(value, state)]
-  }
-
   var hazards = List<Hazard>()
   for state, constant in found.values {
+    if constant == value {
+      if found.problem.states[state].shipped is none { hazards.push(:blank_memory(value, state)) }
+      continue
+    }
+
     // A tolerance that isn't given never reaches into the margin.
     flips = word.distance(constant, value) - found.problem.corrected(state)
-    if flips < blank.margin(found.problem, state) { hazards.push(:near_blank(value, flips, state)) }
+    if flips < margins[state] { hazards.push(:near_blank(value, flips, state)) }
   }
 
   hazards

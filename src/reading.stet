@@ -46,7 +46,7 @@ pub fn tolerance(found: Assignment, state: Int) -> Int {
 
   margin = blank.margin(found.problem, state)
   for value in blank.values(found.problem.width) {
-    if found.values.has(value) { continue }
+    if found.values[state] == value { continue }
     most = min(most, max(word.distance(found.values[state], value) - margin, 0))
   }
 
