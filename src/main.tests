@@ -691,6 +691,74 @@ test "an `apart` line to the state that's zero only stands in for its own pair's
   expect_report("--pairs 0", input, expected)
 }
 
+test "naming a blank state doesn't let fewer flips approve a chosen constant" with scenarios {
+  (width, gap, flips) = each((32, 12, 10), (16, 8, 4))
+  (zeros, ones) = ("0x" + "0".repeat(width / 4), "0x" + "F".repeat(width / 4))
+  idle = each("", "state IDLE = 0", "state IDLE = 0\ntolerate IDLE 3")
+  erased = each("", "state ERASED = {ones}")
+  input = """
+    width {width}
+    state UNVERIFIED
+    state APPROVED
+    {idle}
+    {erased}
+    apart UNVERIFIED APPROVED {gap}
+    clear UNVERIFIED -> APPROVED
+    """
+  with_tool(() => {
+    output = run_command("", input: input).stdout
+    expect printed_rules(output)[..2].map(rule => rule.flips) == [0, 0]
+    expect output.ends_with("""
+      Cautions
+        blank memory holds {zeros}, which is only {flips} bits from APPROVED
+        blank memory holds {ones}, which is only {flips} bits from UNVERIFIED
+
+      """)
+  })
+}
+
+test "chosen states reach their margins from a state that shipped as zero" with scenarios {
+  input = """
+    width 6
+    state IDLE = 0x00
+    state FACTORY = 0x2D
+    state OLD = 0x34
+    state UNVERIFIED
+    state APPROVED
+    apart UNVERIFIED APPROVED 2
+    apart APPROVED FACTORY 5
+    apart APPROVED OLD 3
+    apart UNVERIFIED FACTORY 3
+    apart UNVERIFIED OLD 5
+    clear UNVERIFIED -> APPROVED
+    """
+  expected = """
+    Constants
+      state IDLE       = 0x00  # shipped
+      state FACTORY    = 0x2D  # shipped
+      state OLD        = 0x34  # shipped
+      state UNVERIFIED = 0x1B
+      state APPROVED   = 0x12
+
+    Weakest pairs (2 of 10)
+      OLD  UNVERIFIED  5 bits apart  5 required  0 to spare
+      OLD  APPROVED    3 bits apart  3 required  0 to spare
+
+    Damaged values
+      exactly        0x00  read as IDLE
+      exactly        0x2D  read as FACTORY
+      exactly        0x34  read as OLD
+      exactly        0x1B  read as UNVERIFIED
+      exactly        0x12  read as APPROVED
+      anything else        reject
+
+    Cautions
+      blank memory holds 0x3F, which is only 2 bits from FACTORY
+
+    """
+  expect_report("--pairs 2", input, expected)
+}
+
 test "a blank value that had to be chosen is pointed out" with scenarios {
   input = """
     width 4
