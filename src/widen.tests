@@ -1,3 +1,4 @@
+import random
 import ./parse
 import ./plain
 
@@ -120,18 +121,34 @@ fn aim(asked: Problem, state: Int) -> Int {
   plain.margin(asked, state) + (asked.states[state].tolerance else 0)
 }
 
+// This is like `plain.away_from`, but the gaps are also required from blank values that shipped.
+fn away_from_blanks(asked: Problem, unheld: [u64], gap: fn(u64, Int) -> Int) -> Problem {
+  var made = plain.away_from(asked, unheld, gap)
+  for holder, held in asked.states {
+    value = held.shipped else continue
+    if not plain.blanks(asked).has(value) { continue }
+    for at, state in asked.states {
+      if state.shipped is not none { continue }
+      made.separate(unheld.size + at, unheld.size + holder, Gap(gap(value, at)))
+    }
+  }
+
+  made
+}
+
 test "in a small problem, a state is only within its margin if it has to be" (seed: u64) {
   asked = plain.each_small_problem(seed)
   start = plain.solve(asked) else return
   values = widen(solve.checked(asked, start), () => false).best.values
-  blanks = unheld_blanks(asked, values)
+  unheld = unheld_blanks(asked, values)
+  shipped = plain.blanks(asked).filter(value => asked.states.any(state => state.shipped == value))
   for near, constant in values {
-    for value in blanks {
+    for value in unheld + shipped {
       if asked.states[near].shipped is not none { continue }
       if plain.flips(constant, value) >= aim(asked, near) { continue }
 
       // It couldn't be a bit farther unless another state gave up some of its own margin.
-      farther = plain.away_from(asked, blanks, (from, state) => {
+      farther = away_from_blanks(asked, unheld, (from, state) => {
         kept = min(plain.flips(values[state], from), aim(asked, state))
         kept + Int(state == near and from == value)
       })
@@ -151,6 +168,39 @@ test "margins come before widening, and are then widened too" {
   (gap, expected) = each((1, [10, 5]), (5, [10, 5]), (7, [11, 4]), (13, [14, 1]))
   values = widest("width 15\nstate A\nstate B\napart A B {gap}\nclear A -> B")
   expect values.map(value => plain.flips(value, 0)) == expected
+}
+
+// Returns how near each of the last states gets to its aim from all zeros, and then from all ones.
+fn margins_reached(asked: Problem, count: Int) -> List<Int> {
+  values = widen(first_solution(asked), () => false).best.values
+  plain.blanks(asked).flat_map(from => List.filled_by(count, at => {
+    state = values.size - count + at
+    min(plain.flips(values[state], from), aim(asked, state))
+  }))
+}
+
+// The seeds are fixed, since a short search is allowed to give up.
+test "a chain of states shares the same room for margins once blank states are named" {
+  set_time_limit(120s)
+  var rng = random.new(each(0..40))
+  (width, size) = (rng.between(16, 40), rng.between(2, 3))
+  gap = rng.between(2, (width - 10) / (size - 1))
+  var chain = plain.uniform_problem(width, size, gap)
+  for state in 1..size { chain.add_transition(state - 1, state) }
+  chain = plain.with_tolerances(copy chain, _ => if rng.chance(0.3) { 1 } else { none })
+  expected = margins_reached(chain, size)
+
+  // A blank state's own tolerance is a requirement, so it's only as large as those values allow.
+  held = plain.blanks(chain).filter(_ => rng.chance(0.7))
+  room = min((expected.min() else panic("there are states")) - 2, 7)
+  named = plain.away_from(chain, held, (_, _) => 0)
+  tolerant = plain.with_tolerances(named, state => if state < held.size {
+    rng.between(0, room)
+  } else {
+    named.states[state].tolerance.map(bits => Int(bits))
+  })
+
+  expect margins_reached(tolerant, size) == expected
 }
 
 test "a code that's too tight to change is moved away from blank memory as a whole" {
