@@ -37,7 +37,10 @@ None.
   line, though some of those bits may be taken by a tolerance.
 - Widening adds its bits on top of what a `tolerate` line takes.
 - Where states compete for room to reach their margins, they gain a bit each in turn, largest margin
-  first. A gap to blank memory is then widened as if the margin had been required.
+  first. An odd bit may go to either blank value's side. A gap to blank memory is then widened as if
+  the margin had been required, but a pair that no `apart` line covers still shows "1 required".
+- A chosen state aims for its margin plus its own `tolerate` bits from a shipped blank value. The
+  room for the shipped state's `tolerate` bits counts toward that, and isn't added to it.
 - Cautions about all zeros come first, then all ones, each in the states' order, including the one
   for a state that had to be given that value. Then come interrupted transitions, and last the
   guards that cover nothing, in line order.

@@ -106,8 +106,8 @@ be:
 - N bits farther from an interrupted transition than its guard asks.
 - More than N bits from a blank value that no state holds.
 
-Its margin is never a requirement. A chosen state aims for N bits beyond its margin from such a
-value, and any state that's nearer gets a caution. That leaves out the N bits, and so says "only 1
+Its margin is never a requirement. A chosen state aims for N bits beyond its margin from blank
+memory, and any state that's nearer gets a caution. That leaves out the N bits, and so says "only 1
 bit from being read as APPROVED" in place of "only 3 bits from APPROVED".
 
 The "required" numbers stay those of your `apart` and `guard` lines. A state that no line covers
@@ -146,12 +146,14 @@ state holds that value.
 - Neither blank value is chosen if the requirements can be met without. If only one can be avoided,
   it's all zeros where possible.
 - Chosen states are then brought as near as they can be to their margins from each blank value that
-  no state holds, and those gaps are widened along with the others.
+  was avoided or has shipped, and those gaps are widened along with the others. Where a blank value
+  had to be chosen, the other states aren't moved away from it.
 - A state's tolerance is at most its distance from a blank value minus its margin, and never
   below 0. That goes for shipped states too, but not for a number that a `tolerate` line gives.
 
 The first two are preferences. A short search may give up on them, and they never cause exit code 1
-or 3. To require a distance from blank memory, ship it as a state, as the example does.
+or 3. To require a distance from blank memory, ship it as a state and cover it with an `apart` line,
+as the example does.
 
 ## How it searches
 

@@ -1,7 +1,8 @@
 // Spends the bits that are left over once the requirements are met. First it moves the states off
 // blank memory, then as far from it as their margins, and then it widens all of the gaps. A blank
-// value that's avoided counts as one more shipped state, and each state's margin as its required
-// gap. The room for a given tolerance comes on top of each gap.
+// value that's avoided counts as one more shipped state. A state's margin counts as its required
+// gap to that, or to a blank value that really shipped. The room for a given tolerance comes on top
+// of each gap.
 //
 // Pairs and guards with the same required gap form a tier. The tiers take turns to gain one more
 // bit, most dangerous first. One that a short search can't widen keeps the gap that it has, and the
@@ -48,10 +49,18 @@ data Tier {
 // What's widened. It's cramped if its values are no farther apart than the goal asks.
 type Separation = pair(a: Int, b: Int) | guard(step: Int, state: Int)
 
-// The values always meet the goal, which starts as what was asked and only gets harder. Blank
-// values come after the real states. The margins stay those of what was asked, though the goal's
-// gaps would give others.
-data Widener { margins: List<Gap>, goal: Problem, values: List<u64> }
+// A chosen state, and the position in the goal of a blank value that it keeps its margin from.
+data BlankGap { state: Int, holder: Int, margin: Gap }
+
+// The values always meet the goal, which starts as what was asked and only gets harder. Avoided
+// blank values come after the real states. Only chosen states have margins here, and they stay
+// those of what was asked, though the goal's gaps would give others.
+data Widener {
+  margins: List<Gap?>,
+  goal: Problem,
+  values: List<u64>,
+  blank_gaps: List<BlankGap> = [],
+}
 
 type Stopped {}
 
@@ -59,11 +68,17 @@ pub fn widen(start: Assignment, should_stop: fn() -> Bool) -> Widened {
   claim result.best.problem == start.problem
 
   asked = start.problem
-  margins = List.filled_by(asked.size(), state => blank.margin(asked, state))
+  margins = List.filled_by(asked.size(), state => if asked.states[state].shipped is none {
+    blank.margin(asked, state)
+  } else {
+    none
+  })
+
   var widener = Widener { margins, goal: asked, values: start.values }
   var was_stopped = false
   {
     for value in blank.values(asked.width) { widener.avoid(value, should_stop) }
+    widener.list_blank_gaps(asked)
     widener.take_turns(asked, widener.margin_tiers(), should_stop)
     widener.take_turns(asked, widener.widening_tiers(asked), should_stop)
   } catch Stopped(_) {
@@ -81,11 +96,25 @@ fn Widener.avoid(edit self, value: u64, should_stop: fn() -> Bool) {
   _ = @reach(wider, @values + [value], slices_to_avoid(@values.size), should_stop)
 }
 
+fn Widener.list_blank_gaps(edit self, asked: Problem) {
+  for value in blank.values(asked.width) {
+    holder = @goal.states.find_where(state => state.shipped == value) else continue
+    for state, chosen in @margins {
+      margin = chosen else continue
+
+      // A pair of real states is widened anyway, so this is only for a margin that asks for more.
+      if holder >= asked.size() or margin > asked.gap(state, holder) {
+        @blank_gaps.push(BlankGap { state, holder, margin })
+      }
+    }
+  }
+}
+
 // These take the chosen states from 1 bit away from blank memory to their margins.
 fn Widener.margin_tiers(self) -> List<Tier> {
   var is_used = [false; 65]
-  for state, margin in @margins {
-    if @goal.states[state].shipped is none and margin > 1 { is_used[margin] = true }
+  for chosen in @margins {
+    if chosen is some(margin) and margin > 1 { is_used[margin] = true }
   }
 
   largest_first(is_used).map(margin => Tier { required: margin, reached: 1, last: margin })
@@ -93,7 +122,8 @@ fn Widener.margin_tiers(self) -> List<Tier> {
 
 fn Widener.widening_tiers(self, asked: Problem) -> List<Tier> {
   var is_used = [false; 65]
-  each_movable_pair(@goal.states, (a, b) => { is_used[@required(asked, a, b)] = true })
+  each_movable_pair(asked.states, (a, b) => { is_used[asked.gap(a, b)] = true })
+  for gap in @blank_gaps { is_used[gap.margin] = true }
   each_movable_guard(asked, (_, _, required) => { is_used[required] = true })
   largest_first(is_used).map(gap => Tier { required: gap, reached: gap, last: Gap(asked.width) })
 }
@@ -127,13 +157,16 @@ inline fn each_movable_guard(asked: Problem, visit: fn(Int, Int, Int)) {
   }
 }
 
-inline fn Widener.required(self, asked: Problem, later: Int, earlier: Int) -> Gap {
-  if later < asked.size() { asked.gap(later, earlier) } else { @margins[earlier] }
+// Returns the flips that the goal asks for, from the blank value to being read as the state. The
+// room for the holder's own tolerance counts toward those.
+fn Widener.reached(self, gap: BlankGap) -> Int {
+  room = max(@goal.corrected(gap.holder) - @goal.corrected(gap.state), 0)
+  @goal.gap(gap.state, gap.holder) + room
 }
 
 // In a turn, each member of the tier gains a bit in the goal, or else is left behind for good.
 fn Widener.take_turns(edit self, asked: Problem, tiers: [Tier], should_stop: fn() -> Bool) {
-  states = copy @goal.states
+  blank_gaps = copy @blank_gaps
   var turns = Deque<Tier>()
   for tier in tiers {
     turns.push_back(Tier { ..tier, retries: total_retries(@values.size) / tiers.size })
@@ -143,11 +176,19 @@ fn Widener.take_turns(edit self, asked: Problem, tiers: [Tier], should_stop: fn(
     if next.reached == next.last { continue }
     if should_stop() { fail Stopped {} }
     var tier = next, is_alive = false, cramped = List<Separation>()
-    each_movable_pair(states, (a, b) => {
-      if @goal.gap(a, b) != tier.reached or @required(asked, a, b) != tier.required { return }
+    each_movable_pair(asked.states, (a, b) => {
+      if @goal.gap(a, b) != tier.reached or asked.gap(a, b) != tier.required { return }
       is_alive = true
       if not @gain_spare_bit(:pair(a, b)) { cramped.push(:pair(a, b)) }
     })
+
+    for gap in blank_gaps {
+      if gap.margin != tier.required or @reached(gap) < tier.reached { continue }
+      is_alive = true
+      if @reached(gap) > tier.reached { continue }  // It waits for the tier to catch up.
+      pair = Separation.pair(gap.state, gap.holder)
+      if not @gain_spare_bit(pair) { cramped.push(pair) }
+    }
 
     each_movable_guard(asked, (step, state, required) => {
       if @goal.guarded[step].bits[state] != tier.reached or required != tier.required { return }

@@ -170,13 +170,18 @@ test "margins come before widening, and are then widened too" {
   expect values.map(value => plain.flips(value, 0)) == expected
 }
 
-// Returns how near each of the last states gets to its aim from all zeros, and then from all ones.
-fn margins_reached(asked: Problem, count: Int) -> List<Int> {
-  values = widen(first_solution(asked), () => false).best.values
-  plain.blanks(asked).flat_map(from => List.filled_by(count, at => {
-    state = values.size - count + at
-    min(plain.flips(values[state], from), aim(asked, state))
-  }))
+// Returns the flips, up to its margin, from each blank value to being read as each chosen state.
+// They're sorted, since an odd bit may go to either end of a chain.
+fn margins_reached(asked: Problem) -> List<Int> {
+  var reached = List<Int>()
+  for at, value in widen(first_solution(asked), () => false).best.values {
+    if asked.states[at].shipped is not none { continue }
+    for from in plain.blanks(asked) {
+      reached.push(min(plain.flips(value, from) - asked.corrected(at), plain.margin(asked, at)))
+    }
+  }
+
+  reached.sorted()
 }
 
 // The seeds are fixed, since a short search is allowed to give up.
@@ -188,11 +193,11 @@ test "a chain of states shares the same room for margins once blank states are n
   var chain = plain.uniform_problem(width, size, gap)
   for state in 1..size { chain.add_transition(state - 1, state) }
   chain = plain.with_tolerances(copy chain, _ => if rng.chance(0.3) { 1 } else { none })
-  expected = margins_reached(chain, size)
+  expected = margins_reached(chain)
 
   // A blank state's own tolerance is a requirement, so it's only as large as those values allow.
   held = plain.blanks(chain).filter(_ => rng.chance(0.7))
-  room = min((expected.min() else panic("there are states")) - 2, 7)
+  room = min(expected[0] - 1, 7)
   named = plain.away_from(chain, held, (_, _) => 0)
   tolerant = plain.with_tolerances(named, state => if state < held.size {
     rng.between(0, room)
@@ -200,7 +205,7 @@ test "a chain of states shares the same room for margins once blank states are n
     named.states[state].tolerance.map(bits => Int(bits))
   })
 
-  expect margins_reached(tolerant, size) == expected
+  expect margins_reached(tolerant) == expected
 }
 
 test "a code that's too tight to change is moved away from blank memory as a whole" {
