@@ -218,6 +218,20 @@ test "a code that's too tight to change is moved away from blank memory as a who
   )
 }
 
+test "a tight code is moved as far from a blank value that an unrelated state holds" {
+  set_time_limit(120s)
+  held: List<u64> = each([0], [0xffff], [0, 0xffff])
+  var asked = plain.away_from(plain.uniform_problem(16, 32, 8), held, (_, _) => 0)
+
+  // Any value can be cleared to all zeros, or written to erased flash.
+  if each(false, true) {
+    if held[0] == 0 { asked.add_transition(5, 0) } else { asked.add_transition(0, 5) }
+  }
+
+  values = widen(first_solution(asked), () => false).best.values
+  expect values[held.size..].all(value => 6 <= plain.flips(value, 0) <= 10)
+}
+
 test "a tight code is moved as far from blank memory when firmware corrects it" {
   // It's the same code, since a bit of each gap goes to the tolerance.
   asked = plain.with_tolerances(plain.uniform_problem(16, 32, 7), _ => 1)
