@@ -57,6 +57,7 @@ data BlankGap { state: Int, holder: Int, margin: Gap }
 // those of what was asked, though the goal's gaps would give others.
 data Widener {
   margins: List<Gap?>,
+  can_invert: Bool,
   goal: Problem,
   values: List<u64>,
   blank_gaps: List<BlankGap> = [],
@@ -74,7 +75,8 @@ pub fn widen(start: Assignment, should_stop: fn() -> Bool) -> Widened {
     none
   })
 
-  var widener = Widener { margins, goal: asked, values: start.values }
+  can_invert = is_worth_inverting(asked, margins)
+  var widener = Widener { margins, can_invert, goal: asked, values: start.values }
   var was_stopped = false
   {
     for value in blank.values(asked.width) { widener.avoid(value, should_stop) }
@@ -271,20 +273,41 @@ fn Widener.reach(
   slices: Int,
   should_stop: fn() -> Bool,
 ) -> Bool {
-  start = inverted(goal, @margins.size, guess) else copy guess
+  start = if @can_invert { inverted(goal, guess) else copy guess } else { copy guess }
   @values = attempt(goal, start, slices, should_stop) else return false
   @goal = goal
   true
 }
 
-// Inverts the same bits of every real state, so that all are far enough from the blank values. That
-// keeps their distances, even in a code that's too tight for any one of them to move.
-fn inverted(goal: Problem, real_count: Int, values: [u64]) -> List<u64>? {
-  if not goal.transitions.is_empty() { return none }
-  if goal.states[..real_count].any(state => state.shipped is not none) { return none }
+// Inverting is for reaching margins, so all that has shipped has to be blank values that need them.
+// It would upset a guard, or any transition but one from all ones or to all zeros.
+fn is_worth_inverting(asked: Problem, margins: [Gap?]) -> Bool {
+  [zeros, ones] = blank.values(asked.width)
+  for holder, state in asked.states {
+    value = state.shipped else continue
+    if value != zeros and value != ones { return false }
+    var is_needed = false
+    for other, chosen in margins {
+      if chosen is some(margin) and margin > asked.gap(other, holder) { is_needed = true }
+    }
+
+    if not is_needed { return false }
+  }
+
+  asked.guarded.is_empty()
+    and asked.transitions.all(
+      step => asked.states[step.from].shipped == ones or asked.states[step.to].shipped == zeros
+    )
+}
+
+// Inverts the same bits of every chosen state, so that all are far enough from the blank values.
+// That keeps their distances, even in a code that's too tight for any one of them to move.
+fn inverted(goal: Problem, values: [u64]) -> List<u64>? {
   var masks = Candidates { width: goal.width }, fuel = solve.slice
-  for at in real_count..values.size {
-    for state in 0..real_count {
+  for at, holder in goal.states {
+    if holder.shipped is none { continue }
+    for state, other in goal.states {
+      if other.shipped is not none { continue }
       bits = goal.gap_with_tolerances(state, at)
       if bits > goal.width { return none }
       masks.limits.push(Limit { word: values[state] ^ values[at], bits })
@@ -293,7 +316,8 @@ fn inverted(goal: Problem, real_count: Int, values: [u64]) -> List<u64>? {
 
   var start: u64 = 0
   while masks.scan(start, edit fuel) is :found(mask) {
-    moved = values[..real_count].map(value => value ^ mask) + values[real_count..]
+    moved =
+      List.filled_by(values.size, state => goal.states[state].shipped else (values[state] ^ mask))
     if are_kept_out(goal, moved) { return moved }
     if fuel <= 0 or mask == word.low_bits(goal.width) { break }
     start = mask + 1
