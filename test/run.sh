@@ -61,6 +61,14 @@ expect_exit 0 "$PROGRAM" in
 test ! -s err
 test "$(grep -c '^  within 1 bit of ' out)" -eq 1000
 
+# As many keep their margins from blank states that no `apart` line covers.
+{
+  printf 'width 32\nstate IDLE = 0\nstate ERASED = 0xFFFFFFFF\nstate S0\n'
+  for state in $(seq 999); do printf 'state S%s\napart S0 S%s 12\n' "$state" "$state"; done
+} > in
+expect_exit 0 "$PROGRAM" in --time 5m
+if grep 'blank memory holds' out; then exit 1; fi
+
 # This is far more states than any firmware has. Their constants have to be the same on every run,
 # and stay as they are once they've shipped.
 uniform 32 1000 8 > in
