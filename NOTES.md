@@ -16,7 +16,8 @@ None.
    it's exactly that state's constant.
 7. Blank memory needs a state's margin in flips to be read as it, unless it's that state's own
    constant or a caution gives the exact number. A state's margin is the smallest gap required
-   between it and another state, leaving out pairs that no `apart` line covers, or 1 if none is left.
+   between it and another state, leaving out pairs that no `apart` line covers, or 1 if none is
+   left.
 8. Avoiding blank memory and widening never cost me a requirement or an answer, and unless the clock
    cuts a search short, the same input gives the same constants.
 9. If I read values as I'm told to, then wherever a guarded transition is cut, it takes at least the

@@ -147,7 +147,7 @@ state holds that value.
   it's all zeros where possible.
 - Chosen states are then brought as near as they can be to their margins from each blank value that
   was avoided or has shipped, and those gaps are widened along with the others. Where a blank value
-  had to be chosen, the other states aren't moved away from it.
+  had to be chosen, the other states don't aim for their margins from it.
 - A state's tolerance is at most its distance from a blank value minus its margin, and never
   below 0. That goes for shipped states too, but not for a number that a `tolerate` line gives.
 
