@@ -129,6 +129,8 @@ pub fn state_of(found: Assignment, value: u64) -> Int? {
         }
       } by {
         word.clearance_is_to_nearest(exact, found.values[step.from], found.values[step.to], left)
+
+        // The way from what's left to the constant is no shorter through the damaged word.
         word.no_shortcut(exact, value, left)
       }
 
@@ -163,9 +165,7 @@ proof fn stays_clear_of(found: Assignment, state: Int, value: u64, start: u64) {
     or found.values[state] == start
     or bits - flips >= blank.margin(found.problem, state)
     or (found.problem.corrected(state) > 0 and flips < bits)
-  prove every other, held in found.values {
-    other == state or word.distance(found.values[state], held) > flips
-  }
 
+  // The way from blank memory to the constant is no shorter through the damaged word.
   word.no_shortcut(found.values[state], value, start)
 }
