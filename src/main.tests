@@ -1657,3 +1657,184 @@ test "lost help exits with 4" with scenarios {
     expect process.wait_for_exit(1m) == 4
   })
 }
+
+test "a cycle of three transitions is impossible" with scenarios {
+  expect_refusal(
+    "width 4\nstate A\nstate B\nstate C\nclear A -> B -> C\nclear C -> A\n",
+    1,
+    "no assignment exists: B and C would each have to be cleared to the other",
+  )
+}
+
+test "a chain can't clear more bits than the word has" with scenarios {
+  expect_refusal(
+    "width 5\nstate OPEN\nstate TRIAL\nstate DONE\napart * * 3\nclear OPEN -> TRIAL -> DONE\n",
+    1,
+    "no assignment exists: going from OPEN to DONE has to clear 6 bits, and the word has 5",
+  )
+}
+
+test "a transition between shipped values can't set a bit" with scenarios {
+  expect_refusal(
+    "width 8\nstate OPEN = 0xF0\nstate DONE = 0x31\nclear OPEN -> DONE\n",
+    1,
+    "no assignment exists: OPEN and DONE have shipped, and going from one to the other sets 0x01",
+  )
+}
+
+test "a value to read that doesn't fit the word is bad input" with scenarios {
+  with_tool(() => {
+    ran = run_command("--read 0x100", input: "width 8\nstate A = 0x0F\nstate B = 0xF0\n")
+    expect ran == refusal(
+      2,
+      "--read: expected a value of 8 bits, written like 0x1F, 0b101 or 31, but found 0x100",
+    )
+  })
+}
+
+test "a value that C would read as octal is bad input" with scenarios {
+  expect_refusal(
+    "width 8\nstate A = 0x0F\nstate B = 017\n",
+    2,
+    "line 3: expected a value of 8 bits, written like 0x1F, 0b101 or 31, but found 017",
+  )
+}
+
+test "a file from Windows is read, with values in each notation" with scenarios {
+  input = """
+    width 16
+    state ERASED = 65535
+    state UNVERIFIED = 0b0101_1010_1010_0101 # rev 1
+    state APPROVED = 0xC3_3C
+    apart * * 4
+
+    """
+  expected = """
+    Constants
+      state ERASED     = 0xFFFF  # shipped
+      state UNVERIFIED = 0x5AA5  # shipped
+      state APPROVED   = 0xC33C  # shipped
+
+    Weakest pairs (3 of 3)
+      ERASED      UNVERIFIED  8 bits apart  4 required  4 to spare
+      ERASED      APPROVED    8 bits apart  4 required  4 to spare
+      UNVERIFIED  APPROVED    8 bits apart  4 required  4 to spare
+
+    Damaged values
+      within 3 bits of  0xFFFF  read as ERASED
+      within 3 bits of  0x5AA5  read as UNVERIFIED
+      within 3 bits of  0xC33C  read as APPROVED
+      anything else             reject
+
+    Values that you asked about
+      0xC33D  read as APPROVED, with 1 bit flipped
+
+    """
+  with_tool(() => {
+    scenarios.write_file("states.txt", input.replace("\n", "\r\n"))
+    expect run_command("states.txt --read 0xC33D") == CommandResult { stdout: expected }
+  })
+}
+
+// Engineers rerun their files before they ship, so a change to the searches mustn't move these.
+test "a life cycle always gets the very same constants" with scenarios {
+  input = """
+    width 32
+    state ERASED = 0xFFFFFFFF
+    state IDLE = 0
+    state UNVERIFIED
+    state APPROVED
+    state REJECTED
+    state FACTORY
+    apart UNVERIFIED APPROVED 10
+    apart REJECTED APPROVED 8
+    apart FACTORY * 6
+    clear ERASED -> UNVERIFIED -> APPROVED
+    clear UNVERIFIED -> REJECTED
+    guard APPROVED 4
+    tolerate * 1
+    """
+  expected = """
+    Constants
+      state ERASED     = 0xFFFFFFFF  # shipped
+      state IDLE       = 0x00000000  # shipped
+      state UNVERIFIED = 0x3FDB37BB
+      state APPROVED   = 0x305030B0
+      state REJECTED   = 0x0F8B070B
+      state FACTORY    = 0xE524CD65
+
+    Weakest pairs (3 of 15)
+      UNVERIFIED  APPROVED    14 bits apart  10 required  4 to spare
+      ERASED      UNVERIFIED  9 bits apart   1 required   8 to spare
+      IDLE        APPROVED    9 bits apart   1 required   8 to spare
+
+    Weakest guards (2 of 2)
+      ERASED -> UNVERIFIED    APPROVED  14 bits apart  4 required  10 to spare
+      UNVERIFIED -> REJECTED  APPROVED  14 bits apart  4 required  10 to spare
+
+    Damaged values
+      within 1 bit of  0xFFFFFFFF  read as ERASED
+      within 1 bit of  0x00000000  read as IDLE
+      within 1 bit of  0x3FDB37BB  read as UNVERIFIED
+      within 1 bit of  0x305030B0  read as APPROVED
+      within 1 bit of  0x0F8B070B  read as REJECTED
+      within 1 bit of  0xE524CD65  read as FACTORY
+      anything else                reject
+
+    """
+  expect_report("--pairs 3", input, expected)
+}
+
+test "a tight code beside a blank state always gets the very same constants" with scenarios {
+  input = """
+    width 8
+    state IDLE = 0
+    state A
+    state B
+    state C
+    state D
+    state E
+    state F
+    apart A B 4
+    apart A C 4
+    apart A D 4
+    apart A E 4
+    apart A F 4
+    apart B C 4
+    apart B D 4
+    apart B E 4
+    apart B F 4
+    apart C D 4
+    apart C E 4
+    apart C F 4
+    apart D E 4
+    apart D F 4
+    apart E F 4
+    """
+  expected = """
+    Constants
+      state IDLE = 0x00  # shipped
+      state A    = 0x8B
+      state B    = 0x35
+      state C    = 0x66
+      state D    = 0xF0
+      state E    = 0x5A
+      state F    = 0x9C
+
+    Weakest pairs (2 of 21)
+      A  E  4 bits apart  4 required  0 to spare
+      A  F  4 bits apart  4 required  0 to spare
+
+    Damaged values
+      within 1 bit of  0x00  read as IDLE
+      exactly          0x8B  read as A
+      exactly          0x35  read as B
+      exactly          0x66  read as C
+      exactly          0xF0  read as D
+      exactly          0x5A  read as E
+      exactly          0x9C  read as F
+      anything else          reject
+
+    """
+  expect_report("--pairs 2", input, expected)
+}
