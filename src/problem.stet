@@ -66,6 +66,10 @@ pub fn Problem.name(self, state: Int) -> Str {
   @states[state].name
 }
 
+pub fn Problem.state_shipped_as(self, value: u64) -> Int? {
+  @states.find_where(state => state.shipped == value)
+}
+
 // Returns how many flips of the state the values have to leave room for.
 pub inline fn Problem.corrected(self, state: Int) -> Int {
   require 0 <= state < @size()

@@ -14,11 +14,12 @@ import ./assignment { Assignment }
 import ./backtrack { Backtracker }
 import ./blank
 import ./bounds
-import ./candidates { Candidates, Limit }
 import ./demands { Demands }
 import ./problem { Gap, Problem, State }
 import ./repair { Repairer }
 import ./solve
+import ./widen/invert
+import ./widen/margins { Margin, needed_from, of_chosen_states }
 import ./word
 
 // A search gets enough work to look at every pair several times, and more if it has more to mend.
@@ -53,10 +54,9 @@ type Separation = pair(a: Int, b: Int) | guard(step: Int, state: Int)
 data BlankGap { state: Int, holder: Int, margin: Gap }
 
 // The values always meet the goal, which starts as what was asked and only gets harder. Avoided
-// blank values come after the real states. Only chosen states have margins here, and they stay
-// those of what was asked, though the goal's gaps would give others.
+// blank values come after the real states.
 data Widener {
-  margins: List<Gap?>,
+  margins: List<Margin>,
   can_invert: Bool,
   goal: Problem,
   values: List<u64>,
@@ -69,13 +69,8 @@ pub fn widen(start: Assignment, should_stop: fn() -> Bool) -> Widened {
   claim result.best.problem == start.problem
 
   asked = start.problem
-  margins = List.filled_by(asked.size(), state => if asked.states[state].shipped is none {
-    blank.margin(asked, state)
-  } else {
-    none
-  })
-
-  can_invert = is_worth_inverting(asked, margins)
+  margins = of_chosen_states(asked)
+  can_invert = invert.is_worthwhile(asked, margins)
   var widener = Widener { margins, can_invert, goal: asked, values: start.values }
   var was_stopped = false
   {
@@ -92,7 +87,7 @@ pub fn widen(start: Assignment, should_stop: fn() -> Bool) -> Widened {
 
 // Adds a blank value to the goal, if every state can be kept off it.
 fn Widener.avoid(edit self, value: u64, should_stop: fn() -> Bool) {
-  if @goal.states.any(state => state.shipped == value) { return }
+  if @goal.state_shipped_as(value) is not none { return }
   var wider = copy @goal
   wider.add_state(State { name: "blank", shipped: value })
   _ = @reach(wider, @values + [value], slices_to_avoid(@values.size), should_stop)
@@ -100,14 +95,9 @@ fn Widener.avoid(edit self, value: u64, should_stop: fn() -> Bool) {
 
 fn Widener.list_blank_gaps(edit self, asked: Problem) {
   for value in blank.values(asked.width) {
-    holder = @goal.states.find_where(state => state.shipped == value) else continue
-    for state, chosen in @margins {
-      margin = chosen else continue
-
-      // A pair of real states is widened anyway, so this is only for a margin that asks for more.
-      if holder >= asked.size() or margin > asked.gap(state, holder) {
-        @blank_gaps.push(BlankGap { state, holder, margin })
-      }
+    holder = @goal.state_shipped_as(value) else continue
+    for margin in needed_from(value, asked, @margins) {
+      @blank_gaps.push(BlankGap { state: margin.state, holder, margin: margin.bits })
     }
   }
 }
@@ -115,8 +105,8 @@ fn Widener.list_blank_gaps(edit self, asked: Problem) {
 // These take the chosen states from 1 bit away from blank memory to their margins.
 fn Widener.margin_tiers(self) -> List<Tier> {
   var is_used = [false; 65]
-  for chosen in @margins {
-    if chosen is some(margin) and margin > 1 { is_used[margin] = true }
+  for margin in @margins {
+    if margin.bits > 1 { is_used[margin.bits] = true }
   }
 
   largest_first(is_used).map(margin => Tier { required: margin, reached: 1, last: margin })
@@ -273,64 +263,14 @@ fn Widener.reach(
   slices: Int,
   should_stop: fn() -> Bool,
 ) -> Bool {
-  start = if @can_invert { inverted(goal, guess) else copy guess } else { copy guess }
+  start = if @can_invert {
+    invert.away_from_shipped(goal, guess) else copy guess
+  } else {
+    copy guess
+  }
+
   @values = attempt(goal, start, slices, should_stop) else return false
   @goal = goal
-  true
-}
-
-// Inverting is for reaching margins, so all that has shipped has to be blank values that need them.
-// It would upset a guard, or any transition but one from all ones or to all zeros.
-fn is_worth_inverting(asked: Problem, margins: [Gap?]) -> Bool {
-  [zeros, ones] = blank.values(asked.width)
-  for holder, state in asked.states {
-    value = state.shipped else continue
-    if value != zeros and value != ones { return false }
-    var is_needed = false
-    for other, chosen in margins {
-      if chosen is some(margin) and margin > asked.gap(other, holder) { is_needed = true }
-    }
-
-    if not is_needed { return false }
-  }
-
-  asked.guarded.is_empty()
-    and asked.transitions.all(
-      step => asked.states[step.from].shipped == ones or asked.states[step.to].shipped == zeros
-    )
-}
-
-// Inverts the same bits of every chosen state, so that all are far enough from the blank values.
-// That keeps their distances, even in a code that's too tight for any one of them to move.
-fn inverted(goal: Problem, values: [u64]) -> List<u64>? {
-  var masks = Candidates { width: goal.width }, fuel = solve.slice
-  for at, holder in goal.states {
-    if holder.shipped is none { continue }
-    for state, other in goal.states {
-      if other.shipped is not none { continue }
-      bits = goal.gap_with_tolerances(state, at)
-      if bits > goal.width { return none }
-      masks.limits.push(Limit { word: values[state] ^ values[at], bits })
-    }
-  }
-
-  var start: u64 = 0
-  while masks.scan(start, edit fuel) is :found(mask) {
-    moved =
-      List.filled_by(values.size, state => goal.states[state].shipped else (values[state] ^ mask))
-    if are_kept_out(goal, moved) { return moved }
-    if fuel <= 0 or mask == word.low_bits(goal.width) { break }
-    start = mask + 1
-  }
-
-  none
-}
-
-fn are_kept_out(goal: Problem, values: [u64]) -> Bool {
-  for state, value in values {
-    if not blank.keepout(goal, state).allows(value, goal.width) { return false }
-  }
-
   true
 }
 
