@@ -1,6 +1,7 @@
 import random
 import ./parse
 import ./plain
+import ./problem { Gap, Problem }
 
 fn first_solution(asked: Problem) -> Assignment {
   :solved(found) = solve.solve(asked, () => false) else panic("it should be solvable")
