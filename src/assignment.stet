@@ -25,7 +25,7 @@ pub spec fn are_safe_to_correct(problem: Problem, values: [u64]) -> Bool {
   require values.size == problem.size()
 
   every state in 0..values.size {
-    problem.corrected(state) == 0 or is_safe_to_correct(problem, values, state)
+    problem.given_tolerance(state) == 0 or is_safe_to_correct(problem, values, state)
   }
 }
 
@@ -42,19 +42,19 @@ pub spec fn is_safe_to_correct(problem: Problem, values: [u64], state: Int) -> B
 
 // No word is corrected to both states, and the other still needs its gap in flips (rule 5).
 pub spec fn spares_state(problem: Problem, values: [u64], state: Int, other: Int) -> Bool {
-  nearest = word.distance(values[state], values[other]) - problem.corrected(state)
-  nearest > problem.corrected(other) and nearest >= problem.gap(state, other)
+  nearest = word.distance(values[state], values[other]) - problem.given_tolerance(state)
+  nearest > problem.given_tolerance(other) and nearest >= problem.gap(state, other)
 }
 
 // What a transition can leave still needs the guard's flips (rule 9).
 pub spec fn spares_guard(problem: Problem, values: [u64], state: Int, step: GuardedStep) -> Bool {
   bits = word.clearance(values[state], values[step.from], values[step.to])
-  step.bits[state] == 0 or bits - problem.corrected(state) >= step.bits[state]
+  step.bits[state] == 0 or bits - problem.given_tolerance(state) >= step.bits[state]
 }
 
 // A blank value that no state holds isn't corrected (rule 6).
 pub spec fn spares_blank(problem: Problem, values: [u64], state: Int, value: u64) -> Bool {
-  values.has(value) or word.distance(values[state], value) > problem.corrected(state)
+  values.has(value) or word.distance(values[state], value) > problem.given_tolerance(state)
 }
 
 pub spec fn is_impossible(problem: Problem) -> Bool {
@@ -94,7 +94,7 @@ fn all_have_room(problem: Problem, values: [u64]) -> Bool {
   claim result == are_safe_to_correct(problem, values)
 
   for state in 0..values.size {
-    if problem.corrected(state) > 0 and not has_room(problem, values, state) { return false }
+    if problem.given_tolerance(state) > 0 and not has_room(problem, values, state) { return false }
   }
 
   true
@@ -102,7 +102,7 @@ fn all_have_room(problem: Problem, values: [u64]) -> Bool {
 
 fn has_room(problem: Problem, values: [u64], state: Int) -> Bool {
   proved require 0 <= state < values.size, values.size == problem.size()
-  proved require problem.corrected(state) > 0
+  proved require problem.given_tolerance(state) > 0
   claim result == is_safe_to_correct(problem, values, state)
 
   value = values[state]
@@ -111,13 +111,15 @@ fn has_room(problem: Problem, values: [u64], state: Int) -> Bool {
 
     if other == state { continue }
     bits = word.distance(value, theirs)
-    if bits <= problem.corrected(state) + problem.corrected(other) { return false }
-    if bits - problem.corrected(state) < problem.gap(state, other) { return false }
+    if bits <= problem.given_tolerance(state) + problem.given_tolerance(other) { return false }
+    if bits - problem.given_tolerance(state) < problem.gap(state, other) { return false }
   }
 
   for step in problem.guarded {
     bits = word.clearance(value, values[step.from], values[step.to])
-    if step.bits[state] > 0 and bits - problem.corrected(state) < step.bits[state] { return false }
+    if step.bits[state] > 0 and bits - problem.given_tolerance(state) < step.bits[state] {
+      return false
+    }
   }
 
   // A keepout allows a distance of 0 from either blank value, and then this state holds it.

@@ -45,9 +45,9 @@ pub data Keepout { flips: Flips = 0 }
 
 pub fn keepout(asked: Problem, state: Int) -> Keepout {
   require 0 <= state < asked.size()
-  claim result.flips == asked.corrected(state)
+  claim result.flips == asked.given_tolerance(state)
 
-  Keepout { flips: Flips(asked.corrected(state)) }
+  Keepout { flips: Flips(asked.given_tolerance(state)) }
 }
 
 // Blank memory is never corrected to a state, though it may be the state's constant.

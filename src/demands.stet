@@ -97,7 +97,7 @@ pub fn Demands.of(problem: Problem) -> Demands {
   for state in 0..size {
     invariant demands.stand_for(problem)
 
-    if problem.corrected(state) > 0 { demands.make_room(problem, state) }
+    if problem.given_tolerance(state) > 0 { demands.make_room(problem, state) }
   }
 
   for step in problem.transitions { demands.put_above(step.from, step.to) }
@@ -135,7 +135,7 @@ pub fn Demands.longest_chain(self, state: Int, rank: Rank) -> Int {
 
 // Leaves room for the flips that firmware corrects in this state.
 fn Demands.make_room(edit self, problem: Problem, state: Int) {
-  proved require 0 <= state < problem.size(), problem.corrected(state) > 0
+  proved require 0 <= state < problem.size(), problem.given_tolerance(state) > 0
   proved require @stand_for(problem)
   claim if succeeds { @stand_for(problem) } else { is_impossible(problem) }
 
@@ -158,7 +158,7 @@ fn Demands.make_room(edit self, problem: Problem, state: Int) {
 
   for at, step in problem.guarded {
     if step.bits[state] == 0 { continue }
-    bits = Int(step.bits[state]) + problem.corrected(state)
+    bits = Int(step.bits[state]) + problem.given_tolerance(state)
     prove every values: List<u64> {
       if is_solution(problem, values) {
         bits <= word.clearance(values[state], values[step.from], values[step.to]) <= problem.width

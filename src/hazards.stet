@@ -78,7 +78,7 @@ fn blank_memory(found: Assignment, value: u64, margins: [Gap]) -> List<Hazard> {
     }
 
     // A tolerance that isn't given never reaches into the margin.
-    flips = word.distance(constant, value) - found.problem.corrected(state)
+    flips = word.distance(constant, value) - found.problem.given_tolerance(state)
     if flips < margins[state] { hazards.push(:near_blank(value, flips, state)) }
   }
 

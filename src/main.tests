@@ -26,7 +26,7 @@ fn input_for(asked: Problem) -> Text {
   for at, state in asked.states {
     text.add("state {state.name}")
     text.add(if state.shipped is some(value) { " = {value}\n" } else { "\n" })
-    if state.tolerance is some(bits) { text.add("tolerate {state.name} {bits}\n") }
+    if state.given_tolerance is some(bits) { text.add("tolerate {state.name} {bits}\n") }
     for other in 0..at {
       if asked.listed_gap(at, other) == 0 { continue }
       text.add("apart {state.name} {asked.name(other)} {asked.gap(at, other)}\n")
@@ -114,7 +114,7 @@ fn expect_safe_table(asked: Problem, output: Str) {
   expect rules.map(rule => rule.value) == values
   expect rules.map(rule => rule.name) == asked.states.map(state => state.name)
   for seen, rule in rules {
-    given = asked.states[seen].tolerance
+    given = asked.states[seen].given_tolerance
     if given is some(flips) { expect rule.flips == flips }
     var could_be_wider = given is none and 2 * (rule.flips + 1) < asked.width
     for stored, other in rules {

@@ -71,7 +71,7 @@ spec fn gives_tolerances(lines: [Line], width: Int, states: [State]) -> Bool {
   })
     and every state in states {
       has_own_line = any line in lines { line.tolerance_for(state.name) is not none }
-      is_given_as(lines, if has_own_line { state.name } else { "*" }, state.tolerance)
+      is_given_as(lines, if has_own_line { state.name } else { "*" }, state.given_tolerance)
     }
 }
 

@@ -20,7 +20,8 @@ pub type Obstacle =
 pub fn Obstacle.explain(self, asked: Problem) -> Text {
   is_about_room =
     self is not :cycle(_, _) | :shipped_needs_set(_, _, _) | :guarded_on_the_way(_, _, _)
-  if is_about_room and asked.states.any(state => state.tolerance is some(flips) and flips > 0) {
+  if is_about_room
+      and asked.states.any(state => state.given_tolerance is some(flips) and flips > 0) {
     return "{@reason(asked)} (allowing for the `tolerate` lines)"
   }
 

@@ -19,7 +19,7 @@ test "every kind of line is read" {
   expect parsed.width == 8
   expect parsed.states.map(state => state.name) == ["BLANK", "LOADED", "APPROVED"]
   expect parsed.states.map(state => state.shipped) == [0xff, none, none]
-  expect parsed.states.map(state => state.tolerance) == [none, none, 1]
+  expect parsed.states.map(state => state.given_tolerance) == [none, none, 1]
   expect (parsed.gap(0, 1), parsed.gap(0, 2), parsed.gap(1, 2)) == (2, 4, 4)
   expect parsed.transitions == [Transition { from: 0, to: 1 }, Transition { from: 1, to: 2 }]
   expect parsed.guarded == [GuardedStep { from: 1, to: 2, bits: [3, 0, 0] }]
@@ -202,7 +202,7 @@ test "a name outranks `*`, in any order and however often a line is repeated" (s
   rng.shuffle(edit lines)
   for state in problem_from(lines.map(line => any_layout(line, edit rng)).join("")).states {
     expected = if given.has(state.name) { given.get(state.name) } else { given.get("*") }
-    expect state.tolerance.map(bits => Int(bits)) == expected
+    expect state.given_tolerance.map(bits => Int(bits)) == expected
   }
 }
 

@@ -81,7 +81,7 @@ pub fn guarded_problem(seed: i128) -> Problem {
 pub fn with_tolerances(asked: Problem, given: fn(Int) -> Int?) -> Problem {
   var made = Problem(asked.width, List.filled_by(asked.size(), state => State {
     ..asked.states[state],
-    tolerance: given(state).map(bits => Flips(bits)),
+    given_tolerance: given(state).map(bits => Flips(bits)),
   }))
 
   copy_requirements(asked, edit made, () => true)
@@ -149,7 +149,7 @@ fn idle_problem(seed: i128) -> Problem {
       return if rng.chance(0.3) { 1 } else { none }
     }
 
-    if has_tolerances { made.states[state].tolerance.map(bits => Int(bits)) } else { none }
+    if has_tolerances { made.states[state].given_tolerance.map(bits => Int(bits)) } else { none }
   })
 }
 
@@ -257,12 +257,12 @@ fn last_value_suits(asked: Problem, values: [u64]) -> Bool {
 // Tries every word that the firmware corrects to a state against rules 5, 6 and 9.
 pub fn is_every_word_safe(asked: Problem, values: [u64]) -> Bool {
   for seen, constant in values {
-    most = asked.states[seen].tolerance else continue
+    most = asked.states[seen].given_tolerance else continue
     for value in List.filled_by(1 << asked.width, value => u64(value)) {
       if flips(value, constant) > most { continue }
       for stored, other in values {
         if stored == seen { continue }
-        if flips(value, other) <= (asked.states[stored].tolerance else 0) { return false }
+        if flips(value, other) <= (asked.states[stored].given_tolerance else 0) { return false }
         if flips(value, other) < asked.gap(stored, seen) { return false }
       }
 
@@ -280,11 +280,11 @@ pub fn is_every_word_safe(asked: Problem, values: [u64]) -> Bool {
 // tolerance closer than the constant is.
 fn are_tolerances_safe(asked: Problem, values: [u64]) -> Bool {
   for seen, constant in values {
-    most = Int(asked.states[seen].tolerance else continue)
+    most = Int(asked.states[seen].given_tolerance else continue)
     for stored, other in values {
       if stored == seen { continue }
       nearest = flips(constant, other) - most
-      if nearest <= (asked.states[stored].tolerance else 0) { return false }
+      if nearest <= (asked.states[stored].given_tolerance else 0) { return false }
       if nearest < asked.gap(stored, seen) { return false }
     }
 

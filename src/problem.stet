@@ -7,8 +7,9 @@ pub type Gap = u8 where 1 <= it <= 64
 // How many flipped bits firmware corrects. That's less than half of the widest word.
 pub type Flips = u8 where it <= 31
 
-// A state with no tolerance of its own is given one once the values are known.
-pub data State { name: Text, shipped: u64? = none, tolerance: Flips? = none }
+// A given tolerance comes from a `tolerate` line, and is a requirement. The one that's printed is
+// `reading.tolerance`, which works one out from the values if none was given.
+pub data State { name: Text, shipped: u64? = none, given_tolerance: Flips? = none }
 
 // A change of state that has to work by only clearing bits.
 pub data Transition { from: Size, to: Size }
@@ -70,11 +71,11 @@ pub fn Problem.state_shipped_as(self, value: u64) -> Int? {
   @states.find_where(state => state.shipped == value)
 }
 
-// Returns how many flips of the state the values have to leave room for.
-pub inline fn Problem.corrected(self, state: Int) -> Int {
+// Returns 0 if none was given, since the values then have to leave no room for it.
+pub inline fn Problem.given_tolerance(self, state: Int) -> Int {
   require 0 <= state < @size()
 
-  Int(@states[state].tolerance else 0)
+  Int(@states[state].given_tolerance else 0)
 }
 
 // Returns each transition once, in the order that they were first listed.
@@ -110,7 +111,7 @@ pub fn Problem.gap(self, a: Int, b: Int) -> Gap {
 pub inline fn Problem.gap_with_tolerances(self, a: Int, b: Int) -> Int {
   require 0 <= a < @size(), 0 <= b < @size(), a != b
 
-  (first, second) = (@corrected(a), @corrected(b))
+  (first, second) = (@given_tolerance(a), @given_tolerance(b))
   max(Int(@gap(a, b)) + max(first, second), first + second + 1)
 }
 

@@ -9,10 +9,11 @@ import ./assignment { Assignment }
 import ./blank
 import ./word
 
-// Returns how many flipped bits a value may have, and still be read as the state.
+// Returns how many flipped bits a value may have, and still be read as the state. This is the
+// number that's printed, whether or not it was given.
 pub fn tolerance(found: Assignment, state: Int) -> Int {
   require 0 <= state < found.values.size
-  spec given = found.problem.states[state].tolerance
+  spec given = found.problem.states[state].given_tolerance
   claim result >= 0
   claim if given is some(flips) { result == flips }
   claim given is not none or every other in 0..found.values.size {
@@ -31,7 +32,7 @@ pub fn tolerance(found: Assignment, state: Int) -> Int {
       other != state and not leaves_room(found, state, result + 1, other)
     }
 
-  if found.problem.states[state].tolerance is some(flips) { return flips }
+  if found.problem.states[state].given_tolerance is some(flips) { return flips }
   var most = (found.problem.width - 1) / 2
   for other, value in found.values {
     invariant most >= 0
@@ -41,7 +42,7 @@ pub fn tolerance(found: Assignment, state: Int) -> Int {
     most = min(most, min((bits - 1) / 2, bits - found.problem.gap(state, other)))
 
     // A given tolerance may reach more than halfway.
-    most = min(most, bits - found.problem.corrected(other) - 1)
+    most = min(most, bits - found.problem.given_tolerance(other) - 1)
   }
 
   margin = blank.margin(found.problem, state)
@@ -62,7 +63,7 @@ pub fn tolerance(found: Assignment, state: Int) -> Int {
 spec fn leaves_room(found: Assignment, state: Int, flips: Int, other: Int) -> Bool {
   bits = word.distance(found.values[state], found.values[other])
   2 * flips < bits
-    and flips + found.problem.corrected(other) < bits
+    and flips + found.problem.given_tolerance(other) < bits
     and bits - flips >= found.problem.gap(state, other)
 }
 
@@ -148,8 +149,8 @@ spec fn is_clear_of(found: Assignment, state: Int, value: u64, start: u64) -> Bo
   margin = blank.margin(found.problem, state)
   found.values[state] == start
     or word.distance(value, start) >= margin
-    or (word.distance(found.values[state], start) - found.problem.corrected(state) < margin
-      and (value == found.values[state] or found.problem.corrected(state) > 0))
+    or (word.distance(found.values[state], start) - found.problem.given_tolerance(state) < margin
+      and (value == found.values[state] or found.problem.given_tolerance(state) > 0))
 }
 
 proof fn stays_clear_of(found: Assignment, state: Int, value: u64, start: u64) {
@@ -164,7 +165,7 @@ proof fn stays_clear_of(found: Assignment, state: Int, value: u64, start: u64) {
   prove flips == 0
     or found.values[state] == start
     or bits - flips >= blank.margin(found.problem, state)
-    or (found.problem.corrected(state) > 0 and flips < bits)
+    or (found.problem.given_tolerance(state) > 0 and flips < bits)
 
   // The way from blank memory to the constant is no shorter through the damaged word.
   word.no_shortcut(found.values[state], value, start)

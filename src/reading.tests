@@ -32,7 +32,7 @@ test "blank memory is rejected, and it takes a state's margin to damage it into 
       value = start ^ u64(damage)
       if state_of(found, value) is some(seen) and value != found.values[seen] {
         if found.values[seen] == start { continue }
-        given = asked.states[seen].tolerance else 0
+        given = asked.states[seen].given_tolerance else 0
         is_cautioned = plain.flips(found.values[seen], start) - given < plain.margin(asked, seen)
         if is_cautioned and given > 0 { continue }
         expect plain.flips(0, u64(damage)) >= plain.margin(asked, seen)

@@ -116,7 +116,7 @@ fn cautions(found: Assignment) -> Text {
     (cause, value, danger, state) = match hazard {
       :blank_memory(value, state) => ("blank memory holds", value, "read as", state)
       :near_blank(value, flips, state) => {
-        goal = if asked.corrected(state) > 0 { " being read as" } else { "" }
+        goal = if asked.given_tolerance(state) > 0 { " being read as" } else { "" }
         ("blank memory holds", value, "only {word.bits_text(flips)} from{goal}", state)
       }
       :interrupted_write(from, to, value, state) =>

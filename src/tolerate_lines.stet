@@ -16,7 +16,7 @@ fn with_tolerances(
   }
 
   given = read_tolerances(lines, positions, width)
-  states.map(state => State { ..state, tolerance: given.get(state.name) else given.get("*") })
+  states.map(state => State { ..state, given_tolerance: given.get(state.name) else given.get("*") })
 }
 
 // Returns the number for each name that has one, where `*` counts as a name.

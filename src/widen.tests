@@ -119,7 +119,7 @@ test "a small problem avoids both blank values, or else all zeros, or else all o
 
 // A chosen state aims to keep its margin from blank memory after it's corrected.
 fn aim(asked: Problem, state: Int) -> Int {
-  plain.margin(asked, state) + (asked.states[state].tolerance else 0)
+  plain.margin(asked, state) + (asked.states[state].given_tolerance else 0)
 }
 
 // This is like `plain.away_from`, but the gaps are also required from blank values that shipped.
@@ -178,7 +178,9 @@ fn margins_reached(asked: Problem) -> List<Int> {
   for at, value in widen(first_solution(asked), () => false).best.values {
     if asked.states[at].shipped is not none { continue }
     for from in plain.blanks(asked) {
-      reached.push(min(plain.flips(value, from) - asked.corrected(at), plain.margin(asked, at)))
+      reached.push(
+        min(plain.flips(value, from) - asked.given_tolerance(at), plain.margin(asked, at))
+      )
     }
   }
 
@@ -203,7 +205,7 @@ test "a chain of states shares the same room for margins once blank states are n
   tolerant = plain.with_tolerances(named, state => if state < held.size {
     rng.between(0, room)
   } else {
-    named.states[state].tolerance.map(bits => Int(bits))
+    named.states[state].given_tolerance.map(bits => Int(bits))
   })
 
   expect margins_reached(tolerant) == expected

@@ -14,22 +14,22 @@ spec fn Demands.stand_for(self, problem: Problem) -> Bool {
 
 proof fn pair_has_room(problem: Problem, values: [u64], a: Int, b: Int) {
   require is_solution(problem, values), 0 <= a < values.size, 0 <= b < values.size, a != b
-  require problem.corrected(a) > 0
+  require problem.given_tolerance(a) > 0
   claim problem.gap_with_tolerances(a, b) <= word.distance(values[a], values[b]) <= problem.width
 
   // The gap has to hold whichever of the two is corrected.
   prove assignment.spares_state(problem, values, a, b)
-  prove problem.corrected(b) == 0 or assignment.spares_state(problem, values, b, a)
+  prove problem.given_tolerance(b) == 0 or assignment.spares_state(problem, values, b, a)
 
   word.distance_is_within_width(values[a], values[b], problem.width)
 }
 
 proof fn guard_has_room(problem: Problem, values: [u64], step: GuardedStep, state: Int) {
   require is_solution(problem, values), problem.guarded.has(step), 0 <= state < values.size
-  require problem.corrected(state) > 0, step.bits[state] > 0
+  require problem.given_tolerance(state) > 0, step.bits[state] > 0
 
   spec bits = word.clearance(values[state], values[step.from], values[step.to])
-  claim step.bits[state] + problem.corrected(state) <= bits <= problem.width
+  claim step.bits[state] + problem.given_tolerance(state) <= bits <= problem.width
 
   prove assignment.spares_guard(problem, values, state, step)
   word.distance_is_within_width(values[step.from], values[state], problem.width)
@@ -37,7 +37,7 @@ proof fn guard_has_room(problem: Problem, values: [u64], step: GuardedStep, stat
 
 // A keepout holds even if another state has the blank value, since no word is corrected to both.
 proof fn blank_has_room(problem: Problem, values: [u64], state: Int, value: u64) {
-  require is_solution(problem, values), 0 <= state < values.size, problem.corrected(state) > 0
+  require is_solution(problem, values), 0 <= state < values.size, problem.given_tolerance(state) > 0
   require value == 0 or value == word.low_bits(problem.width)
   claim blank.keepout(problem, state).allows_distance(word.distance(values[state], value))
 

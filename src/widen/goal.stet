@@ -60,8 +60,8 @@ pub fn Goal.avoid(edit self, blank_value: u64, should_stop: fn() -> Bool) {
 pub inline fn Goal.bits_for(self, separation: Separation) -> Int {
   match separation {
     :pair(a, b) => @problem.gap(a, b)
-    :margin(state, holder) =>
-      @problem.gap(state, holder) + max(@problem.corrected(holder) - @problem.corrected(state), 0)
+    :margin(state, holder) => @problem.gap(state, holder)
+      + max(@problem.given_tolerance(holder) - @problem.given_tolerance(state), 0)
     :guard(step, state) => @problem.guarded[step].bits[state]
   }
 }
@@ -71,12 +71,12 @@ pub inline fn Goal.gain_spare_bit(edit self, separation: Separation) -> Bool {
   is_cramped = match separation {
     :pair(a, b) | :margin(a, b) => {
       bits = word.distance(@values[a], @values[b])
-      bits - max(@problem.corrected(a), @problem.corrected(b)) == @problem.gap(a, b)
+      bits - max(@problem.given_tolerance(a), @problem.given_tolerance(b)) == @problem.gap(a, b)
     }
     :guard(at, state) => {
       step = @problem.guarded[at]
       bits = word.clearance(@values[state], @values[step.from], @values[step.to])
-      bits - @problem.corrected(state) == step.bits[state]
+      bits - @problem.given_tolerance(state) == step.bits[state]
     }
   }
 
