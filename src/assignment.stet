@@ -122,12 +122,12 @@ fn has_room(problem: Problem, values: [u64], state: Int) -> Bool {
     }
   }
 
-  // A keepout allows a distance of 0 from either blank value, and then this state holds it.
+  // A distance of 0 from either blank value counts as safe, and then this state holds it.
   proof word.no_distance_means_equal(value, 0)
   proof word.no_distance_means_equal(value, word.low_bits(problem.width))
-  keepout = blank.keepout(problem, state)
+  given = problem.given_tolerance(state)
   blank.values(problem.width)
-    .all(start => values.has(start) or keepout.allows_distance(word.distance(value, start)))
+    .all(start => values.has(start) or blank.is_safe_distance(word.distance(value, start), given))
 }
 
 // Returns how far a state is from the nearest value that the transition can leave.

@@ -7,10 +7,11 @@
 // - Bit positions in which all the placed values agree can be swapped. So a new value sets the
 //   lowest ones of each such group.
 // - Two states with the same demands can be swapped. So their values rise.
-// - With no shipped values, transitions or keepouts, a position can be inverted. So the first value
-//   is 0.
+// - With no shipped values, transitions or given tolerances, a position can be inverted. So the
+//   first value is 0.
 part proofs/plan, proofs/symmetry, proofs/progress
 
+import ./blank
 import ./candidates { Candidates, Limit, MaskedLimit, has_followers }
 import ./demands { Demands }
 import ./problem { Bits }
@@ -66,7 +67,7 @@ pub fn Backtracker.by_difficulty(asked: Demands, difficulty: [Int]) -> Backtrack
   for bit in 0..64 { one_group[bit] = word.low_bits(bit) }
   starts_at_zero = asked.shipped.all(value => value is none)
     and turns.all(turn => turn.least_ones == 0)
-    and asked.keepouts.all(keepout => keepout.flips == 0)
+    and asked.given_tolerances.all(flips => flips == 0)
   Backtracker { turns, starts_at_zero, groups: [one_group] }
 }
 
@@ -154,7 +155,7 @@ fn Backtracker.describe(self, turn: Turn, asked: Demands, edit wanted: Candidate
   all = word.low_bits(asked.width)
   wanted.must_set = 0
   wanted.must_clear = if @starts_at_zero and @placed.is_empty() { all } else { 0 }
-  wanted.keepout = asked.keepouts[turn.state]
+  wanted.given_tolerance = asked.given_tolerances[turn.state]
   wanted.followers = @groups[@placed.size]
   if asked.shipped[turn.state] is some(value) {
     (wanted.must_set, wanted.must_clear) = (value, all & ~value)
@@ -285,7 +286,7 @@ fn are_twins(asked: Demands, a: Int, b: Int) -> Bool {
   claim if result { can_swap(asked, a, b) }
 
   if asked.shipped[a] is not none or asked.shipped[b] is not none { return false }
-  if asked.keepouts[a] != asked.keepouts[b] { return false }
+  if asked.given_tolerances[a] != asked.given_tolerances[b] { return false }
   for other in 0..asked.size() {
     if other == a or other == b { continue }
     if asked.gaps[a][other] != asked.gaps[b][other] { return false }

@@ -1,5 +1,5 @@
 // Blank memory is what's there before any state is written, or after it has been wiped or erased.
-import ./problem { Flips, Gap, Problem }
+import ./problem { Gap, Problem }
 import ./word { Width }
 
 // All zeros, and then all ones.
@@ -40,30 +40,21 @@ pub fn margin(asked: Problem, state: Int) -> Gap {
 
 spec fn is_listed(asked: Problem, a: Int, b: Int) -> Bool { a != b and asked.listed_gap(a, b) > 0 }
 
-// The distances from blank memory that are closed to a state, since firmware corrects its flips.
-pub data Keepout { flips: Flips = 0 }
-
-pub fn keepout(asked: Problem, state: Int) -> Keepout {
-  require 0 <= state < asked.size()
-  claim result.flips == asked.given_tolerance(state)
-
-  Keepout { flips: Flips(asked.given_tolerance(state)) }
+// Says whether a state may be this many bits from a blank value. Firmware must never correct blank
+// memory to a state, though it may be the state's constant.
+pub fn is_safe_distance(bits: Int, given_tolerance: Int) -> Bool {
+  bits == 0 or bits > given_tolerance
 }
 
-// Blank memory is never corrected to a state, though it may be the state's constant.
-pub fn Keepout.allows_distance(self, bits: Int) -> Bool { bits == 0 or bits > @flips }
-
-pub fn Keepout.allows(self, value: u64, width: Width) -> Bool {
-  @flips == 0
-    or (@allows_distance(word.distance(value, 0))
-      and @allows_distance(word.distance(value, word.low_bits(width))))
+// Says whether a state's value is a safe distance from both blank values.
+pub fn is_safe(value: u64, given_tolerance: Int, width: Width) -> Bool {
+  given_tolerance == 0
+    or (is_safe_distance(word.distance(value, 0), given_tolerance)
+      and is_safe_distance(word.distance(value, word.low_bits(width)), given_tolerance))
 }
 
-test "a keepout closes just the distances that are corrected" {
-  expect List
-      .filled_by(17, bits => bits)
-      .filter(bits => not Keepout { flips: 2 }.allows_distance(bits))
-    == [1, 2]
+test "just the distances that are corrected are unsafe" {
+  expect List.filled_by(17, bits => bits).filter(bits => not is_safe_distance(bits, 2)) == [1, 2]
 }
 
 expect values(1) == [0, 1] and values(12) == [0, 0xfff] and values(64) == [0, u64.max_value()]

@@ -45,12 +45,12 @@ fn shipped_conflict(asked: Demands) -> Obstacle? {
 fn shipped_near_blank(asked: Demands) -> Obstacle? {
   claim result is none or asked.allows_nothing()
 
-  for state, keepout in asked.keepouts {
+  for state, given in asked.given_tolerances {
     constant = asked.shipped[state] else continue
     for value in blank.values(asked.width) {
       bits = word.distance(constant, value)
-      if not keepout.allows_distance(bits) {
-        return :shipped_near_blank(state, value, bits, keepout.flips + 1)
+      if not blank.is_safe_distance(bits, given) {
+        return :shipped_near_blank(state, value, bits, given + 1)
       }
     }
   }

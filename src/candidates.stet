@@ -4,7 +4,8 @@
 // still be reached, and if not, all the values that begin that way are skipped together.
 part proofs/pruning
 
-import ./blank { Keepout }
+import ./blank
+import ./problem { Flips }
 import ./word { Width }
 
 // The value has to differ from `word` in at least this many bits.
@@ -22,7 +23,7 @@ pub data Candidates {
   must_clear: u64 = 0,
   limits: List<Limit> = [],
   masked_limits: List<MaskedLimit> = [],
-  keepout: Keepout = Keepout {},
+  given_tolerance: Flips = 0,
   followers: [u64; 64] = [0; 64],  // If a bit is set, these lower bits have to be set too.
 }
 
@@ -31,7 +32,7 @@ pub spec fn Candidates.admits(self, value: u64) -> Bool {
     and @must_set & ~value == 0
     and @must_clear & value == 0
     and @is_far_enough(value)
-    and @keepout.allows(value, @width)
+    and blank.is_safe(value, @given_tolerance, @width)
     and has_followers(value, @followers)
 }
 
@@ -88,7 +89,7 @@ pub simd fn Candidates.scan(self, start: u64, edit fuel: Int) -> Scan {
     fuel -= if is_new { 4 + @limits.size + @masked_limits.size } else { 4 }
     if set & clear == 0
         and (not is_new or @can_reach_limits(set, lower & ~(set | clear)))
-        and (bit > 0 or @keepout.allows(value, @width)) {
+        and (bit > 0 or blank.is_safe(value, @given_tolerance, @width)) {
       if bit == 0 { return :found(value) }
       ones[bit] = set
       bit -= 1

@@ -9,9 +9,9 @@
 part proofs/room
 
 import ./assignment { is_impossible, is_solution }
-import ./blank { Keepout }
+import ./blank
 import ./obstacle { Obstacle }
-import ./problem { Bits, GuardedStep, Problem }
+import ./problem { Bits, Flips, GuardedStep, Problem }
 import ./word { Width }
 
 // How one state's bits relate to another's. A state is above those that it can be cleared to.
@@ -23,9 +23,9 @@ pub type Demands {
   pub readonly gaps: List<List<u8>>,  // A state's gap to itself is 0.
   pub readonly ranks: List<List<Rank>>,
   pub readonly guarded: List<GuardedStep>,
-  pub readonly keepouts: List<Keepout>,
+  pub readonly given_tolerances: List<Flips>,  // These keep the states away from blank memory.
 }
-  claim @keepouts.size == @shipped.size
+  claim @given_tolerances.size == @shipped.size
   claim every step in @guarded { step.is_for(@shipped.size) }
   claim @gaps.size == @shipped.size and every row in @gaps { row.size == @shipped.size }
   claim @ranks.size == @shipped.size and every row in @ranks { row.size == @shipped.size }
@@ -44,7 +44,7 @@ pub spec fn Demands.allows(self, values: [u64]) -> Bool {
       if @shipped[state] is some(shipped) { value == shipped }
     })
     and (every step in @guarded { step.is_kept(values) })
-    and (every state, value in values { @keepouts[state].allows(value, @width) })
+    and (every state, value in values { blank.is_safe(value, @given_tolerances[state], @width) })
     and every a in 0..values.size {
       every b in 0..values.size { @allows_pair(a, b, values[a], values[b]) }
     }
@@ -91,7 +91,7 @@ pub fn Demands.of(problem: Problem) -> Demands {
     })),
     ranks: List.filled(size, List.filled(size, Rank.unrelated)),
     guarded: problem.guarded,
-    keepouts: List.filled(size, Keepout {}),
+    given_tolerances: List.filled(size, Flips(0)),
   }
 
   for state in 0..size {
@@ -171,16 +171,17 @@ fn Demands.make_room(edit self, problem: Problem, state: Int) {
     @guarded[at].bits[state] = Bits(bits)
   }
 
-  keepout = blank.keepout(problem, state)
   prove every values: List<u64> {
-    if is_solution(problem, values) { keepout.allows(values[state], problem.width) }
+    if is_solution(problem, values) {
+      blank.is_safe(values[state], problem.given_tolerance(state), problem.width)
+    }
   } by {
-    // A keepout is about both blank values.
+    // It has to be safe from both blank values.
     blank_has_room(problem, values, state, 0)
     blank_has_room(problem, values, state, word.low_bits(problem.width))
   }
 
-  @keepouts[state] = keepout
+  @given_tolerances[state] = Flips(problem.given_tolerance(state))
 }
 
 fn Demands.put_above(edit self, from: Int, to: Int) {

@@ -1,12 +1,13 @@
 // A local search, which starts from a guess and flips the bits that mend the most. It often finds
 // in a moment what backtracking would take years to reach, but it can't tell that nothing exists.
 //
-// Each pair of states has a weight, and so does each guard. When no flip helps a state, its broken
-// pairs and guards get heavier, until mending them is worth breaking others. A state's weight
-// with itself is for its keepout.
+// Each pair of states has a weight, and so does each guard. Each state has one more, for being so
+// near to blank memory that its given tolerance would reach it. When no flip helps a state,
+// whatever it breaks gets heavier, until mending that is worth breaking others.
 import random
-import ./blank { Keepout }
+import ./blank
 import ./demands { Demands, Rank }
+import ./problem { Flips }
 import ./word { Width }
 
 // Old trouble is forgotten by halving all the weights. That's done after this many raises for each
@@ -14,14 +15,15 @@ import ./word { Width }
 const raises_per_halving = 20
 const max_weight = 1000
 
-// A state that's stuck in its keepout jumps out about once in this many times.
+// A state that's stuck too near to blank memory jumps away about once in this many times.
 const stalls_per_jump = 8
 
 pub type Repairer {
   values: List<u64>,
-  weights: List<List<u16>>,
+  pair_weights: List<List<u16>>,
   // Each guarded transition has a row, with a weight for each state.
   guard_weights: List<List<u16>>,
+  blank_weights: List<u16>,
   rng: random.Rng,
   next_state: Size = 0,
   sound_run: Size = 0,  // This many states in a row had nothing to mend.
@@ -34,8 +36,9 @@ pub fn Repairer.new(asked: Demands, guess: [u64]) -> Repairer {
 
   Repairer {
     values: List.filled_by(guess.size, state => asked.shipped[state] else guess[state]),
-    weights: List.filled(guess.size, List.filled(guess.size, u16(1))),
+    pair_weights: List.filled(guess.size, List.filled(guess.size, u16(1))),
     guard_weights: List.filled(asked.guarded.size, List.filled(guess.size, u16(1))),
+    blank_weights: List.filled(guess.size, u16(1)),
     rng: random.new(1),
   }
 }
@@ -79,9 +82,10 @@ pub fn Repairer.advance(edit self, asked: Demands, budget: Int) -> List<u64>? {
   @values
 }
 
-// Returns a number for each state, which is highest for those whose pairs and guards keep breaking.
+// Returns a number for each state, which is highest for those whose demands keep breaking.
 pub fn Repairer.trouble(self, asked: Demands) -> List<Int> {
-  var totals = @weights.map(row => row.sum(weight => Int(weight)))
+  var totals = @pair_weights.map(row => row.sum(weight => Int(weight)))
+  for state, weight in @blank_weights { totals[state] += weight - 1 }
   for at, step in asked.guarded {
     for guarded, weight in @guard_weights[at] {
       for state in [guarded, step.from, step.to] { totals[state] += weight - 1 }
@@ -96,11 +100,11 @@ simd fn Repairer.visit(edit self, asked: Demands, state: Int, edit fuel: Int) ->
   value = @values[state]
   gaps = asked.gaps[state]
   ranks = asked.ranks[state]
-  weights = @weights[state]
+  weights = @pair_weights[state]
   fuel -= 8 + @values.size
-  keepout = asked.keepouts[state]
-  is_kept_out = keepout.allows(value, asked.width)
-  var is_sound = is_kept_out
+  given_tolerance = asked.given_tolerances[state]
+  is_near_blank = not blank.is_safe(value, given_tolerance, asked.width)
+  var is_sound = not is_near_blank
   for other, theirs in @values {
     if is_broken(value, theirs, gaps[other], ranks[other]) {
       is_sound = false
@@ -141,8 +145,8 @@ simd fn Repairer.visit(edit self, asked: Demands, state: Int, edit fuel: Int) ->
     add_gains(edit gains, mending, guard.breaking, i32(@guard_weights[guard.step][guard.state]))
   })
 
-  if keepout.flips > 0 {
-    add_keepout_gains(edit gains, keepout, value, asked.width, i32(weights[state]))
+  if given_tolerance > 0 {
+    add_blank_gains(edit gains, value, given_tolerance, asked.width, i32(@blank_weights[state]))
     fuel -= 32
   }
 
@@ -152,49 +156,52 @@ simd fn Repairer.visit(edit self, asked: Demands, state: Int, edit fuel: Int) ->
     @values[state] ^= u64(1) << bit
   } else {
     @raise_weights(asked, state, edit fuel)
-    if not is_kept_out { @stall_in(keepout, state, asked.width) }
+    if is_near_blank { @stall_near_blank(asked, state) }
   }
 
   false
 }
 
-// The keepout gets heavier. Single flips only lead to its nearer side, so now and then the state
-// jumps to either one.
-fn Repairer.stall_in(edit self, keepout: Keepout, state: Int, width: Width) {
-  @weights[state][state] += 1
-  if @weights[state][state] >= max_weight { halve(edit @weights) }
+// The state's blank weight gets heavier. Single flips only lead to the nearest safe values, so now
+// and then it jumps to those on either side.
+fn Repairer.stall_near_blank(edit self, asked: Demands, state: Int) {
+  @blank_weights[state] += 1
+  if @blank_weights[state] >= max_weight { @halve_pair_and_blank_weights() }
   if @rng.below(stalls_per_jump) != 0 { return }
+  (given_tolerance, width) = (asked.given_tolerances[state], asked.width)
   edit value = @values[state]
   target = blank.values(width)[@rng.below(2)]
-  while value != target and not keepout.allows(value, width) {
+  while value != target and not blank.is_safe(value, given_tolerance, width) {
     value ^= (value ^ target) & (u64(1) << @rng.below(width))
   }
 }
 
-// Only the number of ones matters to a keepout, and it may be left in either direction.
-fn add_keepout_gains(
+// Only the number of ones matters here, and a value may get safer with more of them or with fewer.
+fn add_blank_gains(
   edit gains: [i32; 64],
-  keepout: Keepout,
   value: u64,
+  given_tolerance: Flips,
   width: Width,
   weight: i32,
 ) {
   ones = value.count_ones()
-  depth = depth_in(keepout, ones, width)
+  flips = flips_to_safety(ones, given_tolerance, width)
   for (next, bits) in [(ones + 1, ~value), (ones - 1, value)] {
     if next < 0 or next > width { continue }
-    next_depth = depth_in(keepout, next, width)
-    if next_depth < depth { add_gains(edit gains, bits, 0, weight) }
-    if next_depth > depth { add_gains(edit gains, 0, bits, weight) }
+    next_flips = flips_to_safety(next, given_tolerance, width)
+    if next_flips < flips { add_gains(edit gains, bits, 0, weight) }
+    if next_flips > flips { add_gains(edit gains, 0, bits, weight) }
   }
 }
 
-// Returns how many flips it takes to get a value with this many ones out of the keepout. If there's
-// no way out, that's more than the width.
-fn depth_in(keepout: Keepout, ones: Int, width: Width) -> Int {
+// Returns how many flips it takes to get a value with this many ones a safe distance from blank
+// memory. If there's no way to, that's more than the width.
+fn flips_to_safety(ones: Int, given_tolerance: Flips, width: Width) -> Int {
   for flips in 0..=width {
     for count in [ones + flips, ones - flips] {
-      if 0 <= count <= width and keepout.allows(word.low_bits(count), width) { return flips }
+      if 0 <= count <= width and blank.is_safe(word.low_bits(count), given_tolerance, width) {
+        return flips
+      }
     }
   }
 
@@ -275,9 +282,9 @@ inline fn Repairer.raise_weights(edit self, asked: Demands, state: Int, edit fue
   var is_too_heavy = false
   for other, theirs in @values {
     if is_broken(@values[state], theirs, asked.gaps[state][other], asked.ranks[state][other]) {
-      @weights[state][other] += 1
-      @weights[other][state] += 1
-      is_too_heavy = is_too_heavy or @weights[state][other] >= max_weight
+      @pair_weights[state][other] += 1
+      @pair_weights[other][state] += 1
+      is_too_heavy = is_too_heavy or @pair_weights[state][other] >= max_weight
     }
   }
 
@@ -291,13 +298,16 @@ inline fn Repairer.raise_weights(edit self, asked: Demands, state: Int, edit fue
   @raises += 1
   if is_too_heavy or @raises == raises_per_halving * @values.size {
     @raises = 0
-    halve(edit @weights)
-    halve(edit @guard_weights)
+    @halve_pair_and_blank_weights()
+    for edit row in @guard_weights { halve(edit row) }
   }
 }
 
-fn halve(edit weights: [List<u16>]) {
-  for edit row in weights {
-    for edit weight in row { weight -= weight / 2 }
-  }
+fn Repairer.halve_pair_and_blank_weights(edit self) {
+  for edit row in @pair_weights { halve(edit row) }
+  halve(edit @blank_weights)
+}
+
+fn halve(edit weights: [u16]) {
+  for edit weight in weights { weight -= weight / 2 }
 }

@@ -45,10 +45,10 @@ test "it fits transitions around shipped values" {
 test "a pair that can't be mended never outgrows its weight" {
   needed = Demands.of(plain.uniform_problem(1, 100, 1))
   var repairer = Repairer(needed, List.filled(100, u64(0)))
-  repairer.weights[0].fill(max_weight - 1)
+  repairer.pair_weights[0].fill(max_weight - 1)
   var fuel = 0
   repairer.raise_weights(needed, 0, edit fuel)
-  expect repairer.weights[0][1] == max_weight / 2
+  expect repairer.pair_weights[0][1] == max_weight / 2
 }
 
 test "a guard that can't be mended never outgrows its weight" {
@@ -65,8 +65,8 @@ test "it moves a transition's ends away from a guarded state that has shipped" {
   expect is_repaired(plain.with_guards(asked, (_, _, _) => 31), 1_000_000)
 }
 
-test "it takes a state out of its keepout, on the side that the other demands leave open" {
-  // B's keepout closes 1 to 5 ones, and its gap sets the most that it can have.
+test "it takes a state a safe distance from blank memory, on the side that the other demands leave open" {
+  // B's tolerance rules out 1 to 5 ones, and its gap sets the most that it can have.
   (gap, most) = each((13, 14), (22, 5))
   asked =
     parse.problem_from("width 64\nstate A = 0xFFFFFFFF\nstate B\napart A B {gap}\nclear A -> B")
@@ -76,11 +76,11 @@ test "it takes a state out of its keepout, on the side that the other demands le
     and (value == 0 or 6 <= value.count_ones() <= most)
 }
 
-test "a keepout that can't be left never outgrows its weight" {
+test "a state that can't get away from blank memory never outgrows its weight" {
   asked = parse.problem_from("width 8\nstate A = 1")
   needed = Demands.of(plain.with_tolerances(asked, _ => 1))
   var repairer = Repairer(needed, [1])
-  repairer.weights[0][0] = max_weight - 1
-  repairer.stall_in(needed.keepouts[0], 0, needed.width)
-  expect repairer.weights[0][0] == max_weight / 2
+  repairer.blank_weights[0] = max_weight - 1
+  repairer.stall_near_blank(needed, 0)
+  expect repairer.blank_weights[0] == max_weight / 2
 }

@@ -110,7 +110,7 @@ test "every planted problem with tolerances is solved in good time" {
 }
 
 test "a chain that only fits if one of its ends is blank is solved in good time" {
-  // S0 to S10 takes 17 bits, and only the counts from 4 to 20 are clear of both keepouts.
+  // S0 to S10 takes 17 bits, and only 4 to 20 ones are a safe distance from both blank values.
   asked = parse.problem_from(
     """
       width 24

@@ -287,7 +287,7 @@ test "spare bits widen a guard" {
   expect plain.clearance(values[2], values[0], values[1]) >= 6
 }
 
-test "widening takes a state across its keepout, and on to the middle" {
+test "widening takes a state across the values that are too near to blank memory, and on to the middle" {
   asked = parse.problem_from("width 32\nstate A\nstate B\napart A B 8")
   start = solve.checked(plain.with_tolerances(asked, _ => 3), [each(u64(0), 0x7f), 0xffff_0000])
   expect widen(start, () => false).best.values.map(value => plain.flips(value, 0)) == [16, 16]

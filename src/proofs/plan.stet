@@ -78,7 +78,7 @@ spec fn can_swap(asked: Demands, a: Int, b: Int) -> Bool {
     and asked.shipped[a] is none
     and asked.shipped[b] is none
     and asked.ranks[a][b] == :unrelated
-    and asked.keepouts[a] == asked.keepouts[b]
+    and asked.given_tolerances[a] == asked.given_tolerances[b]
     and (every step in asked.guarded {
       step.from != a
         and step.from != b
@@ -98,7 +98,7 @@ spec fn can_swap(asked: Demands, a: Int, b: Int) -> Bool {
 spec fn can_invert(asked: Demands) -> Bool {
   every a in 0..asked.size() {
     asked.shipped[a] is none
-      and asked.keepouts[a].flips == 0
+      and asked.given_tolerances[a] == 0
       and every b in 0..asked.size() { asked.ranks[a][b] != :above }
   }
 }

@@ -35,11 +35,11 @@ proof fn guard_has_room(problem: Problem, values: [u64], step: GuardedStep, stat
   word.distance_is_within_width(values[step.from], values[state], problem.width)
 }
 
-// A keepout holds even if another state has the blank value, since no word is corrected to both.
+// This holds even if another state has the blank value, since no word is corrected to both.
 proof fn blank_has_room(problem: Problem, values: [u64], state: Int, value: u64) {
   require is_solution(problem, values), 0 <= state < values.size, problem.given_tolerance(state) > 0
   require value == 0 or value == word.low_bits(problem.width)
-  claim blank.keepout(problem, state).allows_distance(word.distance(values[state], value))
+  claim blank.is_safe_distance(word.distance(values[state], value), problem.given_tolerance(state))
 
   prove assignment.spares_blank(problem, values, state, value)
 

@@ -185,7 +185,9 @@ proof fn swapping_bits_keeps_solution(asked: Demands, values: [u64], high: Int, 
     swapping_keeps_clearance(values[state], values[step.from], values[step.to], high, low)
   }
 
-  prove every state, value in after { asked.keepouts[state].allows(value, asked.width) } by {
+  prove every state, value in after {
+    blank.is_safe(value, asked.given_tolerances[state], asked.width)
+  } by {
     swapping_keeps_blank_distances(values[state], asked.width, high, low)
   }
 }

@@ -41,7 +41,7 @@ pub fn away_from_shipped(goal: Problem, values: [u64]) -> List<u64>? {
   while masks.scan(start, edit fuel) is :found(mask) {
     moved =
       List.filled_by(values.size, state => goal.states[state].shipped else (values[state] ^ mask))
-    if are_kept_out(goal, moved) { return moved }
+    if are_safe_from_blank(goal, moved) { return moved }
     if fuel <= 0 or mask == word.low_bits(goal.width) { break }
     start = mask + 1
   }
@@ -49,9 +49,9 @@ pub fn away_from_shipped(goal: Problem, values: [u64]) -> List<u64>? {
   none
 }
 
-fn are_kept_out(goal: Problem, values: [u64]) -> Bool {
+fn are_safe_from_blank(goal: Problem, values: [u64]) -> Bool {
   for state, value in values {
-    if not blank.keepout(goal, state).allows(value, goal.width) { return false }
+    if not blank.is_safe(value, goal.given_tolerance(state), goal.width) { return false }
   }
 
   true
