@@ -14,10 +14,10 @@ pub fn values(width: Width) -> [u64; 2] {
 pub fn margin(asked: Problem, state: Int) -> Gap {
   require 0 <= state < asked.size()
   claim every other in 0..asked.size() {
-    not is_listed(asked, state, other) or result <= asked.listed_gap(state, other)
+    not has_listed_gap(asked, state, other) or result <= asked.listed_gap(state, other)
   }
 
-  claim if any other in 0..asked.size() { is_listed(asked, state, other) } {
+  claim if any other in 0..asked.size() { has_listed_gap(asked, state, other) } {
     any other in 0..asked.size() { other != state and result == asked.listed_gap(state, other) }
   } else {
     result == 1
@@ -26,7 +26,7 @@ pub fn margin(asked: Problem, state: Int) -> Gap {
   var least: Gap? = none
   for other in 0..asked.size() {
     invariant every done in 0..other {
-      not is_listed(asked, state, done)
+      not has_listed_gap(asked, state, done)
         or (least is some(gap) and gap <= asked.listed_gap(state, done))
     }
 
@@ -38,7 +38,9 @@ pub fn margin(asked: Problem, state: Int) -> Gap {
   least else 1
 }
 
-spec fn is_listed(asked: Problem, a: Int, b: Int) -> Bool { a != b and asked.listed_gap(a, b) > 0 }
+spec fn has_listed_gap(asked: Problem, a: Int, b: Int) -> Bool {
+  a != b and asked.listed_gap(a, b) > 0
+}
 
 // Says whether a state may be this many bits from a blank value. Firmware must never correct blank
 // memory to a state, though it may be the state's constant.

@@ -9,13 +9,13 @@ import ./problem { Flips }
 import ./word { Width }
 
 // The value has to differ from `word` in at least this many bits.
-pub data Limit { word: u64, bits: Bits }
+pub data Limit { word: u64, bits: Distance }
 
 // The same, where only the bits in `among` count. These are kept apart, since masking every limit
 // slows down the problems that have no guards.
-pub data MaskedLimit { word: u64, bits: Bits, among: u64 }
+pub data MaskedLimit { word: u64, bits: Distance, among: u64 }
 
-type Bits = Int where 0 <= it <= 64
+type Distance = Int where 0 <= it <= 64
 
 pub data Candidates {
   width: Width,
@@ -84,7 +84,7 @@ pub simd fn Candidates.scan(self, start: u64, edit fuel: Int) -> Scan {
     mask = lower + 1
     set = if value & mask == 0 { ones[bit + 1] } else { ones[bit + 1] | mask | @followers[bit] }
     clear = @must_clear | (all & ~value & ~lower)
-    proof one_more_bit(self, value, bit, ones[bit + 1], set)
+    proof next_bit_is_implied(self, value, bit, ones[bit + 1], set)
     is_new = (ones[bit + 1] | @must_clear) & mask == 0
     fuel -= if is_new { 4 + @limits.size + @masked_limits.size } else { 4 }
     if set & clear == 0

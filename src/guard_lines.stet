@@ -39,7 +39,7 @@ fn read_guards(lines: [Line], positions: Map<Text, Size>, asked: Problem) -> Gua
   var guarded = List<GuardedStep>()
   for at, step in steps {
     invariant every done in steps[..at] { is_settled(guards, asked, done, guarded) }
-    invariant every row in guarded { is_row_for(lines, asked, row) }
+    invariant every row in guarded { is_guard_row(lines, asked, row) }
 
     bits = bits_during(asked, step, guards, leads_to)
     proof largest_of_lines(guards, lines, asked, step, bits)

@@ -18,8 +18,8 @@ spec fn says_just(lines: [Line], asked: Problem) -> Bool {
 spec fn Line.is_understood(self, states: [State]) -> Bool {
   match @keyword {
     "apart" => @operands is [left, right, _]
-      and (left == "*" or is_listed(left, states))
-      and (right == "*" or is_listed(right, states))
+      and (left == "*" or names_a_state(left, states))
+      and (right == "*" or names_a_state(right, states))
       and (left == "*" or left != right)
     "clear" => @operands.size >= 3 and @operands.size % 2 == 1 and is_chain(@operands, states)
     else => true
@@ -28,11 +28,11 @@ spec fn Line.is_understood(self, states: [State]) -> Bool {
 
 spec fn is_chain(words: [Str], states: [State]) -> Bool {
   every at, each in words {
-    if at % 2 == 1 { each == "->" } else { is_listed(each, states) }
+    if at % 2 == 1 { each == "->" } else { names_a_state(each, states) }
   }
 }
 
-spec fn is_listed(name: Str, states: [State]) -> Bool {
+spec fn names_a_state(name: Str, states: [State]) -> Bool {
   any state in states { state.name == name }
 }
 
@@ -77,7 +77,7 @@ spec fn gives_tolerances(lines: [Line], width: Int, states: [State]) -> Bool {
 
 spec fn Line.is_tolerance(self, width: Int, states: [State]) -> Bool {
   @operands is [name, bits]
-    and (name == "*" or is_listed(name, states))
+    and (name == "*" or names_a_state(name, states))
     and 2 * value_of_digits(bits, 10) < width
 }
 
@@ -193,9 +193,9 @@ spec fn Line.is_idle_guard(self, states: [State], steps: [Transition]) -> Bool {
 
 spec fn Line.is_guard(self, states: [State], steps: [Transition]) -> Bool {
   match @operands {
-    [name, _] => name == "*" or is_listed(name, states)
+    [name, _] => name == "*" or names_a_state(name, states)
     [name, _, "during", from, "->", to] => (name == "*"
-        or (is_listed(name, states) and name != from and name != to))
+        or (names_a_state(name, states) and name != from and name != to))
       and any step in steps {
         is_named(states, step.from, from) and is_named(states, step.to, to)
       }

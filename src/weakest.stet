@@ -6,13 +6,13 @@ pub data Pair { first: Int, second: Int, bits: Int, required: Int }
 pub data Guard { from: Int, to: Int, state: Int, bits: Int, required: Int }
 
 // The one with the fewest bits to spare is the weakest. A tie goes to the more dangerous one.
-trait Separation { strength(self) -> (Int, Int) }
+trait Ranked { strength(self) -> (Int, Int) }
 
-Pair is Separation {
+Pair is Ranked {
   fn strength(self) -> (Int, Int) { (@bits - @required, -@required) }
 }
 
-Guard is Separation {
+Guard is Ranked {
   fn strength(self) -> (Int, Int) { (@bits - @required, -@required) }
 }
 
@@ -49,7 +49,7 @@ pub fn guards(found: Assignment, count: Size) -> List<Guard> {
   kept
 }
 
-fn keep_weakest<T: Separation>(edit kept: List<T>, count: Size) {
-  kept.sort_by(separation => separation.strength())
+fn keep_weakest<T: Ranked>(edit kept: List<T>, count: Size) {
+  kept.sort_by(one => one.strength())
   kept.truncate(count)
 }

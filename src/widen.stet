@@ -19,7 +19,7 @@ pub fn widen(start: Assignment, should_stop: fn() -> Bool) -> Widened {
 
   asked = start.problem
   margins = of_chosen_states(asked)
-  var goal = Goal(start, can_invert: invert.is_worthwhile(asked, margins)), was_stopped = false
+  var goal = Goal(start, tries_inverting: invert.is_worthwhile(asked, margins)), was_stopped = false
   {
     for value in blank.values(asked.width) { goal.avoid(value, should_stop) }
     all = Separations(asked, margins, goal)

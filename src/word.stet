@@ -124,11 +124,11 @@ proof fn flips_below_are_masked(a: u64, b: u64, count: Int) {
 
   if count > 0 {
     flips_below_are_masked(a, b, count - 1)
-    one_more_bit(a ^ b, count - 1)
+    next_bit_adds_to_count(a ^ b, count - 1)
   }
 }
 
-proof fn one_more_bit(value: u64, bit: Int) {
+proof fn next_bit_adds_to_count(value: u64, bit: Int) {
   require 0 <= bit < 64
   claim (value & low_bits(bit + 1)).count_ones()
     == (value & low_bits(bit)).count_ones() + Int(has_bit(value, bit))

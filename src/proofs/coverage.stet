@@ -53,7 +53,7 @@ spec fn is_settled(
     or every state in 0..asked.size() { largest_of(guards, asked.transitions, step, state) == 0 }
 }
 
-spec fn is_row_for(lines: [Line], asked: Problem, row: GuardedStep) -> Bool {
+spec fn is_guard_row(lines: [Line], asked: Problem, row: GuardedStep) -> Bool {
   step = Transition { from: row.from, to: row.to }
   asked.transitions.has(step)
     and are_largest_guards(lines, asked.states, asked.transitions, step, row.bits)

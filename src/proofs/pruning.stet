@@ -15,7 +15,7 @@ spec fn Candidates.implies(self, value: u64, bit: Int, set: u64) -> Bool {
   }
 }
 
-proof fn one_more_bit(wanted: Candidates, value: u64, bit: Int, before: u64, set: u64) {
+proof fn next_bit_is_implied(wanted: Candidates, value: u64, bit: Int, before: u64, set: u64) {
   require 0 <= bit < 64, wanted.implies(value, bit + 1, before)
   require set
     == if value & (word.low_bits(bit) + 1) == 0 {

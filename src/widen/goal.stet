@@ -23,14 +23,19 @@ pub type Goal {
   problem: Problem,
   values: List<u64>,
   real_states: Size,  // The stand-ins come after these.
-  can_invert: Bool,
+  tries_inverting: Bool,
 }
 
 // A search fails with this when it's told to stop, and leaves the goal as it was.
 pub data Stopped {}
 
-pub fn Goal.new(start: Assignment, can_invert: Bool) -> Goal {
-  Goal { problem: start.problem, values: start.values, real_states: start.values.size, can_invert }
+pub fn Goal.new(start: Assignment, tries_inverting: Bool) -> Goal {
+  Goal {
+    problem: start.problem,
+    values: start.values,
+    real_states: start.values.size,
+    tries_inverting,
+  }
 }
 
 pub fn Goal.real_values(self) -> [u64] { @values[..@real_states] }
@@ -112,7 +117,7 @@ fn Goal.move_to(
   slices: Int,
   should_stop: fn() -> Bool,
 ) -> Bool {
-  inverted = if @can_invert { invert.away_from_shipped(harder, guess) } else { none }
+  inverted = if @tries_inverting { invert.away_from_shipped(harder, guess) } else { none }
   @values = search(harder, inverted else copy guess, slices, should_stop) else return false
   @problem = harder
   true
