@@ -4,9 +4,9 @@ part of parse
 // A state of none is `*`, and a step of none is every transition.
 data GuardLine { state: Size?, bits: Bits, step: Transition? }
 
-// Each transition that has any guard, in the order that they were first listed, and the numbers of
-// the lines that cover nothing.
-data Guards { guarded: List<GuardedStep> = [], idle_lines: List<Int> = [] }
+// Each transition that has any guard, in the order that they were first listed, and a hazard for
+// each line that covers nothing.
+data Guards { guarded: List<GuardedStep> = [], idle: List<Hazard> = [] }
 
 fn read_guards(lines: [Line], positions: Map<Text, Size>, asked: Problem) -> Guards {
   proved require is_index(positions, asked.states)
@@ -15,7 +15,7 @@ fn read_guards(lines: [Line], positions: Map<Text, Size>, asked: Problem) -> Gua
   }
 
   claim if succeeds {
-    lists_idle_guards(lines, asked.states, asked.transitions, result.idle_lines)
+    lists_idle_guards(lines, asked.states, asked.transitions, result.idle)
   }
 
   claim if succeeds {
@@ -25,14 +25,14 @@ fn read_guards(lines: [Line], positions: Map<Text, Size>, asked: Problem) -> Gua
   if not lines.any(line => line.keyword == "guard") { return Guards {} }
   leads_to = paths.table_for(asked)
   steps = asked.distinct_transitions()
-  var guards = List<GuardLine>(), idle_lines = List<Int>()
+  var guards = List<GuardLine>(), idle = List<Hazard>()
   for at, line in lines {
     invariant are_read(guards, lines[..at], asked)
-    invariant lists_idle_guards(lines[..at], asked.states, asked.transitions, idle_lines)
+    invariant lists_idle_guards(lines[..at], asked.states, asked.transitions, idle)
 
     if line.keyword != "guard" { continue }
     guard = read_guard(line, positions, asked)
-    if guard.is_idle(asked, steps, leads_to) { idle_lines.push(line.number) }
+    if guard.is_idle(asked, steps, leads_to) { idle.push(:idle_guard(line.number)) }
     guards.push(guard)
   }
 
@@ -48,7 +48,7 @@ fn read_guards(lines: [Line], positions: Map<Text, Size>, asked: Problem) -> Gua
     }
   }
 
-  Guards { guarded, idle_lines }
+  Guards { guarded, idle }
 }
 
 fn read_guard(line: Line, positions: Map<Text, Size>, asked: Problem) -> GuardLine {

@@ -1,4 +1,5 @@
-// Ways to be read as the wrong state that the distances between states don't cover.
+// What the report cautions about: ways to be read as the wrong state that the requirements don't
+// cover.
 import ./assignment { Assignment }
 import ./blank
 import ./problem { Gap, Transition }
@@ -9,6 +10,7 @@ pub type Hazard =
   | blank_memory(value: u64, read_as: Int)
   | near_blank(value: u64, flips: Int, state: Int)
   | interrupted_write(from: Int, to: Int, value: u64, read_as: Int)
+  | idle_guard(line: Int)  // This guard line covers nothing. It's the parser that finds these.
 
 pub fn in_assignment(found: Assignment) -> List<Hazard> {
   // Blank memory needs a state's margin in flips, unless it's that state's constant or a hazard

@@ -34,15 +34,15 @@ const stopped_widening =
 
 fn main() -> u8 {
   // There's one problem, which is read from the whole of the input.
-  claim parse.problem_from.calls.size <= 1
-  claim before parse.problem_from(text) {
-    any io.Reader.read_all(_, _) returned input { text == input.utf8_lossy() }
+  claim parse.input_from.calls.size <= 1
+  claim before parse.input_from(text) {
+    any io.Reader.read_all(_, _) returned contents { text == contents.utf8_lossy() }
   }
 
   // Apart from --help, nothing goes to standard output but the report, as it was made.
   claim never uses Stdout except [cli.read, cli.report, io.write_stdout]
   claim before io.write_stdout(bytes) {
-    (any report.whole(_, _, _) returned text { bytes == text.bytes })
+    (any report.whole(_, _, _, _) returned text { bytes == text.bytes })
       or any cli.read failed request { request.reason == :help }
   }
 
@@ -51,18 +51,20 @@ fn main() -> u8 {
   claim before cli.read(prints_help: prints) { not prints }
   claim before cli.report(refusal) { refusal.reason != :help }
 
-  // The report is for the problem that was read, and not for one of widening's goals.
-  claim before report.whole(found, _, _) {
-    any parse.problem_from(_) returned asked { found.problem == asked }
+  // The report is for the input that was read, and not for one of widening's goals.
+  claim before report.whole(found, hazards, _, _) {
+    any parse.input_from(_) returned input {
+      found.problem == input.problem and hazards == input.hazards
+    }
   }
 
-  // That problem is only said to have no assignment, by message or by exit code, if it has none.
+  // Its problem is only said to have no assignment, by message or by exit code, if it has none.
   claim before Obstacle.explain(_, _) {
-    any parse.problem_from(_) returned asked { is_impossible(asked) }
+    any parse.input_from(_) returned input { is_impossible(input.problem) }
   }
 
   claim if result == 1 {
-    any parse.problem_from(_) returned asked { is_impossible(asked) }
+    any parse.input_from(_) returned input { is_impossible(input.problem) }
   }
 
   // Neither the message nor the exit code for an impossible problem is ever used for a timeout.
@@ -79,15 +81,16 @@ fn main() -> u8 {
     return print(e.help.map(line => "{line.unquoted()}\n").join(""))
   }
 
-  input = io.reader_or_stdin(options.file?.path()).read_all() catch e {
+  contents = io.reader_or_stdin(options.file?.path()).read_all() catch e {
     return complain(bad_input_code, "{e}")
   }
 
   // Only a comment can hold anything but ASCII, so its encoding doesn't matter.
-  asked = parse.problem_from(input.utf8_lossy()) catch mistake {
+  input = parse.input_from(contents.utf8_lossy()) catch mistake {
     return complain(bad_input_code, mistake.text())
   }
 
+  asked = input.problem
   var samples = List<u64>()
   for text in options.read {
     samples.push(
@@ -101,7 +104,7 @@ fn main() -> u8 {
     :solved(found) => {
       widened = widen.widen(found, () => Clock.monotonic() >= deadline)
       if widened.was_stopped { io.print_error("far-apart: {stopped_widening}") }
-      print(report.whole(widened.best, options.pairs, samples))
+      print(report.whole(widened.best, input.hazards, options.pairs, samples))
     }
     :impossible(reason) =>
       complain(impossible_code, "no assignment exists: {reason.explain(asked)}")

@@ -10,7 +10,6 @@ spec fn says_just(lines: [Line], asked: Problem) -> Bool {
     and gives_gaps(lines, asked)
     and gives_transitions(lines, asked)
     and gives_guards(lines, asked.states, asked.transitions, asked.guarded)
-    and lists_idle_guards(lines, asked.states, asked.transitions, asked.idle_guards)
     and every line in lines { line.is_understood(asked.states) }
 }
 
@@ -170,18 +169,20 @@ spec fn gives_guards(
     }
 }
 
-// These are the numbers of just the guard lines that cover no state during any transition.
+// There's a hazard for each guard line that covers no state during any transition, and no other.
 spec fn lists_idle_guards(
   lines: [Line],
   states: [State],
   steps: [Transition],
-  numbers: [Int],
+  hazards: [Hazard],
 ) -> Bool {
   (every line in lines {
-    not line.is_idle_guard(states, steps) or numbers.has(line.number)
+    not line.is_idle_guard(states, steps) or hazards.has(:idle_guard(line.number))
   })
-    and every number in numbers {
-      any line in lines { line.number == number and line.is_idle_guard(states, steps) }
+    and every hazard in hazards {
+      any line in lines {
+        hazard == :idle_guard(line.number) and line.is_idle_guard(states, steps)
+      }
     }
 }
 

@@ -9,9 +9,13 @@
 //   tolerate APPROVED 1
 part guard_lines, tolerate_lines, meaning, proofs/coverage
 
+import ./hazards { Hazard }
 import ./paths
 import ./problem { Bits, Flips, Gap, GuardedStep, Problem, State, Transition }
 import ./word { Width }
+
+// What a file asks for, and the hazards that can be seen before any value is chosen.
+pub data Input { problem: Problem, hazards: List<Hazard> }
 
 pub type Mistake { pub readonly line: Int?, pub readonly message: Text }
 
@@ -24,9 +28,19 @@ type Line { number: Int, keyword: Str, operands: List<Str> }
 fn Line.mistake(self, message: Str) -> Mistake { Mistake { line: @number, message } }
 
 // The lines may come in any order, so `*` also covers states that are listed further down.
-pub fn problem_from(text: Str) -> Problem {
+pub fn input_from(text: Str) -> Input {
   // No requirement is lost, and none is made up.
-  claim if succeeds { says_just(split_lines(text), result) }
+  claim if succeeds { says_just(split_lines(text), result.problem) }
+
+  // The hazards are just the guard lines that cover nothing.
+  claim if succeeds {
+    lists_idle_guards(
+      split_lines(text),
+      result.problem.states,
+      result.problem.transitions,
+      result.hazards,
+    )
+  }
 
   lines = split_lines(text)
   width = read_width(lines)
@@ -54,8 +68,7 @@ pub fn problem_from(text: Str) -> Problem {
   // What a guard covers depends on all of the transitions.
   guards = read_guards(lines, positions, asked)
   for step in guards.guarded { asked.add_guards(step) }
-  asked.idle_guards = guards.idle_lines
-  asked
+  Input { problem: asked, hazards: guards.idle }
 }
 
 // Reads a word in hexadecimal (0x), binary (0b) or decimal. Underscores may group its digits.

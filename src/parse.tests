@@ -1,5 +1,8 @@
 import random
 
+// Most tests have no use for an input's hazards.
+pub fn problem_from(text: Str) -> Problem { input_from(text).problem }
+
 const sample = """
   apart * * 2   # This covers the states below.
   width 8
@@ -207,7 +210,7 @@ test "a name outranks `*`, in any order and however often a line is repeated" (s
 }
 
 test "a file from Windows reads the same" {
-  expect problem_from("\u{feff}" + sample.replace("\n", "\r\n")) == problem_from(sample)
+  expect input_from("\u{feff}" + sample.replace("\n", "\r\n")) == input_from(sample)
 }
 
 test "a value reads back in each notation" (value: u64) {
@@ -334,7 +337,7 @@ test "a comment is refused just if an editor would show text on a line after it"
 
   text = "width 8\n{each("", "state C ")}#{comment}{each("\n", "\r\n")}state A"
   if (shown.cut('\n').1 else "").is_blank() {
-    expect problem_from(text) == problem_from(text.replace("#{comment}", ""))
+    expect input_from(text) == input_from(text.replace("#{comment}", ""))
   } else {
     expect mistake_in(text).starts_with("line 2: a comment ends in ")
   }
@@ -348,7 +351,7 @@ test "every other character may be in a comment" {
     }
   }
 
-  expect problem_from("width 8\nstate A # {comment} state B") == problem_from("width 8\nstate A")
+  expect input_from("width 8\nstate A # {comment} state B") == input_from("width 8\nstate A")
 }
 
 expect mistake_in("state A") == "a line such as `width 32` is missing"

@@ -39,7 +39,6 @@ pub type Problem {
   pub readonly states: List<State>,
   pub readonly transitions: List<Transition>,
   pub readonly guarded: List<GuardedStep> = [],
-  pub idle_guards: List<Int> = [],  // These are the numbers of the guard lines that cover nothing.
   gaps: List<List<Bits>>,  // Each state has a row, with its listed gap to every earlier state.
 }
   claim @gaps.size == @states.size and every state, row in @gaps { row.size == state }

@@ -1,20 +1,21 @@
 // The text that's printed for an assignment.
 import unicode
 import ./assignment { Assignment }
-import ./hazards
+import ./hazards { Hazard }
 import ./problem { Transition }
 import ./reading
 import ./weakest
 import ./word
 
-// `samples` are values that the user wants to have read.
-pub fn whole(found: Assignment, pair_count: Size, samples: [u64]) -> Text {
+// `input_hazards` are those that the parser found, and `samples` are values that the user wants to
+// have read.
+pub fn whole(found: Assignment, input_hazards: [Hazard], pair_count: Size, samples: [u64]) -> Text {
   sections = [
     section("Constants", constant_rows(found)),
     weakest_pairs(found, pair_count),
     weakest_guards(found, pair_count),
     section("Damaged values", damaged_value_rows(found)),
-    cautions(found),
+    cautions(found, hazards.in_assignment(found) + input_hazards),
     readings(found, samples),
   ]
   sections.filter(text => not text.is_empty()).join("\n")
@@ -109,25 +110,22 @@ spec fn words_for_tolerance(flips: Int) -> [u8] {
   }
 }
 
-fn cautions(found: Assignment) -> Text {
-  asked = found.problem
+fn cautions(found: Assignment, all: [Hazard]) -> Text {
   var rows = List<List<Text>>()
-  for hazard in hazards.in_assignment(found) {
-    (cause, value, danger, state) = match hazard {
-      :blank_memory(value, state) => ("blank memory holds", value, "read as", state)
-      :near_blank(value, flips, state) => {
-        goal = if asked.given_tolerance(state) > 0 { " being read as" } else { "" }
-        ("blank memory holds", value, "only {word.bits_text(flips)} from{goal}", state)
-      }
-      :interrupted_write(from, to, value, state) =>
-        ("an interrupted {asked.transition_name(from, to)} can leave", value, "read as", state)
-    }
-
-    rows.push(["{cause} {hex(found, value)}, which is {danger} {asked.name(state)}"])
-  }
-
-  for line in asked.idle_guards { rows.push(["the guard on line {line} covers nothing"]) }
+  for hazard in all { rows.push([caution(found, hazard)]) }
   section("Cautions", rows)
+}
+
+fn caution(found: Assignment, hazard: Hazard) -> Text {
+  asked = found.problem
+  match hazard {
+    :blank_memory(value, state) =>
+      "blank memory holds {hex(found, value)}, which is read as {asked.name(state)}"
+    :near_blank(value, flips, state) if asked.given_tolerance(state) > 0 => "blank memory holds {hex(found, value)}, which is only {word.bits_text(flips)} from being read as {asked.name(state)}"
+    :near_blank(value, flips, state) => "blank memory holds {hex(found, value)}, which is only {word.bits_text(flips)} from {asked.name(state)}"
+    :interrupted_write(from, to, value, state) => "an interrupted {asked.transition_name(from, to)} can leave {hex(found, value)}, which is read as {asked.name(state)}"
+    :idle_guard(line) => "the guard on line {line} covers nothing"
+  }
 }
 
 fn readings(found: Assignment, samples: [u64]) -> Text {
