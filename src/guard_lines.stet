@@ -2,7 +2,7 @@
 part of parse
 
 // A state of none is `*`, and a step of none is every transition.
-data GuardLine { state: Size?, bits: Bits, step: Transition? }
+data GuardLine { number: Int, state: Size?, bits: Bits, step: Transition? }
 
 // Each transition that has any guard, in the order that they were first listed, and a hazard for
 // each line that covers nothing.
@@ -23,32 +23,45 @@ fn read_guards(lines: [Line], positions: Map<Text, Size>, asked: Problem) -> Gua
   }
 
   if not lines.any(line => line.keyword == "guard") { return Guards {} }
-  leads_to = paths.table_for(asked)
-  steps = asked.distinct_transitions()
-  var guards = List<GuardLine>(), idle = List<Hazard>()
+  var guards = List<GuardLine>()
   for at, line in lines {
     invariant are_read(guards, lines[..at], asked)
-    invariant lists_idle_guards(lines[..at], asked.states, asked.transitions, idle)
 
-    if line.keyword != "guard" { continue }
-    guard = read_guard(line, positions, asked)
-    if guard.is_idle(asked, steps, leads_to) { idle.push(:idle_guard(line.number)) }
-    guards.push(guard)
+    if line.keyword == "guard" { guards.push(read_guard(line, positions, asked)) }
   }
 
-  var guarded = List<GuardedStep>()
+  leads_to = paths.table_for(asked)
+  steps = asked.distinct_transitions()
+  var guarded = List<GuardedStep>(), is_used = List.filled(guards.size, false)
   for at, step in steps {
+    invariant are_marked(guards, asked, steps[..at], is_used)
     invariant every done in steps[..at] { is_settled(guards, asked, done, guarded) }
     invariant every row in guarded { is_guard_row(lines, asked, row) }
 
-    bits = bits_during(asked, step, guards, leads_to)
+    bits = bits_during(asked, step, guards, leads_to, edit is_used)
     proof largest_of_lines(guards, lines, asked, step, bits)
     if bits.any(count => count > 0) {
       guarded.push(GuardedStep { from: step.from, to: step.to, bits })
     }
   }
 
-  Guards { guarded, idle }
+  proof unused_guards_are_idle(guards, lines, asked, steps, is_used)
+  Guards { guarded, idle: idle_guards(guards, is_used) }
+}
+
+fn idle_guards(guards: [GuardLine], is_used: [Bool]) -> List<Hazard> {
+  proved require is_used.size == guards.size
+  claim every at, guard in guards { is_used[at] or result.has(:idle_guard(guard.number)) }
+  claim every hazard in result {
+    any at, guard in guards { not is_used[at] and hazard == :idle_guard(guard.number) }
+  }
+
+  var hazards = List<Hazard>()
+  for at, guard in guards {
+    if not is_used[at] { hazards.push(:idle_guard(guard.number)) }
+  }
+
+  hazards
 }
 
 fn read_guard(line: Line, positions: Map<Text, Size>, asked: Problem) -> GuardLine {
@@ -61,7 +74,9 @@ fn read_guard(line: Line, positions: Map<Text, Size>, asked: Problem) -> GuardLi
   [name, count, ..] = line.operands else fail line.mistake(usage)
   state: Size? = if name == "*" { none } else { position_of(line, name, positions) }
   bits = Bits(read_bit_count(line, count, asked.width))
-  if line.operands.size == 2 { return GuardLine { state, bits, step: none } }
+  if line.operands.size == 2 {
+    return GuardLine { number: line.number, state, bits, step: none }
+  }
 
   [_, _, "during", from, "->", to] = line.operands else fail line.mistake(usage)
   step = Transition {
@@ -77,17 +92,24 @@ fn read_guard(line: Line, positions: Map<Text, Size>, asked: Problem) -> GuardLi
     fail line.mistake("{name} can't be guarded during {from} -> {to}, which it's an end of")
   }
 
-  GuardLine { state, bits, step }
+  GuardLine { number: line.number, state, bits, step }
 }
 
-// Returns each state's largest guard during a transition.
+// Returns each state's largest guard during a transition. A guard that covers any state is marked
+// as used, even if a larger one outranks it.
 fn bits_during(
   asked: Problem,
   step: Transition,
   guards: [GuardLine],
   leads_to: [List<Bool>],
+  edit is_used: [Bool],
 ) -> List<Bits> {
   proved require paths.is_table_for(asked, leads_to), asked.transitions.has(step)
+  proved require is_used.size == guards.size, every guard in guards { guard.is_for(asked) }
+  claim every at, guard in guards {
+    is_used[at] == ((old is_used)[at] or guard.covers_any(asked, step))
+  }
+
   claim result.size == asked.size()
     and every state, bits in result { bits == largest_of(guards, asked.transitions, step, state) }
 
@@ -97,14 +119,24 @@ fn bits_during(
       count == largest_of(guards[..at], asked.transitions, step, state)
     }
 
+    invariant every other, one in guards {
+      is_used[other] == ((old is_used)[other] or (other < at and one.covers_any(asked, step)))
+    }
+
     if guard.step is some(only) and only != step { continue }
     if guard.state is some(state) {
-      if state != step.from and state != step.to { bits[state] = max(bits[state], guard.bits) }
+      if state == step.from or state == step.to { continue }
+      bits[state] = max(bits[state], guard.bits)
+      prove guard.asks(asked.transitions, step, state) != 0
+      is_used[at] = true
       continue
     }
 
     for state in 0..leads_to.size {
-      if star_covers(step, state, leads_to) { bits[state] = max(bits[state], guard.bits) }
+      if not star_covers(step, state, leads_to) { continue }
+      bits[state] = max(bits[state], guard.bits)
+      prove guard.asks(asked.transitions, step, state) != 0
+      is_used[at] = true
     }
   }
 
@@ -116,29 +148,4 @@ inline fn star_covers(step: Transition, state: Int, leads_to: [List<Bool>]) -> B
   state != step.from
     and state != step.to
     and not (leads_to[step.from][state] and leads_to[state][step.to])
-}
-
-// Says whether it covers no state during any of these transitions.
-fn GuardLine.is_idle(self, asked: Problem, steps: [Transition], leads_to: [List<Bool>]) -> Bool {
-  proved require paths.is_table_for(asked, leads_to), @bits > 0
-  proved require if @state is some(state) { state < asked.size() }
-  proved require every step in steps { asked.transitions.has(step) }
-  claim result == every step in steps {
-    every state in 0..asked.size() { @asks(asked.transitions, step, state) == 0 }
-  }
-
-  for step in steps {
-    if @step is some(only) and only != step { continue }
-    if @state is some(state) {
-      if state == step.from or state == step.to { continue }
-      prove @asks(asked.transitions, step, state) > 0
-      return false
-    }
-
-    for state in 0..leads_to.size {
-      if star_covers(step, state, leads_to) { return false }
-    }
-  }
-
-  true
 }

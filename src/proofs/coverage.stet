@@ -14,6 +14,26 @@ spec fn GuardLine.asks(self, steps: [Transition], step: Transition, state: Int) 
   if is_covered { @bits } else { 0 }
 }
 
+spec fn GuardLine.is_for(self, asked: Problem) -> Bool {
+  @bits > 0 and if @state is some(state) { state < asked.size() }
+}
+
+spec fn GuardLine.covers_any(self, asked: Problem, step: Transition) -> Bool {
+  any state in 0..asked.size() { @asks(asked.transitions, step, state) != 0 }
+}
+
+// Just the guards that cover a state during one of these steps are marked as used.
+spec fn are_marked(
+  guards: [GuardLine],
+  asked: Problem,
+  steps: [Transition],
+  is_used: [Bool],
+) -> Bool {
+  is_used.size == guards.size and every at, guard in guards {
+    is_used[at] == any step in steps { guard.covers_any(asked, step) }
+  }
+}
+
 spec fn largest_of(guards: [GuardLine], steps: [Transition], step: Transition, state: Int) -> Int {
   claim every guard in guards { guard.asks(steps, step, state) <= result }
   claim result == 0 or any guard in guards { guard.asks(steps, step, state) == result }
@@ -23,12 +43,15 @@ spec fn largest_of(guards: [GuardLine], steps: [Transition], step: Transition, s
 }
 
 spec fn GuardLine.says(self, line: Line, asked: Problem) -> Bool {
-  every step in asked.transitions {
-    every state in 0..asked.size() {
-      @asks(asked.transitions, step, state)
-        == line.guard_on(asked.states, asked.transitions, step, state)
+  line.keyword == "guard"
+    and @number == line.number
+    and @is_for(asked)
+    and every step in asked.transitions {
+      every state in 0..asked.size() {
+        @asks(asked.transitions, step, state)
+          == line.guard_on(asked.states, asked.transitions, step, state)
+      }
     }
-  }
 }
 
 spec fn are_read(guards: [GuardLine], lines: [Line], asked: Problem) -> Bool {
@@ -70,4 +93,24 @@ proof fn largest_of_lines(
   require are_read(guards, lines, asked), asked.transitions.has(step), row.size == asked.size()
   require every state, bits in row { bits == largest_of(guards, asked.transitions, step, state) }
   claim are_largest_guards(lines, asked.states, asked.transitions, step, row)
+}
+
+// A guard is left unmarked just if its line covers nothing.
+proof fn unused_guards_are_idle(
+  guards: [GuardLine],
+  lines: [Line],
+  asked: Problem,
+  steps: [Transition],
+  is_used: [Bool],
+) {
+  require are_marked(guards, asked, steps, is_used)
+  require every step in steps { asked.transitions.has(step) }
+  require every step in asked.transitions { steps.has(step) }
+  claim every at, guard in guards {
+    every line in lines {
+      if guard.says(line, asked) {
+        is_used[at] != line.is_idle_guard(asked.states, asked.transitions)
+      }
+    }
+  }
 }
