@@ -1,6 +1,8 @@
 import random
+import ./generate
 import ./plain
 import ./problem { GuardedStep, State }
+import ./vary
 
 // NEW has shipped, and is cleared to OLD, which is at least 3 bits from BAD.
 fn accepts(values: [u64]) -> Bool {
@@ -34,7 +36,7 @@ test "a guard is kept only if every value that its transition can leave is far e
   values: List<u64> = [from, from & ~cleared, value]
   if Set.of(values).size < 3 { return }
   bits = each(1..9)
-  var problem = plain.uniform_problem(8, 3, 1)
+  var problem = generate.uniform_problem(8, 3, 1)
   problem.add_transition(0, 1)
   problem.add_guards(GuardedStep { from: 0, to: 1, bits: [0, 0, u8(bits)] })
   expect (Assignment.of(problem, values) is not none)
@@ -42,8 +44,8 @@ test "a guard is kept only if every value that its transition can leave is far e
 }
 
 test "a tolerance is accepted only if every word that it corrects is safe to read" (seed: u64) {
-  asked = plain.tolerant_problem(seed)
-  exact = plain.with_tolerances(asked, _ => none)
+  asked = generate.tolerant_problem(seed)
+  exact = vary.with_tolerances(asked, _ => none)
   var rng = random.new(~seed)
   for _ in 0..50 {
     values = asked.states.map(state => state.shipped else u64(rng.below(1 << asked.width)))

@@ -1,4 +1,5 @@
 import random
+import ./generate
 import ./plain
 import ./problem { Problem }
 
@@ -18,12 +19,12 @@ fn is_solvable(asked: Problem, budget: Int = 1_000_000) -> Bool {
 }
 
 test "it agrees with the plain search, however often it pauses" (seed: u64) {
-  asked = plain.each_small_problem(seed)
+  asked = generate.each_small_problem(seed)
   expect is_solvable(asked, each(1, 1_000_000)) == (plain.solve(asked) is not none)
 }
 
 test "it agrees with the plain search, whichever states it takes to be the hardest" (seed: u64) {
-  asked = plain.each_small_problem(seed)
+  asked = generate.each_small_problem(seed)
   needed = Demands.of(asked) catch _ { return }
   var rng = random.new(~seed)
   var search = Backtracker.by_difficulty(needed, List.filled_by(asked.size(), _ => rng.below(5)))
@@ -38,7 +39,7 @@ test "it agrees with the plain search, whichever states it takes to be the harde
 test "it agrees with the plain search on thousands of problems" {
   set_time_limit(120s)
   for seed in 0..5000 {
-    asked = plain.small_problem(seed)
+    asked = generate.small_problem(seed)
     expect (seed, is_solvable(asked)) == (seed, plain.solve(asked) is not none)
   }
 }
@@ -46,7 +47,7 @@ test "it agrees with the plain search on thousands of problems" {
 test "it agrees with the plain search on thousands of problems with guards" {
   set_time_limit(120s)
   for seed in 0..3000 {
-    asked = plain.guarded_problem(seed)
+    asked = generate.guarded_problem(seed)
     expect (seed, is_solvable(asked)) == (seed, plain.solve(asked) is not none)
   }
 }
@@ -54,7 +55,7 @@ test "it agrees with the plain search on thousands of problems with guards" {
 test "it agrees with the plain search on thousands of problems with tolerances" {
   set_time_limit(120s)
   for seed in 0..2000 {
-    asked = plain.tolerant_problem(seed)
+    asked = generate.tolerant_problem(seed)
     expect (seed, is_solvable(asked)) == (seed, plain.solve(asked) is not none)
   }
 }
@@ -63,15 +64,15 @@ test "it agrees with the plain search on thousands of problems with tolerances" 
 test "it finds the largest codes, and rules out larger ones" {
   (width, gap, most) =
     each((4, 1, 16), (5, 3, 4), (6, 3, 8), (7, 4, 8), (8, 5, 4), (9, 5, 6), (10, 6, 6), (64, 43, 2))
-  expect is_solvable(plain.uniform_problem(width, most, gap))
-  expect not is_solvable(plain.uniform_problem(width, most + 1, gap))
+  expect is_solvable(generate.uniform_problem(width, most, gap))
+  expect not is_solvable(generate.uniform_problem(width, most + 1, gap))
 }
 
 // The local search would find most of these first, and hide a mistake here.
 test "it never runs out of choices on a wide problem with a planted solution" {
   set_time_limit(120s)
   for seed in 0..500 {
-    asked = plain.planted_problem(seed)
+    asked = generate.planted_problem(seed)
     needed = Demands.of(asked)
     var search = Backtracker(needed)
     progress = search.advance(needed, 200_000)

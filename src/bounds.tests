@@ -1,14 +1,16 @@
+import ./generate
 import ./parse
 import ./plain
+import ./vary
 
 fn obstacle_to(width: Int, size: Int, gap: Int) -> Obstacle? {
-  find_obstacle(Demands.of(plain.uniform_problem(width, size, gap)))
+  find_obstacle(Demands.of(generate.uniform_problem(width, size, gap)))
 }
 
 test "no obstacle is found in a problem that the plain search solves" {
   set_time_limit(120s)
   for seed in 0..5000 {
-    asked = plain.small_problem(seed)
+    asked = generate.small_problem(seed)
     needed = Demands.of(asked) catch _ { continue }
     if find_obstacle(needed) is some(found) { expect (found, plain.solve(asked)) == (found, none) }
   }
@@ -60,7 +62,7 @@ test "a state that's shut out by shipped values is named" {
 
 fn obstacle_to_correcting(value: Str) -> Obstacle? {
   asked = parse.problem_from("width 16\nstate A = {value}\nstate B\napart A B 4")
-  find_obstacle(Demands.of(plain.with_tolerances(asked, state => 1 - state)))
+  find_obstacle(Demands.of(vary.with_tolerances(asked, state => 1 - state)))
 }
 
 test "a shipped state that blank memory would be corrected to is named" {

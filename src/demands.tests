@@ -1,5 +1,7 @@
+import ./generate
 import ./parse
 import ./plain
+import ./vary
 
 fn demands_for(lines: Str) -> Demands {
   Demands.of(parse.problem_from("width 8\nstate A\nstate B\nstate C\nstate D\n{lines}"))
@@ -25,7 +27,7 @@ test "a chain can use every bit of the word, and no more" {
 // Guards one state during the transition from A to B.
 fn guarded_demands(lines: Str, guarded: Int, bits: Int) -> Demands {
   Demands.of(
-    plain.with_guards(
+    vary.with_guards(
       parse.problem_from("width 8\n{lines}\nclear A -> B"),
       (from, to, state) => if (from, to, state) == (0, 1, guarded) { bits } else { 0 },
     )
@@ -51,7 +53,7 @@ test "a guard that three shipped values break is an obstacle" {
 }
 
 test "nothing is demanded that a solution doesn't have" (seed: u64) {
-  asked = plain.each_small_problem(seed)
+  asked = generate.each_small_problem(seed)
   values = plain.solve(asked) else return
   demands = Demands.of(asked)
   for a, from in values {
@@ -65,7 +67,7 @@ test "nothing is demanded that a solution doesn't have" (seed: u64) {
 // Firmware corrects this many flips of A, B and C.
 fn tolerant_demands(lines: Str, given: [Int]) -> Demands {
   asked = parse.problem_from("width 8\nstate A\nstate B\nstate C\n{lines}")
-  Demands.of(plain.with_tolerances(asked, state => given[state]))
+  Demands.of(vary.with_tolerances(asked, state => given[state]))
 }
 
 test "a gap holds after either state is corrected, and no word is corrected to both" {

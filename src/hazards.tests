@@ -1,4 +1,5 @@
 import random
+import ./generate
 import ./parse
 import ./plain
 
@@ -36,7 +37,7 @@ fn fewest_flips(found: Assignment, start: u64, state: Int) -> Int? {
 }
 
 test "blank memory needs a state's margin in flips, or a hazard has the exact number" (seed: u64) {
-  asked = plain.each_small_problem(seed)
+  asked = generate.each_small_problem(seed)
   var rng = random.new(~seed)
   for _ in 0..50 {
     values = asked.states.map(state => state.shipped else u64(rng.below(1 << asked.width)))
@@ -65,7 +66,7 @@ test "a transition that skips a state can stop on it" {
 }
 
 test "it finds just the misreadings that trying every partial write does" (seed: u64) {
-  asked = each(plain.small_problem(seed), plain.tolerant_problem(seed))
+  asked = each(generate.small_problem(seed), generate.tolerant_problem(seed))
   values = plain.solve(asked) else return
   found = Assignment.of(asked, values) else panic("the plain search's answer was refused")
   var expected = Set<(Int, Int, Int)>(), reported = Set<(Int, Int, Int)>()

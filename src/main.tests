@@ -1,8 +1,10 @@
 // These tests run the real main on a simulated machine.
 import random
 import server/scenarios { CommandResult, run_command, start_command }
+import ./generate
 import ./plain
 import ./problem { Problem }
+import ./vary
 
 const all_shipped = """
   width 8
@@ -71,7 +73,7 @@ fn hex_value(text: Str) -> u64 {
 
 test "what's printed meets the input, and it's refused only if nothing can" (seed: u64)
     with scenarios {
-  asked = plain.each_small_problem(seed)
+  asked = generate.each_small_problem(seed)
   with_tool(() => {
     ran = run_command("", input: input_for(asked))
     if plain.solve(asked) is none {
@@ -159,7 +161,7 @@ fn expect_safe_table(asked: Problem, output: Str) {
 test "firmware that follows the printed table keeps every required separation" (seed: u64)
     with scenarios {
   asked =
-    plain.planted_problem(seed, has_guards: each(false, true), has_tolerances: each(false, true))
+    generate.planted_problem(seed, has_guards: each(false, true), has_tolerances: each(false, true))
   with_tool(() => {
     ran = run_command("--time 0s", input: input_for(asked))
     if ran.exit_code == 3 { return }
@@ -171,9 +173,9 @@ test "firmware that follows the printed table keeps every required separation" (
 test "the printed table keeps the margins from blank values that unrelated states hold" (seed: u64)
     with scenarios {
   var rng = random.new(seed)
-  others = plain.uniform_problem(rng.between(12, 64), rng.between(2, 4), rng.between(2, 6))
+  others = generate.uniform_problem(rng.between(12, 64), rng.between(2, 4), rng.between(2, 6))
   held = plain.blanks(others).filter(_ => rng.chance(0.7))
-  asked = plain.away_from(others, held, (_, _) => 0)
+  asked = vary.away_from(others, held, (_, _) => 0)
   with_tool(() => {
     // With no time to widen them, the constants stay wherever the search first put them.
     ran = run_command("--time 0s", input: input_for(asked))
@@ -184,7 +186,7 @@ test "the printed table keeps the margins from blank values that unrelated state
 
 test "the printed pairs have the distances of the printed constants, weakest first" (seed: u64)
     with scenarios {
-  asked = plain.planted_problem(seed)
+  asked = generate.planted_problem(seed)
   with_tool(() => {
     ran = run_command("--time 0s --pairs 100", input: input_for(asked))
     if ran.exit_code == 3 { return }
@@ -207,7 +209,7 @@ test "the printed guards have the distances of the printed constants, weakest fi
   seed: u64,
   count: u8,
 ) with scenarios {
-  asked = plain.planted_problem(seed, has_guards: true)
+  asked = generate.planted_problem(seed, has_guards: true)
   with_tool(() => {
     ran = run_command("--time 0s --pairs {count}", input: input_for(asked))
     if ran.exit_code == 3 { return }
@@ -1599,16 +1601,17 @@ test "a constant only needs to be one bit more than its tolerance from blank mem
 
 test "running out of time has its own message and exit code" with scenarios {
   with_tool(() => {
-    expect run_command("--time 0s", input: input_for(plain.uniform_problem(10, 40, 4))) == refusal(
-      3,
-      "undecided: the search ran out of time after 0s. An assignment may still exist, so try a longer --time",
-    )
+    expect run_command("--time 0s", input: input_for(generate.uniform_problem(10, 40, 4)))
+      == refusal(
+        3,
+        "undecided: the search ran out of time after 0s. An assignment may still exist, so try a longer --time",
+      )
   })
 }
 
 test "constants that are found in time are printed, with a note if widening was cut short"
     with scenarios {
-  asked = plain.uniform_problem(32, 4, 2)
+  asked = generate.uniform_problem(32, 4, 2)
   with_tool(() => {
     ran = run_command("--time 0s", input: input_for(asked))
     expect ran.exit_code == 0 and plain.is_met(asked, printed_values(asked, ran.stdout))

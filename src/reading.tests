@@ -1,5 +1,7 @@
+import ./generate
 import ./parse
 import ./plain
+import ./vary
 
 fn two_states(value: u64, gap: Int) -> Assignment {
   asked = parse.problem_from("width 8\nstate A\nstate B\napart A B {gap}")
@@ -20,7 +22,7 @@ test "a value halfway between two states is read as neither" {
 }
 
 test "blank memory is rejected, and it takes a state's margin to damage it into one" (seed: u64) {
-  asked = plain.each_small_problem(seed)
+  asked = generate.each_small_problem(seed)
   values = plain.solve(asked) else return
 
   // The plain search always starts from zero, so this also tries the inverse of its answer.
@@ -42,7 +44,7 @@ test "blank memory is rejected, and it takes a state's margin to damage it into 
 }
 
 test "no damage short of the required gap turns one state into another" (seed: u64) {
-  asked = each(plain.small_problem(seed), plain.tolerant_problem(seed))
+  asked = each(generate.small_problem(seed), generate.tolerant_problem(seed))
   values = plain.solve(asked) else return
   found = Assignment.of(asked, values) else panic("the plain search's answer was refused")
   for stored, value in values {
@@ -59,13 +61,13 @@ test "a state only tolerates the bits that its guards have to spare" {
   // C is 7 bits from what A -> B can leave, and would tolerate 3 flips without a guard.
   (bits, expected) = each((0, 3), (4, 3), (5, 2), (7, 0))
   asked = parse.problem_from("width 16\nstate A\nstate B\nstate C\nclear A -> B")
-  guarded = plain.with_guards(asked, (_, _, _) => bits)
+  guarded = vary.with_guards(asked, (_, _, _) => bits)
   found = Assignment.of(guarded, [0xffff, 0x3f03, 0xc8f8]) else panic("they're too close")
   expect [0, 1, 2].map(state => tolerance(found, state)) == [3, 3, expected]
 }
 
 test "wherever a transition is cut, it takes a guard's flips to be read as its state" (seed: u64) {
-  asked = each(plain.guarded_problem(seed), plain.tolerant_problem(seed))
+  asked = each(generate.guarded_problem(seed), generate.tolerant_problem(seed))
   values = plain.solve(asked) else return
   found = Assignment.of(asked, values) else panic("the plain search's answer was refused")
   for step in asked.guarded {
@@ -83,7 +85,7 @@ test "a given tolerance is used as it is, and another state's only gives way whe
   // The two are 8 bits apart, so each would tolerate 3.
   (given, expected) = each((0, 3), (1, 3), (4, 3), (5, 2), (7, 0))
   asked = parse.problem_from("width 16\nstate A\nstate B")
-  tolerant = plain.with_tolerances(asked, state => if state == 0 { given } else { none })
+  tolerant = vary.with_tolerances(asked, state => if state == 0 { given } else { none })
   found = Assignment.of(tolerant, [0x5aa5, 0xc33c]) else panic("they're too close")
   expect [0, 1].map(state => tolerance(found, state)) == [given, expected]
 }

@@ -1,5 +1,7 @@
+import ./generate
 import ./parse
 import ./plain
+import ./vary
 
 // By default, gives the searches about a tenth of the work that the default --time allows.
 fn solve_briefly(asked: Problem, most_slices: Int = 500) -> Outcome {
@@ -11,7 +13,7 @@ fn solve_briefly(asked: Problem, most_slices: Int = 500) -> Outcome {
 }
 
 test "given time, it decides a problem as the plain search does" (seed: u64) {
-  asked = plain.each_small_problem(seed)
+  asked = generate.each_small_problem(seed)
   match solve(asked, () => false) {
     :solved(found) => expect plain.is_met(asked, found.values)
     :impossible(_) => expect plain.solve(asked) is none
@@ -22,7 +24,7 @@ test "given time, it decides a problem as the plain search does" (seed: u64) {
 test "a solvable problem that's stopped early is undecided" {
   // The best known code of this kind has 40 words, and is hard to find.
   var slices = 0
-  outcome = solve(plain.uniform_problem(10, 40, 4), () => {
+  outcome = solve(generate.uniform_problem(10, 40, 4), () => {
     slices += 1
     slices == 3
   })
@@ -34,7 +36,7 @@ test "a problem with a planted solution is never called impossible" {
   set_time_limit(120s)
   var solved = 0
   for seed in 0..500 {
-    asked = plain.planted_problem(seed)
+    asked = generate.planted_problem(seed)
     outcome = solve(asked, () => true)
     expect (seed, outcome is :impossible(_)) == (seed, false)
     if outcome is :solved(found) {
@@ -50,7 +52,7 @@ test "a problem with a planted solution is never called impossible" {
 // The proofs don't say that what a search proposes will pass the check, which panics if it doesn't.
 test "each search's answer passes the check, with dozens of states" (seed: u64) {
   set_time_limit(120s)
-  asked = plain.planted_problem(seed, most_states: 40, has_guards: each(false, true))
+  asked = generate.planted_problem(seed, most_states: 40, has_guards: each(false, true))
   needed = Demands.of(asked)
   expect bounds.find_obstacle(needed) is none
   var repairer = Repairer(needed, repair.first_guess(needed)), backtracker = Backtracker(needed)
@@ -87,7 +89,7 @@ test "a state that needs every bit set for its transition gets them" {
 test "every planted problem of up to 16 states is solved in good time" {
   set_time_limit(120s)
   for seed in 0..1000 {
-    asked = plain.planted_problem(seed, most_states: 16)
+    asked = generate.planted_problem(seed, most_states: 16)
     expect (seed, solve_briefly(asked) is :solved(_)) == (seed, true)
   }
 }
@@ -95,7 +97,7 @@ test "every planted problem of up to 16 states is solved in good time" {
 test "every planted problem with guards is solved in good time" {
   set_time_limit(120s)
   for seed in 0..500 {
-    asked = plain.planted_problem(seed, most_states: 12, has_guards: true)
+    asked = generate.planted_problem(seed, most_states: 12, has_guards: true)
     expect (seed, solve_briefly(asked) is :solved(_)) == (seed, true)
   }
 }
@@ -103,7 +105,7 @@ test "every planted problem with guards is solved in good time" {
 test "every planted problem with tolerances is solved in good time" {
   set_time_limit(120s)
   for seed in 0..500 {
-    asked = plain.planted_problem(seed, 12, has_guards: seed % 2 == 0, has_tolerances: true)
+    asked = generate.planted_problem(seed, 12, has_guards: seed % 2 == 0, has_tolerances: true)
     expect (seed, solve_briefly(asked) is :solved(found) and plain.is_met(asked, found.values))
       == (seed, true)
   }
@@ -153,7 +155,7 @@ test "every everyday problem is decided in good time, whether or not it has a so
   set_time_limit(120s)
   var solved = 0
   for seed in 0..2000 {
-    asked = plain.everyday_problem(seed)
+    asked = generate.everyday_problem(seed)
     outcome = solve_briefly(asked)
     expect (seed, outcome is :undecided) == (seed, false)
     if outcome is :solved(found) {
@@ -170,7 +172,7 @@ test "every everyday problem whose firmware corrects a bit is decided in good ti
   set_time_limit(120s)
   var solved = 0
   for seed in 0..500 {
-    asked = plain.with_tolerances(plain.everyday_problem(seed), _ => 1)
+    asked = vary.with_tolerances(generate.everyday_problem(seed), _ => 1)
 
     // This one has 20 states 3 bits apart in 8, which is the most that fit. No count rules it out.
     is_full = seed == 344
@@ -190,7 +192,7 @@ test "every life cycle with guards is decided in good time" {
   set_time_limit(120s)
   var solved = 0
   for seed in 0..300 {
-    asked = plain.life_cycle(seed)
+    asked = generate.life_cycle(seed)
     outcome = solve_briefly(asked)
     expect (seed, outcome is :undecided) == (seed, false)
     if outcome is :solved(found) {

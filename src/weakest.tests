@@ -1,3 +1,4 @@
+import ./generate
 import ./parse
 import ./plain
 
@@ -12,7 +13,7 @@ test "the fewest bits to spare come first, and then the largest requirement" {
 }
 
 test "a short list is the start of the full one" (seed: u64) {
-  asked = plain.small_problem(seed)
+  asked = generate.small_problem(seed)
   values = plain.solve(asked) else return
   found = Assignment.of(asked, values) else panic("the plain search's answer was refused")
   all = pairs(found, 100)

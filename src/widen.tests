@@ -1,7 +1,9 @@
 import random
+import ./generate
 import ./parse
 import ./plain
 import ./problem { Gap, Problem }
+import ./vary
 
 fn first_solution(asked: Problem) -> Assignment {
   :solved(found) = solve.solve(asked, () => false) else panic("it should be solvable")
@@ -19,9 +21,9 @@ test "two states end up as far apart as the word allows" {
 }
 
 test "six states in 32 bits reach the best possible distance" {
-  asked = plain.uniform_problem(32, 6, 2)
+  asked = generate.uniform_problem(32, 6, 2)
   values = widen(first_solution(asked), () => false).best.values
-  expect plain.is_met(plain.uniform_problem(32, 6, 18), values)
+  expect plain.is_met(generate.uniform_problem(32, 6, 18), values)
 }
 
 test "the last spare bit goes to the most dangerous pairs" {
@@ -75,12 +77,12 @@ fn guards_of(asked: Problem) -> List<(Int, Int)> {
 }
 
 test "in a small problem, no gap or guard could gain a bit unless another lost one" (seed: u64) {
-  asked = plain.each_small_problem(seed)
+  asked = generate.each_small_problem(seed)
   start = plain.solve(asked) else return
   chosen = widen(solve.checked(asked, start), () => false).best.values
   blanks = unheld_blanks(asked, chosen)
   values = blanks + chosen
-  var reached = plain.away_from(asked, blanks, (_, _) => 1)
+  var reached = vary.away_from(asked, blanks, (_, _) => 1)
   for a, value in values {
     for b in 0..a { reached.separate(a, b, Gap(plain.flips(value, values[b]))) }
   }
@@ -107,13 +109,13 @@ test "in a small problem, no gap or guard could gain a bit unless another lost o
 }
 
 test "a small problem avoids both blank values, or else all zeros, or else all ones" (seed: u64) {
-  asked = plain.each_small_problem(seed)
+  asked = generate.each_small_problem(seed)
   start = plain.solve(asked) else return
   values = widen(solve.checked(asked, start), () => false).best.values
   both = plain.blanks(asked)
   choices: List<List<u64>> = [both, [both[0]], [both[1]], []]
   expect unheld_blanks(asked, values) == choices.first_where(
-    avoided => plain.can_also_meet(asked, plain.away_from(asked, avoided, (_, _) => 1))
+    avoided => plain.can_also_meet(asked, vary.away_from(asked, avoided, (_, _) => 1))
   )
 }
 
@@ -122,9 +124,9 @@ fn aim(asked: Problem, state: Int) -> Int {
   plain.margin(asked, state) + (asked.states[state].given_tolerance else 0)
 }
 
-// This is like `plain.away_from`, but the gaps are also required from blank values that shipped.
+// This is like `vary.away_from`, but the gaps are also required from blank values that shipped.
 fn away_from_blanks(asked: Problem, unheld: [u64], gap: fn(u64, Int) -> Int) -> Problem {
-  var made = plain.away_from(asked, unheld, gap)
+  var made = vary.away_from(asked, unheld, gap)
   for holder, held in asked.states {
     value = held.shipped else continue
     if not plain.blanks(asked).has(value) { continue }
@@ -138,7 +140,7 @@ fn away_from_blanks(asked: Problem, unheld: [u64], gap: fn(u64, Int) -> Int) -> 
 }
 
 test "in a small problem, a state is only within its margin if it has to be" (seed: u64) {
-  asked = plain.each_small_problem(seed)
+  asked = generate.each_small_problem(seed)
   start = plain.solve(asked) else return
   values = widen(solve.checked(asked, start), () => false).best.values
   unheld = unheld_blanks(asked, values)
@@ -193,16 +195,16 @@ test "a chain of states shares the same room for margins once blank states are n
   var rng = random.new(each(0..40))
   (width, size) = (rng.between(16, 40), rng.between(2, 3))
   gap = rng.between(2, (width - 10) / (size - 1))
-  var chain = plain.uniform_problem(width, size, gap)
+  var chain = generate.uniform_problem(width, size, gap)
   for state in 1..size { chain.add_transition(state - 1, state) }
-  chain = plain.with_tolerances(copy chain, _ => if rng.chance(0.3) { 1 } else { none })
+  chain = vary.with_tolerances(copy chain, _ => if rng.chance(0.3) { 1 } else { none })
   expected = margins_reached(chain)
 
   // A blank state's own tolerance is a requirement, so it's only as large as those values allow.
   held = plain.blanks(chain).filter(_ => rng.chance(0.7))
   room = min(expected[0] - 1, 7)
-  named = plain.away_from(chain, held, (_, _) => 0)
-  tolerant = plain.with_tolerances(named, state => if state < held.size {
+  named = vary.away_from(chain, held, (_, _) => 0)
+  tolerant = vary.with_tolerances(named, state => if state < held.size {
     rng.between(0, room)
   } else {
     named.states[state].given_tolerance.map(bits => Int(bits))
@@ -213,10 +215,10 @@ test "a chain of states shares the same room for margins once blank states are n
 
 test "a code that's too tight to change is moved away from blank memory as a whole" {
   // No word is more than 6 bits from all 32 words of this code.
-  asked = plain.uniform_problem(16, 32, 8)
+  asked = generate.uniform_problem(16, 32, 8)
   values = widen(first_solution(asked), () => false).best.values
   expect plain.is_met(
-    plain.away_from(asked, plain.blanks(asked), (_, _) => 6),
+    vary.away_from(asked, plain.blanks(asked), (_, _) => 6),
     plain.blanks(asked) + values,
   )
 }
@@ -224,7 +226,7 @@ test "a code that's too tight to change is moved away from blank memory as a who
 test "a tight code is moved as far from a blank value that an unrelated state holds" {
   set_time_limit(120s)
   held: List<u64> = each([0], [0xffff], [0, 0xffff])
-  var asked = plain.away_from(plain.uniform_problem(16, 32, 8), held, (_, _) => 0)
+  var asked = vary.away_from(generate.uniform_problem(16, 32, 8), held, (_, _) => 0)
 
   // Any value can be cleared to all zeros, or written to erased flash.
   if each(false, true) {
@@ -237,7 +239,7 @@ test "a tight code is moved as far from a blank value that an unrelated state ho
 
 test "a tight code is moved as far from blank memory when firmware corrects it" {
   // It's the same code, since a bit of each gap goes to the tolerance.
-  asked = plain.with_tolerances(plain.uniform_problem(16, 32, 7), _ => 1)
+  asked = vary.with_tolerances(generate.uniform_problem(16, 32, 7), _ => 1)
   values = widen(first_solution(asked), () => false).best.values
   expect values.all(value => 6 <= plain.flips(value, 0) <= 10)
 }
@@ -257,9 +259,9 @@ test "an everyday problem keeps its margins if shipping the blank values would h
   set_time_limit(120s)
   var compared = 0
   for seed in 0..100 {
-    asked = plain.everyday_problem(seed)
+    asked = generate.everyday_problem(seed)
     blanks = unheld_blanks(asked, asked.states.filter_map(state => state.shipped))
-    wanted = plain.away_from(asked, blanks, (_, state) => plain.margin(asked, state))
+    wanted = vary.away_from(asked, blanks, (_, state) => plain.margin(asked, state))
     if blanks.is_empty() or solve_briefly(wanted) is none { continue }
     values = widen(first_solution(asked), () => false).best.values
     expect (seed, plain.is_met(wanted, blanks + values)) == (seed, true)
@@ -270,7 +272,7 @@ test "an everyday problem keeps its margins if shipping the blank values would h
 }
 
 test "wherever it's stopped, the requirements are still met" (seed: u64, stop_at: u8) {
-  asked = plain.each_small_problem(seed)
+  asked = generate.each_small_problem(seed)
   values = plain.solve(asked) else return
   var calls = 0
   widened = widen(solve.checked(asked, values), () => {
@@ -289,20 +291,20 @@ test "spare bits widen a guard" {
 
 test "widening takes a state across the values that are too near to blank memory, and on to the middle" {
   asked = parse.problem_from("width 32\nstate A\nstate B\napart A B 8")
-  start = solve.checked(plain.with_tolerances(asked, _ => 3), [each(u64(0), 0x7f), 0xffff_0000])
+  start = solve.checked(vary.with_tolerances(asked, _ => 3), [each(u64(0), 0x7f), 0xffff_0000])
   expect widen(start, () => false).best.values.map(value => plain.flips(value, 0)) == [16, 16]
 }
 
 test "a state that can't keep its margin once it's corrected gets as far as it can" {
   // B has at most 7 ones, and would need 8 to keep its margin of 6 once it's corrected.
   asked = parse.problem_from("width 32\nstate A = 0x7FFF\nstate B\napart A B 6\nclear A -> B")
-  found = first_solution(plain.with_tolerances(asked, state => 2 * state))
+  found = first_solution(vary.with_tolerances(asked, state => 2 * state))
   expect widen(found, () => false).best.values[1].count_ones() == 7
 }
 
 test "widening never undoes the room for a tolerance, in a word of any width" (seed: u64) {
   set_time_limit(120s)
-  asked = plain.planted_problem(seed, 5, has_guards: true, has_tolerances: true)
+  asked = generate.planted_problem(seed, 5, has_guards: true, has_tolerances: true)
   found = solve_briefly(asked) else return
   var calls = 0
   widened = widen(found, () => {
