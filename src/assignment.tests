@@ -4,6 +4,12 @@ import ./plain
 import ./problem { GuardedStep, State }
 import ./vary
 
+// Returns the plain search's answer, or none if the problem has no solution.
+pub fn from_plain_search(asked: Problem) -> Assignment? {
+  values = try plain.solve(asked)
+  Assignment.of(asked, values) else panic("the plain search's answer was refused")
+}
+
 // NEW has shipped, and is cleared to OLD, which is at least 3 bits from BAD.
 fn accepts(values: [u64]) -> Bool {
   states: List<State> = [

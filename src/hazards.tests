@@ -67,8 +67,8 @@ test "a transition that skips a state can stop on it" {
 
 test "it finds just the misreadings that trying every partial write does" (seed: u64) {
   asked = each(generate.small_problem(seed), generate.tolerant_problem(seed))
-  values = plain.solve(asked) else return
-  found = Assignment.of(asked, values) else panic("the plain search's answer was refused")
+  found = assignment.from_plain_search(asked) else return
+  values = found.values
   var expected = Set<(Int, Int, Int)>(), reported = Set<(Int, Int, Int)>()
   for step in asked.transitions {
     for cleared in 0..1 << asked.width {

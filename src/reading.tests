@@ -45,8 +45,8 @@ test "blank memory is rejected, and it takes a state's margin to damage it into 
 
 test "no damage short of the required gap turns one state into another" (seed: u64) {
   asked = each(generate.small_problem(seed), generate.tolerant_problem(seed))
-  values = plain.solve(asked) else return
-  found = Assignment.of(asked, values) else panic("the plain search's answer was refused")
+  found = assignment.from_plain_search(asked) else return
+  values = found.values
   for stored, value in values {
     expect state_of(found, value) == stored
     for damage in 0..1 << asked.width {
@@ -68,8 +68,8 @@ test "a state only tolerates the bits that its guards have to spare" {
 
 test "wherever a transition is cut, it takes a guard's flips to be read as its state" (seed: u64) {
   asked = each(generate.guarded_problem(seed), generate.tolerant_problem(seed))
-  values = plain.solve(asked) else return
-  found = Assignment.of(asked, values) else panic("the plain search's answer was refused")
+  found = assignment.from_plain_search(asked) else return
+  values = found.values
   for step in asked.guarded {
     for left in plain.leftovers(values[step.from], values[step.to]) {
       for damage in 0..1 << asked.width {

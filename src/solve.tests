@@ -3,14 +3,38 @@ import ./parse
 import ./plain
 import ./vary
 
-// By default, gives the searches about a tenth of the work that the default --time allows.
-fn solve_briefly(asked: Problem, most_slices: Int = 500) -> Outcome {
-  var slices = 0
+// Gives the searches this many slices each.
+pub fn solve_within(asked: Problem, slices: Int) -> Outcome {
+  var done = 0
   solve(asked, () => {
-    slices += 1
-    slices == most_slices
+    done += 1
+    done == slices
   })
 }
+
+// This is about a tenth of the work that the default --time allows.
+const good_time = 500
+
+// Expects each seed's problem to be decided in good time, and any answer to meet it. Returns the
+// seeds of those that are impossible. Tests fix their seeds, since no search is quick on every
+// problem that could be drawn.
+fn impossible_among(seeds: [Int], problem_for: fn(Int) -> Problem) -> List<Int> {
+  var impossible = List<Int>()
+  for seed in seeds {
+    asked = problem_for(seed)
+    outcome = solve_within(asked, good_time)
+    expect (seed, outcome is :undecided) == (seed, false)
+    if outcome is :solved(found) {
+      expect (seed, plain.is_met(asked, found.values)) == (seed, true)
+    } else {
+      impossible.push(seed)
+    }
+  }
+
+  impossible
+}
+
+fn seeds_below(end: Size) -> List<Int> { List.filled_by(end, seed => seed) }
 
 test "given time, it decides a problem as the plain search does" (seed: u64) {
   asked = generate.each_small_problem(seed)
@@ -82,33 +106,28 @@ test "a state that needs every bit set for its transition gets them" {
     clear S2 -> S4
     clear S5 -> S9
     """)
-  expect solve_briefly(asked) is :solved(found) and found.values[1] == 0xff
+  expect solve_within(asked, good_time) is :solved(found) and found.values[1] == 0xff
 }
 
-// The seeds are fixed, since no search is quick on every problem that could be drawn.
 test "every planted problem of up to 16 states is solved in good time" {
   set_time_limit(120s)
-  for seed in 0..1000 {
-    asked = generate.planted_problem(seed, most_states: 16)
-    expect (seed, solve_briefly(asked) is :solved(_)) == (seed, true)
-  }
+  expect impossible_among(seeds_below(1000), seed => generate.planted_problem(seed, 16)) == []
 }
 
 test "every planted problem with guards is solved in good time" {
   set_time_limit(120s)
-  for seed in 0..500 {
-    asked = generate.planted_problem(seed, most_states: 12, has_guards: true)
-    expect (seed, solve_briefly(asked) is :solved(_)) == (seed, true)
-  }
+  impossible =
+    impossible_among(seeds_below(500), seed => generate.planted_problem(seed, 12, has_guards: true))
+  expect impossible == []
 }
 
 test "every planted problem with tolerances is solved in good time" {
   set_time_limit(120s)
-  for seed in 0..500 {
-    asked = generate.planted_problem(seed, 12, has_guards: seed % 2 == 0, has_tolerances: true)
-    expect (seed, solve_briefly(asked) is :solved(found) and plain.is_met(asked, found.values))
-      == (seed, true)
-  }
+  impossible = impossible_among(
+    seeds_below(500),
+    seed => generate.planted_problem(seed, 12, has_guards: seed % 2 == 0, has_tolerances: true),
+  )
+  expect impossible == []
 }
 
 test "a chain that only fits if one of its ends is blank is solved in good time" {
@@ -127,7 +146,7 @@ test "a chain that only fits if one of its ends is blank is solved in good time"
       """
       + List.filled_by(11, state => "\nstate S{state}").join("")
   )
-  expect solve_briefly(asked) is :solved(found)
+  expect solve_within(asked, good_time) is :solved(found)
     and (found.values[0] == 0xff_ffff or found.values[10] == 0)
 }
 
@@ -148,58 +167,38 @@ test "states that are no part of a conflict don't hide it" {
     clear S0 -> S3 -> S5
     clear S4 -> S6
     """)
-  expect solve_briefly(asked) is :impossible(_)
+  expect solve_within(asked, good_time) is :impossible(_)
 }
 
 test "every everyday problem is decided in good time, whether or not it has a solution" {
   set_time_limit(120s)
-  var solved = 0
-  for seed in 0..2000 {
-    asked = generate.everyday_problem(seed)
-    outcome = solve_briefly(asked)
-    expect (seed, outcome is :undecided) == (seed, false)
-    if outcome is :solved(found) {
-      expect plain.is_met(asked, found.values)
-      solved += 1
-    }
-  }
+  impossible = impossible_among(seeds_below(2000), seed => generate.everyday_problem(seed))
 
   // There are plenty of each kind.
-  expect 400 <= solved <= 1600
+  expect 400 <= impossible.size <= 1600
 }
+
+fn correcting_a_bit(seed: Int) -> Problem {
+  vary.with_tolerances(generate.everyday_problem(seed), _ => 1)
+}
+
+// This one has 20 states 3 bits apart in 8, which is the most that fit. No count rules it out, so
+// it has a test of its own, with more time.
+const full_word_seed = 344
 
 test "every everyday problem whose firmware corrects a bit is decided in good time" {
   set_time_limit(120s)
-  var solved = 0
-  for seed in 0..500 {
-    asked = vary.with_tolerances(generate.everyday_problem(seed), _ => 1)
-
-    // This one has 20 states 3 bits apart in 8, which is the most that fit. No count rules it out.
-    is_full = seed == 344
-    outcome = if is_full { solve_briefly(asked, 1200) } else { solve_briefly(asked) }
-    if is_full { expect outcome is :impossible(:every_choice_failed) }
-    expect (seed, outcome is :undecided) == (seed, false)
-    if outcome is :solved(found) {
-      expect plain.is_met(asked, found.values)
-      solved += 1
-    }
-  }
-
+  seeds = seeds_below(500).filter(seed => seed != full_word_seed)
+  solved = seeds.size - impossible_among(seeds, seed => correcting_a_bit(seed)).size
   expect 100 <= solved <= 400
+}
+
+test "an everyday problem that fills its word is ruled out in a quarter of the default time" {
+  set_time_limit(120s)
+  expect solve_within(correcting_a_bit(full_word_seed), 1200) is :impossible(:every_choice_failed)
 }
 
 test "every life cycle with guards is decided in good time" {
   set_time_limit(120s)
-  var solved = 0
-  for seed in 0..300 {
-    asked = generate.life_cycle(seed)
-    outcome = solve_briefly(asked)
-    expect (seed, outcome is :undecided) == (seed, false)
-    if outcome is :solved(found) {
-      expect plain.is_met(asked, found.values)
-      solved += 1
-    }
-  }
-
-  expect solved >= 200
+  expect impossible_among(seeds_below(300), seed => generate.life_cycle(seed)).size <= 100
 }

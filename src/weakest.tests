@@ -1,6 +1,5 @@
 import ./generate
 import ./parse
-import ./plain
 
 test "the fewest bits to spare come first, and then the largest requirement" {
   asked = parse.problem_from("width 8\nstate A\nstate B\nstate C\napart A C 6\napart B C 6")
@@ -14,9 +13,8 @@ test "the fewest bits to spare come first, and then the largest requirement" {
 
 test "a short list is the start of the full one" (seed: u64) {
   asked = generate.small_problem(seed)
-  values = plain.solve(asked) else return
-  found = Assignment.of(asked, values) else panic("the plain search's answer was refused")
+  found = assignment.from_plain_search(asked) else return
   all = pairs(found, 100)
-  expect all.size == values.size * (values.size - 1) / 2
+  expect all.size == asked.size() * (asked.size() - 1) / 2
   for count in 0..=all.size { expect pairs(found, count) == all[..count] }
 }

@@ -78,8 +78,8 @@ fn guards_of(asked: Problem) -> List<(Int, Int)> {
 
 test "in a small problem, no gap or guard could gain a bit unless another lost one" (seed: u64) {
   asked = generate.each_small_problem(seed)
-  start = plain.solve(asked) else return
-  chosen = widen(solve.checked(asked, start), () => false).best.values
+  start = assignment.from_plain_search(asked) else return
+  chosen = widen(start, () => false).best.values
   blanks = unheld_blanks(asked, chosen)
   values = blanks + chosen
   var reached = vary.away_from(asked, blanks, (_, _) => 1)
@@ -110,8 +110,8 @@ test "in a small problem, no gap or guard could gain a bit unless another lost o
 
 test "a small problem avoids both blank values, or else all zeros, or else all ones" (seed: u64) {
   asked = generate.each_small_problem(seed)
-  start = plain.solve(asked) else return
-  values = widen(solve.checked(asked, start), () => false).best.values
+  start = assignment.from_plain_search(asked) else return
+  values = widen(start, () => false).best.values
   both = plain.blanks(asked)
   choices: List<List<u64>> = [both, [both[0]], [both[1]], []]
   expect unheld_blanks(asked, values) == choices.first_where(
@@ -141,8 +141,8 @@ fn away_from_blanks(asked: Problem, unheld: [u64], gap: fn(u64, Int) -> Int) -> 
 
 test "in a small problem, a state is only within its margin if it has to be" (seed: u64) {
   asked = generate.each_small_problem(seed)
-  start = plain.solve(asked) else return
-  values = widen(solve.checked(asked, start), () => false).best.values
+  start = assignment.from_plain_search(asked) else return
+  values = widen(start, () => false).best.values
   unheld = unheld_blanks(asked, values)
   shipped = plain.blanks(asked).filter(value => asked.states.any(state => state.shipped == value))
   for near, constant in values {
@@ -244,16 +244,6 @@ test "a tight code is moved as far from blank memory when firmware corrects it" 
   expect values.all(value => 6 <= plain.flips(value, 0) <= 10)
 }
 
-fn solve_briefly(asked: Problem) -> Assignment? {
-  var slices = 0
-  outcome = solve.solve(asked, () => {
-    slices += 1
-    slices == 10
-  })
-
-  if outcome is :solved(found) { found } else { none }
-}
-
 // The seeds are fixed, since a short search is allowed to give up.
 test "an everyday problem keeps its margins if shipping the blank values would have" {
   set_time_limit(120s)
@@ -262,7 +252,7 @@ test "an everyday problem keeps its margins if shipping the blank values would h
     asked = generate.everyday_problem(seed)
     blanks = unheld_blanks(asked, asked.states.filter_map(state => state.shipped))
     wanted = vary.away_from(asked, blanks, (_, state) => plain.margin(asked, state))
-    if blanks.is_empty() or solve_briefly(wanted) is none { continue }
+    if blanks.is_empty() or solve.solve_within(wanted, slices: 10) is not :solved(_) { continue }
     values = widen(first_solution(asked), () => false).best.values
     expect (seed, plain.is_met(wanted, blanks + values)) == (seed, true)
     compared += 1
@@ -273,9 +263,9 @@ test "an everyday problem keeps its margins if shipping the blank values would h
 
 test "wherever it's stopped, the requirements are still met" (seed: u64, stop_at: u8) {
   asked = generate.each_small_problem(seed)
-  values = plain.solve(asked) else return
+  start = assignment.from_plain_search(asked) else return
   var calls = 0
-  widened = widen(solve.checked(asked, values), () => {
+  widened = widen(start, () => {
     calls += 1
     calls > stop_at % 8
   })
@@ -305,7 +295,7 @@ test "a state that can't keep its margin once it's corrected gets as far as it c
 test "widening never undoes the room for a tolerance, in a word of any width" (seed: u64) {
   set_time_limit(120s)
   asked = generate.planted_problem(seed, 5, has_guards: true, has_tolerances: true)
-  found = solve_briefly(asked) else return
+  :solved(found) = solve.solve_within(asked, slices: 10) else return
   var calls = 0
   widened = widen(found, () => {
     calls += 1
