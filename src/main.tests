@@ -1,75 +1,13 @@
 // These tests run the real main on a simulated machine.
 import random
 import server/scenarios { CommandResult, run_command, start_command }
+import ./command/printed { expect_safe_table, printed_rules, printed_values }
+import ./command/tool {
+  all_shipped, expect_refusal, expect_report, input_for, refusal, three_shipped, with_tool,
+}
 import ./generate
 import ./plain
-import ./problem { Problem }
 import ./vary
-
-const all_shipped = """
-  width 8
-  state BLANK = 0xFF
-  state LOADED = 0x0F
-  state OK = 0x00
-  clear BLANK -> LOADED -> OK
-  apart * * 2
-  """
-
-fn with_tool(scene: fn()) {
-  scenarios.run(main, autostart: false, files: [("shipped.txt", all_shipped)], scene)
-}
-
-fn refusal(exit_code: u8, message: Str) -> CommandResult {
-  CommandResult { exit_code, stderr: "far-apart: {message}\n" }
-}
-
-fn input_for(asked: Problem) -> Text {
-  var text = "width {asked.width}\n"
-  for at, state in asked.states {
-    text.add("state {state.name}")
-    text.add(if state.shipped is some(value) { " = {value}\n" } else { "\n" })
-    if state.given_tolerance is some(bits) { text.add("tolerate {state.name} {bits}\n") }
-    for other in 0..at {
-      if asked.listed_gap(at, other) == 0 { continue }
-      text.add("apart {state.name} {asked.name(other)} {asked.gap(at, other)}\n")
-    }
-  }
-
-  for step in asked.transitions {
-    text.add("clear {asked.name(step.from)} -> {asked.name(step.to)}\n")
-  }
-
-  for step in asked.guarded {
-    for state, bits in step.bits {
-      if bits == 0 { continue }
-      text.add(
-        "guard {asked.name(state)} {bits} during {asked.name(step.from)} -> {asked.name(step.to)}\n"
-      )
-    }
-  }
-
-  text
-}
-
-fn printed_values(asked: Problem, output: Str) -> List<u64> {
-  var values = List<u64>()
-  for line in output.lines() {
-    ["state", name, "=", hex, ..] = line.words().list() else continue
-    expect name == asked.name(values.size)
-    values.push(hex_value(hex))
-  }
-
-  values
-}
-
-fn hex_value(text: Str) -> u64 {
-  var value: u64 = 0
-  for digit in (text.strip_prefix("0x") else panic("no 0x")).bytes {
-    value = 16 * value + u64(digit.to_digit(16) else panic("not hexadecimal"))
-  }
-
-  value
-}
 
 test "what's printed meets the input, and it's refused only if nothing can" (seed: u64)
     with scenarios {
@@ -85,77 +23,6 @@ test "what's printed meets the input, and it's refused only if nothing can" (see
       expect_safe_table(asked, ran.stdout)
     }
   })
-}
-
-// One line of the "Damaged values" table, as someone who writes firmware from it would take it.
-data ReadingRule { flips: Int, value: u64, name: Text }
-
-fn printed_rules(output: Str) -> List<ReadingRule> {
-  table = output.cut_text("\nDamaged values\n").1 else panic("the table is missing")
-  var rules = List<ReadingRule>()
-  for line in table.lines() {
-    (flips, hex, name) = match line.words().list() {
-      ["exactly", hex, "read", "as", name] => (0, hex, name)
-      ["within", count, "bit" | "bits", "of", hex, "read", "as", name] =>
-        (count.to_int() else panic("not a number"), hex, name)
-      ["anything", "else", "reject"] => return rules
-      else => panic("not a line of the table")
-    }
-
-    rules.push(ReadingRule { flips, value: hex_value(hex), name })
-  }
-
-  panic("the table doesn't say to reject other values")
-}
-
-// Checks rules 5 to 7 and 9 from the printed text alone. A rule's nearest value to another state or
-// to blank memory is its `flips` closer than its own value is, so this covers every damaged value.
-fn expect_safe_table(asked: Problem, output: Str) {
-  values = printed_values(asked, output)
-  rules = printed_rules(output)
-  expect rules.map(rule => rule.value) == values
-  expect rules.map(rule => rule.name) == asked.states.map(state => state.name)
-  for seen, rule in rules {
-    given = asked.states[seen].given_tolerance
-    if given is some(flips) { expect rule.flips == flips }
-    var could_be_wider = given is none and 2 * (rule.flips + 1) < asked.width
-    for stored, other in rules {
-      if stored == seen { continue }
-      bits = plain.flips(rule.value, other.value)
-      expect bits > rule.flips + other.flips
-      expect bits - rule.flips >= asked.gap(stored, seen)
-      if bits - rule.flips == asked.gap(stored, seen)
-          or bits <= 2 * (rule.flips + 1)
-          or bits == rule.flips + other.flips + 1 {
-        could_be_wider = false
-      }
-    }
-
-    for blank in plain.blanks(asked).filter(value => value != rule.value) {
-      (bits, margin) = (plain.flips(rule.value, blank), plain.margin(asked, seen))
-      hex = blank.hex(asked.width.ceil_div(4)).upper_ascii()
-      flips = bits - rule.flips
-      goal = if given is some(count) and count > 0 {
-        "being read as {rule.name}"
-      } else {
-        rule.name
-      }
-
-      caution = "holds 0x{hex}, which is only {flips.with_noun("bit")} from {goal}\n"
-      expect output.contains(caution) == (flips < margin)
-      most = if given is not none { bits - 1 } else { max(bits - margin, 0) }
-      expect rule.flips <= most
-      if bits - rule.flips <= margin { could_be_wider = false }
-    }
-
-    for step in asked.guarded.filter(step => step.bits[seen] > 0) {
-      bits = plain.clearance(rule.value, values[step.from], values[step.to])
-      expect bits - rule.flips >= step.bits[seen]
-      if bits - rule.flips == step.bits[seen] { could_be_wider = false }
-    }
-
-    expect 0 <= 2 * rule.flips < asked.width and not could_be_wider
-  }
 }
 
 test "firmware that follows the printed table keeps every required separation" (seed: u64)
@@ -374,12 +241,6 @@ test "misreadings that the distances don't cover are pointed out" with scenarios
           an interrupted BLANK -> OK can leave 0x0F, which is read as LOADED
 
         """)
-  })
-}
-
-fn expect_report(arguments: Str, input: Str, expected: Str) {
-  with_tool(() => {
-    expect run_command(arguments, input: input) == CommandResult { stdout: expected }
   })
 }
 
@@ -1209,12 +1070,6 @@ test "an impossible problem comes with its reason" with scenarios {
   })
 }
 
-fn expect_refusal(input: Str, exit_code: u8, message: Str) {
-  with_tool(() => {
-    expect run_command("", input: input) == refusal(exit_code, message)
-  })
-}
-
 test "a state that's on the way can't be guarded by name" with scenarios {
   input = """
     width 32
@@ -1421,14 +1276,6 @@ test "a tolerance doesn't change what pairs and guards are said to require" with
     """
   expect_report("--pairs 1 --read 0xC33F", input, expected)
 }
-
-const three_shipped = """
-  width 16
-  state ERASED = 0xFFFF
-  state UNVERIFIED = 0x5AA5
-  state APPROVED = 0xC33C
-  apart * * 4
-  """
 
 test "a faulty `tolerate` line is bad input" with scenarios {
   (lines, message) = each(
