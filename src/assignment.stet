@@ -40,19 +40,20 @@ pub spec fn is_safe_to_correct(problem: Problem, values: [u64], state: Int) -> B
     and spares_blank(problem, values, state, word.low_bits(problem.width))
 }
 
-// No word is corrected to both states, and the other still needs its gap in flips (rule 5).
+// No word is corrected to both states, and the other still needs its gap in flips to be read as
+// this.
 pub spec fn spares_state(problem: Problem, values: [u64], state: Int, other: Int) -> Bool {
   nearest = word.distance(values[state], values[other]) - problem.given_tolerance(state)
   nearest > problem.given_tolerance(other) and nearest >= problem.gap(state, other)
 }
 
-// What a transition can leave still needs the guard's flips (rule 9).
+// What a transition can leave still needs the guard's flips to be read as the state.
 pub spec fn spares_guard(problem: Problem, values: [u64], state: Int, step: GuardedStep) -> Bool {
   bits = word.clearance(values[state], values[step.from], values[step.to])
   step.bits[state] == 0 or bits - problem.given_tolerance(state) >= step.bits[state]
 }
 
-// A blank value that no state holds isn't corrected (rule 6).
+// A blank value that no state holds isn't corrected to this one.
 pub spec fn spares_blank(problem: Problem, values: [u64], state: Int, value: u64) -> Bool {
   values.has(value) or word.distance(values[state], value) > problem.given_tolerance(state)
 }

@@ -78,7 +78,7 @@ fn separation_row(first: Str, second: Str, bits: Int, required: Int) -> List<Tex
   ]
 }
 
-// Firmware is written from these rows, so they're what rule 5 has to hold for.
+// Firmware is written from these rows, so a slip here could have it take one state for another.
 fn damaged_value_rows(found: Assignment) -> List<List<Text>> {
   // Each state's row gives its own tolerance, value and name, and the last row rejects the rest.
   claim result.size == found.values.size + 1
