@@ -35,6 +35,22 @@ test "the README's example is solved, with nothing to caution about" with scenar
   })
 }
 
+const readme: [u8] = embed "../../README.md"
+
+fn indented(text: Str) -> Text {
+  text.lines().map(line => if line.is_empty() { "\n" } else { "    {line}\n" }).join("")
+}
+
+test "the README's example runs as it's shown" with scenarios {
+  (shown, input) = (readme.utf8_lossy(), readme_example.utf8_lossy())
+  options = "--pairs 3 --read 0x2D0C580B"
+  expect shown.contains(indented(input)) and shown.contains("examples/update.txt {options}\n")
+  with_tool(() => {
+    ran = run_command(options, input: input)
+    expect ran.exit_code == 0 and shown.contains("report:\n\n{indented(ran.stdout)}\n")
+  })
+}
+
 // Engineers rerun their files before they ship, so a change to the searches mustn't move these.
 test "a life cycle always gets the very same constants" with scenarios {
   input = """
