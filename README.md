@@ -176,9 +176,9 @@ your requirements.
 **These are proved,** for every width and any number of states:
 - *The program works on the problem that you wrote.* If it accepts a file, no requirement is lost
   and none is made up. src/meaning.stet says what each line means.
-- *"No assignment exists" is true,* and is never said because the time ran out. Once the
-  requirements are met, avoiding blank memory and widening can't cost you the report, unless they
-  crash or hang.
+- *"No assignment exists" is true.* It's never said because the time ran out, or because you lowered
+  an `apart` number. Once the requirements are met, avoiding blank memory and widening can't cost
+  you the report, unless they crash or hang.
 - *Damaged values are safe to read.* No word is read as two states. To be read as a state, it takes
   the gap in flips from any other state, and the guard in flips from a guarded transition.
   Undamaged blank memory is only read as a state whose constant it is.

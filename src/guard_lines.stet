@@ -34,6 +34,7 @@ fn read_guards(lines: [Line], positions: Map<Text, Size>, asked: Problem) -> Gua
   steps = asked.distinct_transitions()
   var guarded = List<GuardedStep>(), is_used = List.filled(guards.size, false)
   for at, step in steps {
+    // A guard is marked just if it covers a state during one of the steps so far.
     invariant are_marked(guards, asked, steps[..at], is_used)
     invariant every done in steps[..at] { is_settled(guards, asked, done, guarded) }
     invariant every row in guarded { is_guard_row(lines, asked, row) }
@@ -115,6 +116,7 @@ fn bits_during(
 
   var bits = List.filled(leads_to.size, Bits(0))
   for at, guard in guards {
+    // Each state has the largest of the guards so far.
     invariant bits.size == asked.size() and every state, count in bits {
       count == largest_of(guards[..at], asked.transitions, step, state)
     }
