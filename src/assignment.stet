@@ -40,8 +40,7 @@ pub spec fn is_safe_to_correct(problem: Problem, values: [u64], state: Int) -> B
     and spares_blank(problem, values, state, word.low_bits(problem.width))
 }
 
-// No word is corrected to both states, and the other still needs its gap in flips to be read as
-// this.
+// No word is corrected to both states, and the other needs its gap in flips to be read as this one.
 pub spec fn spares_state(problem: Problem, values: [u64], state: Int, other: Int) -> Bool {
   nearest = word.distance(values[state], values[other]) - problem.given_tolerance(state)
   nearest > problem.given_tolerance(other) and nearest >= problem.gap(state, other)

@@ -303,6 +303,7 @@ inline fn Repairer.raise_weights(edit self, asked: Demands, state: Int, edit fue
   }
 }
 
+// A stall near blank memory halves just these. Halving more could change the chosen constants.
 fn Repairer.halve_pair_and_blank_weights(edit self) {
   for edit row in @pair_weights { halve(edit row) }
   halve(edit @blank_weights)
